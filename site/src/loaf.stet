@@ -1,0 +1,169 @@
+// A loaf and its cuts, all in whole numbers.
+//
+// The loaf lies on a board with its heel on the left and its tip on the right, and the knife comes
+// straight down. Places along it are in centimeters from the heel, measured along its center line.
+
+pub const radius_mm = 25
+
+// Each end narrows over this length, and no cut may reach into it.
+pub const taper_mm = 50
+
+// A piece that's thinner than this on one side would crumble.
+const thinnest_mm = 10
+
+pub const notches_per_turn = 12
+pub const degrees_per_notch = 30
+
+pub type Centimeters = Int where 0 <= it <= 1000
+
+// A twist is counted clockwise, looking along the loaf from the heel.
+pub type Notches = Int where 0 <= it < notches_per_turn
+
+// Seen from above, a cut leans left like \ or right like /. Its reach is how far it strays along
+// the loaf between the center line and the far edge, rounded away from zero.
+pub table Slant | degrees: Int | reach_mm: Int {
+  left60        | -60          | -44
+  left45        | -45          | -25
+  left30        | -30          | -15
+  left15        | -15          | -7
+  right15       | 15           | 7
+  right30       | 30           | 15
+  right45       | 45           | 25
+  right60       | 60           | 44
+}
+
+pub data Cut { at: Centimeters, slant: Slant, twist: Notches = 0 }
+
+fn Cut.far_edge_mm(self) -> Int { @at * 10 + @slant.reach_mm }
+fn Cut.near_edge_mm(self) -> Int { @at * 10 - @slant.reach_mm }
+
+// Whether there's bread between the two cuts, on both sides of the loaf.
+fn Cut.is_before(self, later: Cut) -> Bool {
+  later.far_edge_mm() - @far_edge_mm() >= thinnest_mm
+    and later.near_edge_mm() - @near_edge_mm() >= thinnest_mm
+}
+
+pub fn Cut.spares_the_ends(self, length: Centimeters) -> Bool {
+  min(@far_edge_mm(), @near_edge_mm()) >= taper_mm
+    and max(@far_edge_mm(), @near_edge_mm()) <= length * 10 - taper_mm
+}
+
+pub type Loaf { pub readonly length: Centimeters, pub readonly cuts: List<Cut> }
+  claim every cut in @cuts { cut.spares_the_ends(@length) }
+  // The cuts are in order, and no two of them cross inside the bread.
+  claim every later in 0..@cuts.size {
+    every earlier in 0..later { @cuts[earlier].is_before(@cuts[later]) }
+  }
+
+pub fn Loaf.new(length: Centimeters) -> Loaf { Loaf { length, cuts: [] } }
+
+// Returns none if any of the cuts doesn't fit.
+pub fn Loaf.with_cuts(length: Centimeters, cuts: [Cut]) -> Loaf? {
+  var loaf = Loaf(length)
+  for cut in cuts { _ = try loaf.add(cut) }
+
+  loaf
+}
+
+pub fn Loaf.has_room_for(self, cut: Cut) -> Bool {
+  cut.spares_the_ends(@length) and @cuts.all(other => other.is_before(cut) or cut.is_before(other))
+}
+
+// Returns the new cut's index, or none if there's no room for it.
+pub fn Loaf.add(edit self, cut: Cut) -> Size? {
+  claim (result is not none) == old @has_room_for(cut)
+  claim @length == old @length
+  claim match result {
+    some(index) => @cuts == (old @cuts)[..index] + [cut] + (old @cuts)[index..]
+    none => identical(self, old self)
+  }
+
+  if not @has_room_for(cut) { return none }
+  index = @cuts.find_where(other => cut.is_before(other)) else @cuts.size
+  @cuts.insert(index, cut)
+  index
+}
+
+// Whether `cut` can take the place of the one at `index`, without meeting or passing another.
+pub fn Loaf.can_recut(self, index: Size, cut: Cut) -> Bool {
+  require index < @cuts.size
+
+  cut.spares_the_ends(@length)
+    and @cuts[..index].all(earlier => earlier.is_before(cut))
+    and @cuts[index + 1..].all(later => cut.is_before(later))
+}
+
+// Moves a cut or changes its slant. Returns false if there's no room.
+pub fn Loaf.recut(edit self, index: Size, cut: Cut) -> ignorable Bool {
+  require index < @cuts.size
+  claim result == old @can_recut(index, cut)
+  claim @length == old @length and @cuts.size == old @cuts.size
+  claim every i, was in old @cuts {
+    @cuts[i] == if result and i == index { cut } else { was }
+  }
+
+  if not @can_recut(index, cut) { return false }
+  @cuts[index] = cut
+  true
+}
+
+// Moves a cut toward `to`, and stops where something is in its way.
+pub fn Loaf.slide(edit self, index: Size, to: Int) {
+  require index < @cuts.size
+
+  while @cuts[index].at != to {
+    cut = @cuts[index]
+    at = Centimeters.of(if to > cut.at { cut.at + 1 } else { cut.at - 1 }) else return
+    if not @recut(index, Cut { ..cut, at }) { return }
+  }
+}
+
+pub fn Loaf.set_twist(edit self, index: Size, twist: Notches) {
+  require index < @cuts.size
+  claim @length == old @length and @cuts.size == old @cuts.size
+  claim every i, was in old @cuts {
+    @cuts[i] == if i == index { Cut { ..was, twist } } else { was }
+  }
+
+  @cuts[index].twist = twist
+}
+
+pub fn Loaf.remove(edit self, index: Size) {
+  require index < @cuts.size
+  claim @length == old @length
+  claim @cuts == (old @cuts)[..index] + (old @cuts)[index + 1..]
+
+  _ = @cuts.remove(index)
+}
+
+// Where a piece begins. Piece 0 has the heel, and piece n follows the cut at index n - 1.
+pub fn Loaf.piece_start(self, piece: Size) -> Centimeters {
+  require piece <= @cuts.size
+
+  if piece == 0 { 0 } else { @cuts[piece - 1].at }
+}
+
+pub fn Loaf.piece_end(self, piece: Size) -> Centimeters {
+  require piece <= @cuts.size
+
+  if piece == @cuts.size { @length } else { @cuts[piece].at }
+}
+
+// The length of each piece along its center line, from the heel to the tip.
+pub fn Loaf.piece_lengths(self) -> List<Int> {
+  claim result.size == @cuts.size + 1
+  claim result.sum() == @length
+  claim every piece, length in result { length == @piece_end(piece) - @piece_start(piece) }
+
+  // No piece is made of nothing, or makes up for another by having a negative length.
+  claim @length == 0 or every length in result { length > 0 }
+
+  var lengths = List<Int>()
+  for piece in 0..=@cuts.size { lengths.push(@piece_end(piece) - @piece_start(piece)) }
+
+  lengths
+}
+
+pub fn twisted_by(twist: Notches, notches: Int) -> Notches {
+  (twist + notches.floor_mod(notches_per_turn)) % notches_per_turn
+}
