@@ -1,0 +1,33 @@
+import ./geometry { Point, Pose }
+import ./loaf { Cut, Loaf, Notches, Slant }
+import ./shape { Shape }
+
+// One step in making a generated loaf: how far to go on, and how to cut there.
+pub data Step { skip: Skip, slant: Slant, twist: Notches }
+type Skip = Int where 1 <= it <= 20
+
+// Makes those of the cuts that fit.
+pub fn loaf_from(steps: [Step]) -> Loaf {
+  var made = Loaf(150), at = 5
+  for step in steps {
+    at += step.skip
+    if at > 150 { break }
+    _ = made.add(Cut { at, slant: step.slant, twist: step.twist })
+  }
+
+  made
+}
+
+// Each cut is written as its place, its slant in degrees and its twist.
+pub fn loaf_of(length: Int, cuts: [(Int, Int, Int)]) -> Loaf {
+  Loaf.with_cuts(length, cuts.map(((at, degrees, twist)) => {
+    slant = Slant.all.first_where(slant => slant.degrees == degrees) else panic("no such slant")
+    Cut { at, slant, twist }
+  })) else panic("the cuts don't fit")
+}
+
+pub fn shape_of(length: Int, cuts: [(Int, Int, Int)]) -> Shape {
+  Shape(loaf_of(length, cuts), Pose.identity())
+}
+
+pub fn is_near(a: Point, b: Point) -> Bool { (a - b).length() < 1e-6 }
