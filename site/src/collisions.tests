@@ -1,0 +1,76 @@
+import ./geometry { Point, Pose, point, x_axis }
+import ./helpers { Step, loaf_from, shape_of }
+import ./loaf { Cut }
+
+fn cube(middle: Point) -> Solid {
+  Solid([-1.0, 1.0].flat_map(x => [-1.0, 1.0].flat_map(y => {
+    [-1.0, 1.0].map(z => middle + point(x, y, z))
+  })))
+}
+
+test "thin slices of a straight loaf don't collide" {
+  expect find(shape_of(100, [(20, 60, 0), (21, 60, 0), (22, 60, 0), (23, 60, 0)]), []) == []
+}
+
+test "a loaf that turns back across itself collides" {
+  shape = shape_of(100, [(30, 45, 6), (40, -45, 6), (50, 45, 6)])
+  expect find(shape, []) == [:pieces(0, 3)]
+}
+
+test "the ends of a closed loop don't collide, but ends that overshoot do" {
+  expect find(shape_of(100, [(15, 45, 6), (35, -45, 6), (65, 45, 6), (85, -45, 6)]), []) == []
+  overshot = shape_of(102, [(15, 45, 6), (35, -45, 6), (65, 45, 6), (85, -45, 6)])
+  expect find(overshot, []) == [:pieces(0, 4)]
+}
+
+test "a prop collides with the piece that it reaches, and not from a millimeter away" {
+  shape = shape_of(100, [(40, 45, 6)])
+  expect find(shape, [cube(point(43.4, 0.0, 30.0))]) == [:prop(1)]
+  expect find(shape, [cube(point(43.6, 0.0, 30.0))]) == []
+}
+
+// The slow model knows nothing of solids. It fills each piece with points, and asks how deep each
+// is in another piece. A negative depth is outside, and is never more than the true distance.
+fn depth_in_straight(shape: Shape, piece: Size, at: Point) -> F64 {
+  length = F64(shape.loaf.length)
+  past = shape.loaf.cuts.map(cut => (at - x_axis * F64(cut.at)).dot(normal_of(cut)))
+  from_start = if piece == 0 { at.x } else { past[piece - 1] }
+  to_end = if piece == past.size { length - at.x } else { -past[piece] }
+  min(min(from_start, to_end), body.radius_at(at.x, length) - at.y.hypot(at.z))
+}
+
+fn normal_of(cut: Cut) -> Point {
+  angle = F64(cut.slant.degrees).to_radians()
+  point(angle.cos(), 0.0, angle.sin())
+}
+
+fn points_in(shape: Shape, piece: Size) -> List<Point> {
+  var points = List<Point>()
+  for step in (shape.loaf.piece_start(piece) - 5) * 2..=(shape.loaf.piece_end(piece) + 5) * 2 {
+    for side in 0..24 {
+      crust = body.crust_point(F64(step) / 2.0, F64(side * 15).to_radians(), 150.0)
+      if depth_in_straight(shape, piece, crust) > -0.001 { points.push(crust) }
+    }
+  }
+
+  points.map(inside => shape.poses[piece].transform_point(inside))
+}
+
+fn deepest(shape: Shape, points: [Point], piece: Size) -> F64 {
+  back = shape.poses[piece].inverse()
+  points.map(at => depth_in_straight(shape, piece, back.transform_point(at))).max() else -99.0
+}
+
+test "collisions match a slow model" (steps: [Step; 7]) {
+  set_time_limit(120s)
+  shape = Shape(loaf_from(steps), Pose.identity())
+  found = find(shape, [])
+  points = List.filled_by(shape.poses.size, piece => points_in(shape, piece))
+  for later in 2..points.size {
+    for earlier in 0..later - 1 {
+      depth = max(deepest(shape, points[earlier], later), deepest(shape, points[later], earlier))
+      if depth > 0.1 { expect found.has(:pieces(earlier, later)) }
+      if depth < -0.5 { expect not found.has(:pieces(earlier, later)) }
+    }
+  }
+}
