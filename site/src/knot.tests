@@ -1,0 +1,37 @@
+import math { tau }
+import ./geometry { point, rotation, x_axis, y_axis }
+
+fn sampled(curve: fn(F64) -> Point) -> List<Point> {
+  List.filled_by(60, i => curve(tau * F64(i) / 60.0))
+}
+
+// This goes `around` times around a doughnut and `through` times through its hole.
+fn on_doughnut(around: F64, through: F64) -> List<Point> {
+  sampled(t => {
+    out = 2.0 + (through * t).cos()
+    point(out * (around * t).cos(), out * (around * t).sin(), (through * t).sin())
+  })
+}
+
+fn figure_eight() -> List<Point> {
+  sampled(t => {
+    out = 2.0 + (2.0 * t).cos()
+    point(out * (3.0 * t).cos(), out * (3.0 * t).sin(), (4.0 * t).sin())
+  })
+}
+
+test "well-known knots have their published determinants, from any side" (tip: u8, spin: u8) {
+  turn = rotation(x_axis, F64(tip) * 1.5).times(rotation(y_axis, F64(spin) * 1.5))
+  expect determinant(on_doughnut(2.0, 3.0).map(p => turn.rotate(p))) == 3.0
+  expect determinant(on_doughnut(2.0, 7.0).map(p => turn.rotate(p))) == 7.0
+  expect determinant(figure_eight().map(p => turn.rotate(p))) == 5.0
+}
+
+test "a ring isn't knotted, however tangled it looks" (tip: u8, spin: u8) {
+  turn = rotation(x_axis, F64(tip) * 1.5).times(rotation(y_axis, F64(spin) * 1.5))
+  expect not is_knotted(on_doughnut(4.0, 1.0).map(p => turn.rotate(p)))
+  expect not is_knotted(on_doughnut(1.0, 5.0).map(p => turn.rotate(p)))
+}
+
+expect not is_knotted([])
+expect not is_knotted([point(0.0, 0.0, 0.0), point(1.0, 0.0, 0.0), point(0.0, 1.0, 0.0)])
