@@ -1,0 +1,64 @@
+import ./helpers { loaf_of }
+
+fn unmet(challenge: Challenge, cuts: [(Int, Int, Int)]) -> List<Goal> {
+  report = Report(challenge, loaf_of(challenge.length, cuts))
+  challenge.goals().filter(goal => not report.meets(goal))
+}
+
+fn by_the_baker(challenge: Challenge) -> Report {
+  Report(challenge, Loaf.with_cuts(challenge.length, challenge.recipe()) else panic("it fits"))
+}
+
+test "the baker's recipes finish their challenges" {
+  expect by_the_baker(each(:frame, :spiral, :knot)).is_finished()
+}
+
+test "the baker's loops close with nothing to spare for rounding" {
+  expect by_the_baker(each(:frame, :knot)).ends == Ends { gap_mm: 0, kink_degrees: 0 }
+}
+
+test "a straight loaf finishes nothing, and collides with nothing" (challenge: Challenge) {
+  report = Report(challenge, Loaf(challenge.length))
+  expect not report.is_finished() and report.collisions == []
+}
+
+test "a frame that's built away from the picture doesn't frame it" {
+  expect unmet(:frame, [(15, -45, 6), (35, 45, 6), (65, -45, 6), (85, 45, 6)]) == [:around_picture]
+}
+
+test "a frame that's too narrow runs through the picture" {
+  expect unmet(:frame, [(13, 45, 6), (37, -45, 6), (63, 45, 6), (87, -45, 6)]) == [:no_collisions]
+}
+
+test "a cut that isn't twisted isn't a corner" {
+  expect unmet(:frame, [(15, 45, 6), (35, -45, 6), (50, 15, 0), (65, 45, 6), (85, -45, 6)]) == []
+}
+
+// It has nine sides of 14 cm, and 4 cm more, and rises about 2.6 cm along each.
+test "the baker's spiral makes two and a quarter turns" {
+  expect by_the_baker(:spiral).coil == Coil { tenths_of_a_turn: 22, climb_cm: 23 }
+}
+
+test "one turn around the bottle isn't a spiral" {
+  expect unmet(:spiral, [(14, -45, 7), (28, 45, 6), (42, -45, 7)]) == [:two_turns, :climbs]
+}
+
+test "a coil beside the bottle isn't around it" {
+  beside = [22, 50, 78, 106].flat_map(at => [(at, -45, 7), (at + 14, 45, 6)])
+  expect unmet(:spiral, beside).has(:two_turns)
+}
+
+test "a closed loop isn't always a knot" {
+  expect unmet(:knot, [(20, 45, 6), (55, -45, 6), (95, 45, 6), (130, -45, 6)]) == [:knotted]
+}
+
+test "a knot's mirror image is a knot" {
+  mirrored =
+    Challenge.knot.recipe().map(cut => (Int(cut.at), cut.slant.degrees, (12 - cut.twist) % 12))
+  expect unmet(:knot, mirrored) == []
+}
+
+test "a knot with loose ends isn't finished" {
+  loose = Challenge.knot.recipe()[..11].map(cut => (Int(cut.at), cut.slant.degrees, Int(cut.twist)))
+  expect unmet(:knot, loose) == [:ends_touch, :ends_line_up, :knotted]
+}
