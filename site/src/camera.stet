@@ -1,0 +1,75 @@
+// How the sculpture is seen. There's no perspective, so equal pieces look equal.
+import vectors
+import extra/space
+import ./geometry { Point, point, y_axis }
+
+// A place on the canvas, in CSS pixels from its top left corner.
+pub type Spot = vectors.Vec2<F64>
+
+// The angles are in degrees. With both at 0, the viewer is in the street, looking along -z.
+pub data Viewpoint { turn: F64, tilt: F64, zoom: F64 = 1.0 }
+
+// The viewer stays above the table.
+pub fn Viewpoint.moved(self, turn: F64, tilt: F64) -> Viewpoint {
+  Viewpoint { ..self, turn: @turn + turn, tilt: (@tilt + tilt).clamp(2.0, 85.0) }
+}
+
+pub fn Viewpoint.zoomed(self, by: F64) -> Viewpoint {
+  Viewpoint { ..self, zoom: (@zoom * by).clamp(0.5, 3.0) }
+}
+
+// The point that's in the middle of the canvas, and the pixels to a centimeter.
+pub data Framing { focus: Point, scale: F64 }
+
+pub fn Framing.toward(self, goal: Framing, share: F64) -> Framing {
+  Framing { focus: @focus.mix(goal.focus, share), scale: @scale + (goal.scale - @scale) * share }
+}
+
+pub fn Framing.is_near(self, other: Framing) -> Bool {
+  (@focus - other.focus).length() < 0.02 and @scale.is_near(other.scale, 0.005)
+}
+
+pub data Camera { right: Point, up: Point, back: Point, framing: Framing, size: Spot }
+
+pub fn Camera.new(viewpoint: Viewpoint, framing: Framing, size: Spot) -> Camera {
+  (turn, tilt) = (viewpoint.turn.to_radians(), viewpoint.tilt.to_radians())
+  right = point(turn.cos(), 0.0, -turn.sin())
+  back = point(turn.sin(), 0.0, turn.cos()) * tilt.cos() + y_axis * tilt.sin()
+  Camera { right, up: back.cross(right), back, framing, size }
+}
+
+pub fn Camera.spot(self, at: Point) -> Spot {
+  offset = (at - @framing.focus) * @framing.scale
+  vectors.vec2(@size.x / 2.0 + offset.dot(@right), @size.y / 2.0 - offset.dot(@up))
+}
+
+// How near a point is to the viewer, in centimeters.
+pub fn Camera.nearness(self, at: Point) -> F64 { (at - @framing.focus).dot(@back) }
+
+// The same camera, as seen from a piece that's been moved by `pose`. It's quicker to move the
+// camera than each of the piece's points.
+pub fn Camera.relative_to(self, pose: geometry.Pose) -> Camera {
+  undo = pose.inverse()
+  Camera {
+    right: undo.turn.rotate(@right),
+    up: undo.turn.rotate(@up),
+    back: undo.turn.rotate(@back),
+    framing: Framing { ..@framing, focus: undo.transform_point(@framing.focus) },
+    size: @size,
+  }
+}
+
+// The room that's left around the points, in centimeters, for the bread's thickness and labels.
+const margin = 8.0
+
+// The framing that shows all of `points`, before any zoom.
+pub fn fit(points: [Point], viewpoint: Viewpoint, size: Spot) -> Framing {
+  axes = Camera(viewpoint, Framing { focus: point(0.0, 0.0, 0.0), scale: 1.0 }, size)
+  seen = points.map(at => point(at.dot(axes.right), at.dot(axes.up), at.dot(axes.back)))
+  bounds = space.Bounds.from_points(seen).expand(margin)
+  middle = bounds.center()
+  Framing {
+    focus: axes.right * middle.x + axes.up * middle.y + axes.back * middle.z,
+    scale: min(size.x / bounds.size().x, size.y / bounds.size().y) * viewpoint.zoom,
+  }
+}
