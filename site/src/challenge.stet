@@ -1,12 +1,12 @@
 // What the baker asks for, and one way to make each thing.
-import ./geometry { Pose, point, rotation, x_axis, y_axis, z_axis }
+import ./geometry { Pose, point, rotation, x_axis, z_axis }
 import ./loaf { Centimeters, Cut }
 import ./props { Prop }
 
 pub table Challenge | title: Str      | length: Centimeters | prop: Prop? {
   frame             | "Picture frame" | 100                 | :picture
   spiral            | "Bottle spiral" | 130                 | :bottle
-  knot              | "Closed knot"   | 150                 | none
+  knot              | "Closed knot"   | 180                 | none
   free              | "Free play"     | 150                 | none
 }
 
@@ -55,10 +55,7 @@ pub fn Challenge.start(self) -> Pose {
       at: point(-7.0, 2.6, 6.9),
     }
     // It's turned so that the baker's knot shows its three lobes to the street.
-    :knot => Pose {
-      turn: rotation(y_axis, 45.0).times(rotation(x_axis, 54.736)),
-      at: point(0.0, 0.0, 0.0),
-    }
+    :knot => Pose { turn: rotation(x_axis, 35.264), at: point(0.0, 0.0, 0.0) }
     :free => Pose.identity()
   }
 }
@@ -74,11 +71,11 @@ pub fn Challenge.recipe(self) -> List<Cut> {
       Cut { at: 14, slant: :left45, twist: 7 },
       Cut { at: 28, slant: :right45, twist: 6 },
     ])
-    :knot => repeated(3, 50, [
-      Cut { at: 9, slant: :right30, twist: 6 },
-      Cut { at: 19, slant: :left45, twist: 6 },
-      Cut { at: 35, slant: :right45, twist: 8 },
-      Cut { at: 42, slant: :left45, twist: 3 },
+    :knot => repeated(3, 60, [
+      Cut { at: 9, slant: :left45, twist: 6 },
+      Cut { at: 23, slant: :right45, twist: 8 },
+      Cut { at: 38, slant: :left45, twist: 3 },
+      Cut { at: 51, slant: :right30, twist: 6 },
     ])
     :free => []
   }

@@ -148,6 +148,8 @@ pub fn slice(baked: [Patch], loaf: Loaf) -> List<List<Patch>> {
   for i, cut in loaf.cuts {
     pieces[i].append(face(cut, 1.0))
     pieces[i + 1].append(face(cut, -1.0))
+    pieces[i].append(seam(cut, -1.0))
+    pieces[i + 1].append(seam(cut, 1.0))
   }
 
   pieces
@@ -170,6 +172,17 @@ fn Patch.beside(self, cut: Cut, way: F64) -> Patch? {
   }
 
   Patch(kept, @normal, @color, @lift)
+}
+
+// The dark edge of the crust on one side of a cut, which shows a cut that hasn't been twisted.
+fn seam(cut: Cut, way: F64) -> List<Patch> {
+  outline = body.face_outline(cut, body.radius)
+  width = x_axis * (0.06 * way)
+  List.filled_by(outline.size, i => {
+    (a, b) = (outline[i], outline[(i + 1) % outline.size])
+    normal = point(0.0, a.y + b.y, a.z + b.z).normalize_or_zero()
+    Patch([a, b, b + width, a + width], normal, ear * 0.8, 1.2)
+  })
 }
 
 // A cut face, which looks toward the tip if `way` is 1. It's painted as if it were well back, since

@@ -49,7 +49,7 @@ test "a coil beside the bottle isn't around it" {
 }
 
 test "a closed loop isn't always a knot" {
-  expect unmet(:knot, [(20, 45, 6), (55, -45, 6), (95, 45, 6), (130, -45, 6)]) == [:knotted]
+  expect unmet(:knot, [(20, 45, 6), (70, -45, 6), (110, 45, 6), (160, -45, 6)]) == [:knotted]
 }
 
 test "a knot's mirror image is a knot" {
