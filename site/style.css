@@ -1,6 +1,93 @@
 @import "stet/look";
 
-/* The build works out the page's colors from this one. `stet doc PAGE-PARTS.look` has the other settings, and the classes. */
-@palette { color: #2a5bd7 }
+@palette { color: #b4432c; gray: warm }
 
-.portrait { background: #17383d }
+:root {
+  --font-heading: "Iowan Old Style", "Palatino Linotype", Palatino, Georgia, "Liberation Serif", serif;
+  --radius: 10px;
+  --paper: light-dark(#faf3e4, #1d1915);
+  --slate: radial-gradient(ellipse at 50% 42%, #2a5a60, #17383d 62%, #10292d);
+  --chalk: #e9f1ec;
+  --butter: #ffd766;
+}
+
+body { background: var(--paper) }
+h1, h2, h3 { font-family: var(--font-heading) }
+
+/* The page */
+
+.shop { display: flex; flex-direction: column; height: 100dvh; min-height: 40rem }
+
+/* The awning is a row of stripes, each of which ends in a half circle. */
+.shop::before {
+  content: "";
+  flex: none;
+  height: 22px;
+  background: repeating-linear-gradient(90deg, #b4432c 0 36px, #f1dfba 36px 72px);
+  mask: radial-gradient(18px 12px at 18px 10px, #000 96%, #0000) 0 0 / 36px 100%,
+    linear-gradient(#000 10px, #0000 0);
+}
+
+.shop > header { display: flex; flex-wrap: wrap; align-items: center; gap: 0.25rem 2rem; padding: 0.5rem 1rem }
+.shop > header h1 { margin: 0; font-size: 1.55rem; font-style: italic }
+.shop [role="tablist"] { margin: 0; border: 0; box-shadow: none }
+.shop > main { flex: 1; min-height: 0; padding: 0 1rem 1rem }
+
+.workshop {
+  display: grid;
+  grid-template: "stage side" minmax(0, 1fr) "counter side" auto / minmax(0, 1fr) 22rem;
+  gap: 0.75rem 1rem;
+  height: 100%;
+  padding: 0;
+  margin: 0;
+}
+
+.stage { grid-area: stage; position: relative; overflow: hidden; border-radius: 14px; background: var(--slate) }
+
+/* The cutting board */
+
+.counter { grid-area: counter; min-width: 0 }
+.tools { display: flex; align-items: center; gap: 0.25rem; margin-bottom: 0.5rem }
+.tools button { flex: none }
+.sum { flex: 1; margin: 0 0.5rem; color: var(--muted-foreground); font-size: 0.875rem; font-variant-numeric: tabular-nums }
+
+.board-scroller {
+  overflow-x: auto;
+  padding: 0.5rem 0;
+  border-radius: 14px;
+  background: repeating-linear-gradient(1deg, #0000 0 9px, #0000000c 9px 11px, #0000 11px 23px, #ffffff08 23px 25px), #5b3a24;
+  box-shadow: inset 0 -4px #00000030;
+  --ink: #f5e6cb;
+}
+
+.board { position: relative; min-width: 46rem; user-select: none }
+.blade { position: absolute; inset: 0; cursor: crosshair }
+
+.handle { position: absolute; top: 0; width: 1.75rem; height: 78%; padding: 0; translate: -50%; cursor: ew-resize; touch-action: none }
+.handle, .handle:hover { background: none }
+.handle span, .knife-label {
+  position: absolute;
+  top: 0;
+  left: 50%;
+  translate: -50%;
+  min-width: 1.375rem;
+  border-radius: 1rem;
+  background: #f5e6cb;
+  color: #3a2213;
+  font-size: 0.75rem;
+  font-weight: 700;
+  line-height: 1.375rem;
+  text-align: center;
+}
+.handle[aria-pressed="true"] span { background: var(--butter); box-shadow: 0 0 0 3px #ffd76655 }
+.knife-label { padding: 0 0.5rem; background: white; white-space: nowrap; pointer-events: none }
+
+.drawing { display: block; width: 100% }
+.drawing .crust { fill: #d98f3c; stroke: #a9611f; stroke-width: 2; stroke-linejoin: round }
+.drawing .score { fill: #f7d99c; stroke: #a9611f; stroke-width: 0.12 }
+.drawing line { stroke-linecap: round }
+.drawing .cut { stroke: #3a2213; stroke-width: 3.5 }
+.drawing line.selected { stroke: white; stroke-width: 3.5 }
+.drawing .knife { stroke: white; stroke-width: 2.5; stroke-dasharray: 4 5 }
+.drawing .dimension { fill: none; stroke: var(--ink); opacity: 0.55 }
+.drawing .length { fill: var(--ink); font-size: 13px; text-anchor: middle }

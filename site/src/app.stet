@@ -1,14 +1,42 @@
+import widgets/tabs
+import widgets/toasts
+import ./board { Board }
 import ./challenge { Challenge }
-import ./loaf { Loaf }
 import ./portrait { Portrait }
+import ./tools { Tools }
+import ./workshop
 
 view Page() {
-  <main>
-    <h1>"Tie a Baguette in Knots"</h1>
-    for challenge in Challenge.all {
-      if Loaf.with_cuts(challenge.length, challenge.recipe()) is some(loaf) {
-        <Portrait challenge={challenge} loaf={loaf} width={620.0} height={480.0}/>
-      }
-    }
-  </main>
+  <div class="shop">
+    <header>
+      <h1>"Tie a Baguette in Knots"</h1>
+      <tabs.Tabs
+        id="challenges"
+        aria-label="Challenges"
+        items={Challenge.all}
+        selected={workshop.challenge}
+        on.select={workshop.open(value)}
+      >
+        view label(challenge) { {challenge.title} }
+      </tabs.Tabs>
+    </header>
+    <main>
+      <tabs.Panel id="challenges" class="workshop">
+        <section class="stage">
+          <Portrait
+            key={workshop.loaf}
+            challenge={workshop.challenge}
+            loaf={workshop.loaf}
+            width={800.0}
+            height={440.0}
+          />
+        </section>
+        <section class="counter" aria-label="Cutting board">
+          <Tools/>
+          <Board/>
+        </section>
+      </tabs.Panel>
+    </main>
+    <toasts.ToastList/>
+  </div>
 }

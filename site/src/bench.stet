@@ -1,0 +1,92 @@
+// The loaf that's being worked on, and the cut that's in hand.
+import ./challenge { Challenge }
+import ./loaf { Centimeters, Cut, Loaf, Notches, Slant }
+import ./shape
+
+pub type Bench {
+  pub readonly challenge: Challenge,
+  pub readonly loaf: Loaf,
+  pub readonly selected: Size?,
+}
+  // No tool adds bread or takes any away.
+  claim @loaf.length == @challenge.length
+  claim if @selected is some(index) { index < @loaf.cuts.size }
+
+pub fn Bench.new(challenge: Challenge) -> Bench {
+  Bench { challenge, loaf: Loaf(challenge.length), selected: none }
+}
+
+pub fn Bench.selected_cut(self) -> Cut? { @loaf.cuts[try @selected] }
+
+pub fn Bench.select(edit self, index: Size?) {
+  @selected = if index is some(i) and i < @loaf.cuts.size { i } else { none }
+}
+
+// The cut that the knife would make here, or none if there's no room for any.
+//
+// Corners that turn the same way need slants that take turns, so the knife leans against the cut
+// before. Where that doesn't fit, it takes the nearest slant that does.
+pub fn Bench.cut_at(self, along: Int) -> Cut? {
+  at = try Centimeters.of(along)
+  wanted = if @loaf.cuts.last_where(cut => cut.at < at) is some(cut) {
+    -cut.slant.degrees
+  } else {
+    45
+  }
+
+  fitting = Slant.all.filter(slant => @loaf.has_room_for(Cut { at, slant }))
+  Cut { at, slant: try fitting.min_by(slant => (slant.degrees - wanted).abs()) }
+}
+
+// Makes a cut and selects it. Returns false if there's no room.
+pub fn Bench.cut(edit self, along: Int) -> ignorable Bool {
+  cut = @cut_at(along) else return false
+  @selected = @loaf.add(cut)
+  true
+}
+
+// The middle of the longest piece.
+pub fn Bench.roomiest_place(self) -> Int {
+  lengths = @loaf.piece_lengths()
+  var longest = 0
+  for piece, length in lengths {
+    if length > lengths[longest] { longest = piece }
+  }
+
+  @loaf.piece_start(longest) + lengths[longest] / 2
+}
+
+// The tools from here on work on the selected cut, and do nothing if there's none.
+
+pub fn Bench.slide_to(edit self, along: Int) {
+  if @selected is some(index) { @loaf.slide(index, along) }
+}
+
+pub fn Bench.slide_by(edit self, centimeters: Int) {
+  if @selected_cut() is some(cut) { @slide_to(cut.at + centimeters) }
+}
+
+pub fn Bench.can_slant(self, slant: Slant) -> Bool {
+  @selected is some(index) and @loaf.can_recut(index, Cut { ..@loaf.cuts[index], slant })
+}
+
+pub fn Bench.set_slant(edit self, slant: Slant) {
+  if @selected is some(index) { @loaf.recut(index, Cut { ..@loaf.cuts[index], slant }) }
+}
+
+pub fn Bench.set_twist(edit self, twist: Notches) {
+  claim @loaf
+    == if old @selected is some(index) { shape.twisted(old @loaf, index, twist) } else { old @loaf }
+
+  if @selected is some(index) { @loaf.set_twist(index, twist) }
+}
+
+pub fn Bench.twist_by(edit self, notches: Int) {
+  if @selected_cut() is some(cut) { @set_twist(loaf.twisted_by(cut.twist, notches)) }
+}
+
+pub fn Bench.remove_cut(edit self) {
+  index = @selected else return
+  @loaf.remove(index)
+  @selected = none
+}

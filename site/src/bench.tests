@@ -1,0 +1,33 @@
+fn cut_at(places: [Int]) -> Bench {
+  var bench = Bench(:frame)
+  for at in places { bench.cut(at) }
+
+  bench
+}
+
+test "each new cut leans against the one before, and is selected" {
+  bench = cut_at([15, 65, 35])
+  expect bench.loaf.cuts.map(cut => cut.slant) == [:right45, :left45, :left45]
+  expect bench.selected == 1
+}
+
+test "the knife takes another slant where the usual one doesn't fit" {
+  expect cut_at([6]).loaf.cuts == [Cut { at: 6, slant: :right15 }]
+  expect cut_at([20, 22]).loaf.cuts.map(cut => cut.slant) == [:right45, :right30]
+}
+
+test "there's no cutting an end, another cut or the air" {
+  expect cut_at([20, each(-3, 5, 20, 95, 104, 5000)]) == cut_at([20])
+}
+
+test "the tools do nothing when no cut is selected" {
+  var bench = cut_at([20])
+  bench.select(7)
+  bench.slide_by(1)
+  bench.twist_by(1)
+  bench.set_slant(:left15)
+  bench.remove_cut()
+  expect bench.loaf == cut_at([20]).loaf
+}
+
+expect cut_at([20, 80]).roomiest_place() == 50 and cut_at([20]).roomiest_place() == 60

@@ -1,0 +1,75 @@
+// The cutting board, where the loaf is shown straight, to be cut.
+import ./drawing { CutLine, Drawing }
+import ./workshop
+
+pub view Board() {
+  // Where the knife is hovering, in centimeters.
+  var knife: Int? = none
+
+  // How far from its cut a handle was taken hold of, so that the cut doesn't jump.
+  var grip: Int? = none
+
+  fn place(event: PointerEvent) -> Int { drawing.place_at(workshop.loaf, event.x / event.width) }
+
+  fn follow(event: PointerEvent) {
+    if @grip is some(offset) {
+      along = place(event) - offset
+      workshop.drag(it => it.slide_to(along))
+    }
+  }
+
+  fn let_go() {
+    if @grip.take() is not none { workshop.end_drag() }
+  }
+
+  <div class="board-scroller">
+    <div
+      class="board"
+      on.pointerdown={
+        if workshop.is_dragging and workshop.bench.selected_cut() is some(cut) {
+          @grip = place(event) - cut.at
+        }
+      }
+      on.pointermove={follow(event)}
+      on.pointerup={let_go()}
+      on.pointercancel={if @grip.take() is not none { workshop.cancel_drag() }}
+    >
+      <Drawing loaf={workshop.loaf}>
+        if workshop.bench.selected_cut() is some(cut) {
+          <CutLine loaf={workshop.loaf} cut={cut} class="selected"/>
+        }
+        if @knife is some(along) and workshop.bench.cut_at(along) is some(cut) {
+          <CutLine loaf={workshop.loaf} cut={cut} class="knife"/>
+        }
+      </Drawing>
+      <div
+        class="blade"
+        on.pointermove={if not event.touch { @knife = place(event) }}
+        on.pointerleave={@knife = none}
+        on.click={workshop.cut(place(event))}
+      ></div>
+      <Handles/>
+      if @knife is some(along) and workshop.bench.cut_at(along) is not none {
+        <span class="knife-label" style.left="{drawing.percent_across(workshop.loaf, along)}%">
+          "{along} cm"
+        </span>
+      }
+    </div>
+  </div>
+}
+
+view Handles() {
+  for i, cut in workshop.loaf.cuts key i {
+    <button
+      class="plain handle"
+      aria-label="Cut {i + 1}"
+      aria-pressed={workshop.bench.selected == i}
+      style.left="{drawing.percent_across(workshop.loaf, cut.at)}%"
+      on.click={workshop.select(i)}
+      on.pointerdown={if event.button == 0 { workshop.begin_drag(i) }}
+      on.pointermove={}
+    >
+      <span>"{i + 1}"</span>
+    </button>
+  }
+}

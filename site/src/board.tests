@@ -1,0 +1,60 @@
+import test_tabs { css }
+import ./playing { cut_on_board, open_workshop, point_at_board, sum }
+
+with test_tabs
+
+test "the knife cuts where its label says, and the pieces add up" {
+  tab = open_workshop()
+  expect sum(tab) == "One whole loaf, 100 cm"
+  point_at_board(tab, 35, 100)
+  expect tab.texts(css(".knife-label")) == ["35 cm"]
+  cut_on_board(tab, 35)
+  cut_on_board(tab, 15)
+  expect sum(tab) == "15 + 20 + 65 = 100 cm"
+  expect tab.texts(css(".board .length")) == ["15", "20", "65"]
+}
+
+test "a cut in the narrow end is refused, with a reason" {
+  tab = open_workshop()
+  cut_on_board(tab, 3)
+  expect tab.is_visible("There's no room for a cut at 3 cm. It's too near an end or another cut.")
+  expect sum(tab) == "One whole loaf, 100 cm" and tab.is_disabled("Undo")
+}
+
+test "a dragged cut stops at its neighbor, and the drag is one step to undo" {
+  tab = open_workshop()
+  cut_on_board(tab, 20)
+  cut_on_board(tab, 50)
+  point_at_board(tab, 21, 100)
+  tab.pointer_down()
+  point_at_board(tab, 31, 100)
+  expect sum(tab) == "30 + 20 + 50 = 100 cm"
+  point_at_board(tab, 80, 100)
+  tab.pointer_up()
+  expect sum(tab) == "44 + 6 + 50 = 100 cm"
+  tab.click("Undo")
+  expect sum(tab) == "20 + 30 + 50 = 100 cm"
+  tab.click("Redo")
+  expect sum(tab) == "44 + 6 + 50 = 100 cm"
+}
+
+test "a drag that the browser interrupts leaves the cut where it was" {
+  tab = open_workshop()
+  tab.click("Add a cut")
+  board = tab.bounding_box(css(".board"))
+  tab.finger_down(css(".board"), board.width / 2.0, 20.0)
+  tab.finger_move(css(".board"), board.width * 0.7856, 20.0)
+  expect sum(tab) == "80 + 20 = 100 cm"
+  tab.cancel_touch()
+  expect sum(tab) == "50 + 50 = 100 cm"
+}
+
+test "a fresh loaf can be undone" {
+  tab = open_workshop()
+  tab.click("Add a cut")
+  tab.click("Add a cut")
+  tab.click("Fresh loaf")
+  expect sum(tab) == "One whole loaf, 100 cm"
+  tab.click("Undo")
+  expect sum(tab) == "25 + 25 + 50 = 100 cm"
+}

@@ -1,0 +1,23 @@
+// Steps that the page tests share.
+import test_tabs { BrowserTab, css, open_tab }
+
+pub fn open_workshop() -> BrowserTab {
+  tab = open_tab("/")
+  tab.resize(1280, 800)
+  tab
+}
+
+// The drawing is 1,000 units wide, and the loaf runs from 24 to 976.
+pub fn point_at_board(tab: BrowserTab, along: Int, length: Int) {
+  board = tab.bounding_box(css(".board"))
+  x = (24.0 + 952.0 * F64(along) / F64(length)) / 1000.0 * board.width
+  tab.point_at(css(".board"), x, board.height / 2.0)
+}
+
+pub fn cut_on_board(tab: BrowserTab, along: Int, length: Int = 100) {
+  point_at_board(tab, along, length)
+  tab.pointer_down()
+  tab.pointer_up()
+}
+
+pub fn sum(tab: BrowserTab) -> Text { tab.texts(css(".tools .sum")).join("") }

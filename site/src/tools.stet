@@ -1,0 +1,42 @@
+// The row of buttons over the cutting board.
+import icons { Icon }
+import ./workshop
+
+pub view Tools() {
+  <div class="tools">
+    <button class="small" on.click={workshop.cut(workshop.bench.roomiest_place())}>
+      <Icon name={icons.slice}/>
+      "Add a cut"
+    </button>
+    <p class="sum">{sum(workshop.loaf.piece_lengths())}</p>
+    <button
+      class="ghost small icon"
+      aria-label="Undo"
+      disabled={not workshop.can_undo}
+      on.click={workshop.undo_step()}
+    >
+      <Icon name={icons.undo_2}/>
+    </button>
+    <button
+      class="ghost small icon"
+      aria-label="Redo"
+      disabled={not workshop.can_redo}
+      on.click={workshop.redo_step()}
+    >
+      <Icon name={icons.redo_2}/>
+    </button>
+    <button
+      class="ghost small"
+      disabled={workshop.loaf.cuts.is_empty()}
+      on.click={workshop.start_over()}
+    >
+      "Fresh loaf"
+    </button>
+  </div>
+}
+
+pub fn sum(lengths: [Int]) -> Text {
+  if lengths is [whole] { return "One whole loaf, {whole} cm" }
+  terms = lengths.map(length => "{length}").join(" + ")
+  "{terms} = {lengths.sum()} cm"
+}

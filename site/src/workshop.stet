@@ -1,0 +1,76 @@
+// What the player is working on. Every change to the loaf comes through here.
+import extra/undo
+import widgets/toasts
+import ./bench { Bench }
+import ./challenge { Challenge }
+
+pub var bench = Bench(:frame)
+var history = undo.History<Bench>.new()
+
+// The bench as it was when a drag began. A whole drag is one step to undo.
+var before_drag: Bench? = none
+
+pub live challenge = @bench.challenge
+pub live loaf = @bench.loaf
+pub live can_undo = @history.can_undo()
+pub live can_redo = @history.can_redo()
+pub live is_dragging = @before_drag is not none
+
+pub fn change(tool: fn(edit Bench)) {
+  end_drag()
+  before = @bench
+  tool(edit @bench)
+  record(before)
+}
+
+// Selecting a cut isn't a step, and nor is a change that left the loaf as it was.
+fn record(before: Bench) {
+  if before.loaf != @bench.loaf { @history.record(before) }
+}
+
+pub fn select(index: Size?) { change(it => it.select(index)) }
+
+pub fn cut(along: Int) {
+  if @bench.cut_at(along) is none {
+    toasts.show("There's no room for a cut at {along} cm. It's too near an end or another cut.")
+  }
+
+  change(it => it.cut(along))
+}
+
+pub fn start_over() { change(it => it = Bench(it.challenge)) }
+
+pub fn open(chosen: Challenge) {
+  if chosen == @challenge { return }
+  end_drag()
+  @bench = Bench(chosen)
+  @history.clear()
+}
+
+pub fn undo_step() {
+  end_drag()
+  @history.undo(edit @bench)
+}
+
+pub fn redo_step() {
+  end_drag()
+  @history.redo(edit @bench)
+}
+
+pub fn begin_drag(index: Size) {
+  select(index)
+  @before_drag = @bench
+}
+
+// Anything else that changes the bench ends a drag, and the pointer's later moves then do nothing.
+pub fn drag(tool: fn(edit Bench)) {
+  if @is_dragging { tool(edit @bench) }
+}
+
+pub fn end_drag() {
+  if @before_drag.take() is some(before) { record(before) }
+}
+
+pub fn cancel_drag() {
+  if @before_drag.take() is some(before) { @bench = before }
+}
