@@ -91,3 +91,39 @@ h1, h2, h3 { font-family: var(--font-heading) }
 .drawing .knife { stroke: white; stroke-width: 2.5; stroke-dasharray: 4 5 }
 .drawing .dimension { fill: none; stroke: var(--ink); opacity: 0.55 }
 .drawing .length { fill: var(--ink); font-size: 13px; text-anchor: middle }
+
+/* The side panel */
+
+.side { grid-area: side; display: flex; flex-direction: column; gap: 0.75rem; min-height: 0; overflow-y: auto }
+.side > * { flex: none }
+.side .card { padding: 0.75rem 1rem; margin: 0 }
+.side h2 { margin: 0; font-size: 1.2rem }
+.side h3 { margin: 0 0 0.25rem; color: var(--muted-foreground); font: 600 0.75rem var(--font-sans); letter-spacing: 0.06em; text-transform: uppercase }
+
+.inspector { display: grid; grid-template-columns: 1fr 9.75rem; gap: 0.5rem 1rem; min-height: 15.25rem; outline: 0 }
+.inspector header { grid-column: 1 / -1; display: flex; align-items: center; justify-content: space-between; margin: 0 }
+.inspector .prompt { grid-column: 1 / -1; display: grid; place-content: center; justify-items: center; gap: 0.5rem; color: var(--muted-foreground); text-align: center }
+.inspector .prompt svg { width: 2rem; height: 2rem }
+.place { display: flex; align-items: center }
+.place output { min-width: 5.5rem; font-variant-numeric: tabular-nums; text-align: center }
+
+.slants { display: grid; grid-template-columns: repeat(4, 1fr); gap: 3px }
+.slants button { display: grid; justify-items: center; gap: 0; padding: 5px 0 2px; border-radius: 6px; background: var(--muted); font-size: 0.75rem }
+.slants button:disabled { opacity: 0.3 }
+.slants svg { width: 24px; height: 18px }
+.slants rect { fill: #e3a552 }
+.slants line { stroke: currentColor; stroke-width: 2; stroke-linecap: round }
+.corner { margin: 0.5rem 0 0; color: var(--muted-foreground); font-size: 0.8125rem; line-height: 1.3 }
+
+.dial { position: relative; aspect-ratio: 1; border-radius: 50%; background: var(--muted) }
+.dial svg { display: block; width: 100%; height: 100% }
+.dial ellipse { fill: #fff4d6e0; stroke: #c47026; stroke-width: 2.5 }
+.dial ellipse.fixed { fill: #e4c792; stroke: #c4702680 }
+.dial path { stroke: #b4432c; stroke-width: 2.5; stroke-linecap: round }
+.dial button { position: absolute; display: grid; place-items: center; width: 1.75rem; height: 1.75rem; padding: 0; translate: -50% -50%; border-radius: 50%; font-size: 0.8125rem }
+.inspector [aria-pressed="true"], .inspector [aria-pressed="true"]:hover { background: var(--primary); color: var(--primary-foreground); font-weight: 700 }
+
+.cut-list { font-size: 0.8125rem; font-variant-numeric: tabular-nums }
+.cut-list :is(th, td) { height: auto; padding: 0.3rem 0.5rem; white-space: nowrap }
+.cut-list tr:has(.current) { --row-background: light-dark(#ffedb8, #4a3a14) }
+.side .cut-list { flex: 0 1 auto; min-height: 4.5rem }

@@ -2,6 +2,8 @@ import widgets/tabs
 import widgets/toasts
 import ./board { Board }
 import ./challenge { Challenge }
+import ./cut_list { CutList }
+import ./inspector { Inspector }
 import ./portrait { Portrait }
 import ./tools { Tools }
 import ./workshop
@@ -35,6 +37,10 @@ view Page() {
           <Tools/>
           <Board/>
         </section>
+        <div class="side">
+          <Inspector/>
+          <CutList loaf={workshop.loaf} selected={workshop.bench.selected}/>
+        </div>
       </tabs.Panel>
     </main>
     <toasts.ToastList/>

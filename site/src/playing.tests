@@ -21,3 +21,17 @@ pub fn cut_on_board(tab: BrowserTab, along: Int, length: Int = 100) {
 }
 
 pub fn sum(tab: BrowserTab) -> Text { tab.texts(css(".tools .sum")).join("") }
+
+// The list of cuts that's inside `place`, with a comma between cells.
+pub fn listed(tab: BrowserTab, place: Str = ".side") -> List<Text> {
+  tab.texts(css("{place} .cut-list td > span"))
+    .chunks(5)
+    .map(cells => { cells.filter(cell => not cell.is_empty()).join(", ") })
+}
+
+pub fn make_frame(tab: BrowserTab) {
+  for along in [15, 35, 65, 85] {
+    cut_on_board(tab, along)
+    tab.click("6 notches")
+  }
+}

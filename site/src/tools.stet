@@ -1,5 +1,6 @@
 // The row of buttons over the cutting board.
 import icons { Icon }
+import ./words
 import ./workshop
 
 pub view Tools() {
@@ -8,7 +9,7 @@ pub view Tools() {
       <Icon name={icons.slice}/>
       "Add a cut"
     </button>
-    <p class="sum">{sum(workshop.loaf.piece_lengths())}</p>
+    <p class="sum">{words.sum(workshop.loaf.piece_lengths())}</p>
     <button
       class="ghost small icon"
       aria-label="Undo"
@@ -33,10 +34,4 @@ pub view Tools() {
       "Fresh loaf"
     </button>
   </div>
-}
-
-pub fn sum(lengths: [Int]) -> Text {
-  if lengths is [whole] { return "One whole loaf, {whole} cm" }
-  terms = lengths.map(length => "{length}").join(" + ")
-  "{terms} = {lengths.sum()} cm"
 }
