@@ -43,6 +43,10 @@ h1, h2, h3 { font-family: var(--font-heading) }
 }
 
 .stage { grid-area: stage; position: relative; overflow: hidden; border-radius: 14px; background: var(--slate) }
+.stage canvas { position: absolute; inset: 0; width: 100%; height: 100%; cursor: grab; touch-action: none }
+.view-buttons { position: absolute; right: 0.5rem; bottom: 0.5rem; display: flex }
+.stage button.ghost { color: var(--chalk) }
+.stage button.ghost:hover { background: #ffffff1f }
 
 /* The cutting board */
 

@@ -4,7 +4,7 @@ import ./board { Board }
 import ./challenge { Challenge }
 import ./cut_list { CutList }
 import ./inspector { Inspector }
-import ./portrait { Portrait }
+import ./stage { Stage }
 import ./tools { Tools }
 import ./workshop
 
@@ -24,15 +24,7 @@ view Page() {
     </header>
     <main>
       <tabs.Panel id="challenges" class="workshop">
-        <section class="stage">
-          <Portrait
-            key={workshop.loaf}
-            challenge={workshop.challenge}
-            loaf={workshop.loaf}
-            width={800.0}
-            height={440.0}
-          />
-        </section>
+        <Stage/>
         <section class="counter" aria-label="Cutting board">
           <Tools/>
           <Board/>

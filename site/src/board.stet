@@ -44,6 +44,7 @@ pub view Board() {
       </Drawing>
       <div
         class="blade"
+        role="presentation"
         on.pointermove={if not event.touch { @knife = place(event) }}
         on.pointerleave={@knife = none}
         on.click={workshop.cut(place(event))}

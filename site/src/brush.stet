@@ -24,15 +24,31 @@ pub fn Brush.line(self, points: [Point], color: Str, width: F64) {
   @pen.stroke()
 }
 
-// The edge is stroked too, or the background would show between neighboring polygons.
 pub fn Brush.polygon(self, corners: [Point], color: Str) {
   @trace(corners)
-  @pen.close_path()
   @pen.fill_style = color
   @pen.fill()
-  @pen.stroke_style = color
-  @pen.line_width = 0.7
-  @pen.stroke()
+}
+
+// Paints a convex polygon a little too large, or the background would show between it and its
+// neighbors. Stroking its edge would do the same, at three times the cost.
+pub fn Brush.tile(self, corners: [Point], color: Str) {
+  spots = corners.map(corner => @camera.spot(corner))
+  var arriving = direction(spots[spots.size - 1], spots[0])
+  @pen.begin_path()
+  for i, spot in spots {
+    leaving = direction(spot, spots[if i + 1 < spots.size { i + 1 } else { 0 }])
+    @pen.line_to(spot.x + (arriving.x - leaving.x) * 0.6, spot.y + (arriving.y - leaving.y) * 0.6)
+    arriving = leaving
+  }
+
+  @pen.fill_style = color
+  @pen.fill()
+}
+
+fn direction(from: Spot, to: Spot) -> Spot {
+  step = to - from
+  step / (step.length_squared().sqrt() + 1e-9)
 }
 
 pub fn Brush.dot(self, spot: Spot, radius: F64, color: Str) {

@@ -26,7 +26,7 @@ pub fn Framing.toward(self, goal: Framing, share: F64) -> Framing {
 }
 
 pub fn Framing.is_near(self, other: Framing) -> Bool {
-  (@focus - other.focus).length() < 0.02 and @scale.is_near(other.scale, 0.005)
+  (@focus - other.focus).length() < 0.05 and @scale.is_near(other.scale, 0.02)
 }
 
 pub data Camera { right: Point, up: Point, back: Point, framing: Framing, size: Spot }

@@ -9,7 +9,7 @@ import ./geometry { Point, point, x_axis }
 import ./loaf { Centimeters, Cut, Loaf }
 import ./shape
 
-const sides = 32
+const sides = 24
 const patch_length = 2.0
 const score_spacing = 10.0
 
@@ -98,8 +98,8 @@ fn scores(length: F64) -> List<Patch> {
 fn score(along: F64, around: F64, length: F64) -> List<Patch> {
   bands = [(-1.25, -0.8, ear), (-0.8, 0.35, bloom), (0.35, 1.0, pale)]
   var patches = List<Patch>()
-  for step in 0..10 {
-    (from, to) = (F64(step) / 5.0 - 1.0, F64(step + 1) / 5.0 - 1.0)
+  for step in 0..8 {
+    (from, to) = (F64(step) / 4.0 - 1.0, F64(step + 1) / 4.0 - 1.0)
     for (near, far, color) in bands {
       corners = [(from, near), (to, near), (to, far), (from, far)].map(((run, across)) => {
         (along + run * 5.6, around + run * 0.8 + across * 0.4 * (1.0 - run * run))
@@ -115,7 +115,7 @@ fn score(along: F64, around: F64, length: F64) -> List<Patch> {
 // Flour and blisters.
 fn specks(length: F64) -> List<Patch> {
   var luck = random.new(7), patches = List<Patch>()
-  for _ in 0..geometry.whole(length * 5.0) {
+  for _ in 0..geometry.whole(length * 3.0) {
     along = 1.0 + luck.float() * (length - 2.0)
     around = luck.float() * tau
     size = 0.03 + luck.float() * 0.06

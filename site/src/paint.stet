@@ -80,7 +80,7 @@ fn paint_dab(brush: Brush, made: Sculpture, dab: Dab) {
   color = if made.bruised.has(dab.piece) { patch.color.mix(bruise, 0.6) } else { patch.color }
   seen =
     lit(color, patch.normal, brush.camera).mix(gloom, dimming(brush.camera.nearness(patch.anchor)))
-  brush.polygon(patch.corners, seen.css())
+  brush.tile(patch.corners, seen.css())
 }
 
 // Without perspective, it's the dimness of far bread that shows which strand of a knot is behind.

@@ -1,9 +1,12 @@
 // Steps that the page tests share.
-import test_tabs { BrowserTab, css, open_tab }
+import test_tabs { BrowserTab, css, open_blank_tab }
 
+// Twists still swing, but over few frames, which keeps the tests quick.
 pub fn open_workshop() -> BrowserTab {
-  tab = open_tab("/")
+  tab = open_blank_tab()
   tab.resize(1280, 800)
+  tab.set_frame_rate(5)
+  tab.visit("/")
   tab
 }
 

@@ -1,0 +1,110 @@
+// What the stage shows: the workshop's loaf, as it and the camera catch up with each change.
+import browser
+import vectors
+import ./brush { Brush }
+import ./camera { Camera, Framing, Spot, Viewpoint }
+import ./crust
+import ./marks
+import ./paint { Sculpture }
+import ./portrait { best_side }
+import ./shape { Shape }
+import ./swing { Swing }
+import ./workshop
+
+// A swing covers about two thirds of what's left in this many milliseconds.
+const twist_ms = 70.0
+const camera_ms = 150.0
+
+var size = vectors.vec2(800.0, 500.0)
+var viewpoint = best_side(workshop.challenge)
+var swing = Swing.at_rest(workshop.loaf)
+
+// This is none until the first frame of a challenge, which doesn't glide in from the last.
+var framing: Framing? = none
+
+// Counts the changes that call for painting.
+var changes = 0
+
+live baked = crust.bake(workshop.challenge.length)
+live patches = crust.slice(@baked, workshop.loaf)
+
+live best_framing = camera.fit(
+  paint.extent(Shape(workshop.loaf, workshop.challenge.start()), workshop.challenge.prop),
+  @viewpoint,
+  @size,
+)
+
+pub live lens = Camera(@viewpoint, @framing else @best_framing, @size)
+pub live drawn = @swing.shape(workshop.challenge.start())
+
+task begin_challenge {
+  restart on workshop.challenge
+
+  @viewpoint = best_side(workshop.challenge)
+  @swing = Swing.at_rest(workshop.loaf)
+  @framing = none
+}
+
+task notice_changes {
+  restart on workshop.bench, workshop.is_dragging, @viewpoint, @size
+
+  @changes += 1
+}
+
+pub fn orbit(turn: F64, tilt: F64) { @viewpoint = @viewpoint.moved(turn, tilt) }
+pub fn zoom(by: F64) { @viewpoint = @viewpoint.zoomed(by) }
+pub fn reset_view() { @viewpoint = best_side(workshop.challenge) }
+
+// Keeps the canvas painted, and rests while nothing is moving.
+pub fn show_on(canvas: HTMLCanvasElement) {
+  measure(canvas)
+  ResizeObserver(_ => measure(canvas)).observe(canvas)
+  loop {
+    var last_frame = await Window.next_frame()
+    var elapsed_ms = 16.0
+    loop {
+      advance(elapsed_ms)
+      draw(canvas)
+      if is_still() { break }
+      now = await Window.next_frame()
+      elapsed_ms = now - last_frame
+      last_frame = now
+    }
+
+    painted = @changes
+    await until @changes != painted
+  }
+}
+
+fn measure(canvas: HTMLCanvasElement) {
+  @size = vectors.vec2(F64(max(canvas.client_width, 1)), F64(max(canvas.client_height, 1)))
+}
+
+// The camera holds still during a drag, so that the bread stays under the hand.
+fn advance(elapsed_ms: F64) {
+  @swing = @swing.toward(workshop.loaf, share(elapsed_ms, twist_ms))
+  if workshop.is_dragging { return }
+  next = @lens.framing.toward(@best_framing, share(elapsed_ms, camera_ms))
+  @framing = if next.is_near(@best_framing) { @best_framing } else { next }
+}
+
+fn share(elapsed_ms: F64, swing_ms: F64) -> F64 {
+  if Window.matches_media("(prefers-reduced-motion: reduce)") { return 1.0 }
+  1.0 - (-elapsed_ms / swing_ms).exp()
+}
+
+fn is_still() -> Bool {
+  @swing.is_at_rest() and (workshop.is_dragging or @framing == @best_framing)
+}
+
+fn draw(canvas: HTMLCanvasElement) {
+  pen = brush.fresh_pen(canvas, @size) else return
+  painter = Brush { pen, camera: @lens }
+  paint.sculpture(painter, Sculpture {
+    shape: @drawn,
+    patches: @patches,
+    prop: workshop.challenge.prop,
+  })
+
+  marks.badges(painter, @drawn, workshop.bench.selected)
+}

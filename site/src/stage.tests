@@ -1,0 +1,35 @@
+import test_tabs { BrowserTab, css, wait }
+import ./playing { cut_on_board, open_workshop }
+
+with test_tabs
+
+const canvas = ".stage canvas"
+
+// Whether there's crust this far across and down the canvas, as shares of its size.
+fn has_bread(tab: BrowserTab, across: F64, down: F64) -> Bool {
+  box = tab.bounding_box(css(canvas))
+  seen = tab.color_at(css(canvas), box.width * across, box.height * down)
+  seen.a == 255 and seen.r > seen.g > seen.b and seen.r > 100
+}
+
+test "a twist turns the loaf around a corner on the canvas" {
+  tab = open_workshop()
+  tab.click("Closed knot")
+  wait(1s)
+  expect has_bread(tab, 0.2, 0.5) and has_bread(tab, 0.8, 0.5) and not has_bread(tab, 0.5, 0.3)
+  cut_on_board(tab, 90, 180)
+  tab.click("6 notches")
+  wait(2s)
+  expect not has_bread(tab, 0.2, 0.5) and not has_bread(tab, 0.8, 0.5)
+}
+
+test "the view can be turned to look along the loaf, and put back" {
+  tab = open_workshop()
+  tab.click("Closed knot")
+  for _ in 0..3 { tab.click("Look from the left") }
+  wait(2s)
+  expect has_bread(tab, 0.5, 0.3) and not has_bread(tab, 0.2, 0.5)
+  tab.click("Reset the view")
+  wait(2s)
+  expect has_bread(tab, 0.2, 0.5) and not has_bread(tab, 0.5, 0.3)
+}
