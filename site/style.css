@@ -104,6 +104,15 @@ h1, h2, h3 { font-family: var(--font-heading) }
 .side h2 { margin: 0; font-size: 1.2rem }
 .side h3 { margin: 0 0 0.25rem; color: var(--muted-foreground); font: 600 0.75rem var(--font-sans); letter-spacing: 0.06em; text-transform: uppercase }
 
+.order blockquote { margin: 0 0 0.5rem; padding: 0; border: 0; color: inherit; font: italic 1.1rem / 1.3 var(--font-heading) }
+.goals { display: grid; gap: 0.2rem; margin: 0; padding: 0; list-style: none; font-size: 0.875rem }
+.goals li { display: flex; align-items: center; gap: 0.4rem; margin: 0 }
+.goals [role="img"] { display: flex; color: var(--muted-foreground) }
+.goals .goal { flex: none }
+.goals small { margin-left: auto; color: var(--muted-foreground); font-variant-numeric: tabular-nums; line-height: 1.2; text-align: right }
+.goals .met [role="img"] { color: light-dark(#26803a, #6fd083) }
+.goals .clash :is(span, small) { color: light-dark(#c0202c, #ff8a8a) }
+
 .inspector { display: grid; grid-template-columns: 1fr 9.75rem; gap: 0.5rem 1rem; min-height: 15.25rem; outline: 0 }
 .inspector header { grid-column: 1 / -1; display: flex; align-items: center; justify-content: space-between; margin: 0 }
 .inspector .prompt { grid-column: 1 / -1; display: grid; place-content: center; justify-items: center; gap: 0.5rem; color: var(--muted-foreground); text-align: center }

@@ -4,6 +4,7 @@ import ./board { Board }
 import ./challenge { Challenge }
 import ./cut_list { CutList }
 import ./inspector { Inspector }
+import ./order { Order }
 import ./stage { Stage }
 import ./tools { Tools }
 import ./workshop
@@ -30,6 +31,7 @@ view Page() {
           <Board/>
         </section>
         <div class="side">
+          <Order/>
           <Inspector/>
           <CutList loaf={workshop.loaf} selected={workshop.bench.selected}/>
         </div>

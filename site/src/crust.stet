@@ -32,7 +32,7 @@ pub data Patch {
   lift: F64 = 0.0,
 }
 
-fn Patch.new(take corners: List<Point>, normal: Point, color: Color, lift: F64) -> Patch {
+pub fn Patch.new(take corners: List<Point>, normal: Point, color: Color, lift: F64) -> Patch {
   Patch { anchor: middle_of(corners), corners, normal, color, lift }
 }
 

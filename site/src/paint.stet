@@ -3,6 +3,7 @@ import browser
 import ./body
 import ./brush { Brush }
 import ./camera { Camera }
+import ./collisions { Collision }
 import ./color { Color, rgb }
 import ./crust { Patch }
 import ./geometry { Point, point }
@@ -14,8 +15,7 @@ pub data Sculpture {
   shape: Shape,
   patches: [List<Patch>],
   prop: Prop?,
-  // The pieces that are in a collision.
-  bruised: List<Size> = [],
+  collisions: List<Collision> = [],
 }
 
 // The points that a camera has to show, which include the shadow under them.
@@ -77,7 +77,8 @@ const glint = rgb(255.0, 240.0, 205.0)
 
 fn paint_dab(brush: Brush, made: Sculpture, dab: Dab) {
   patch = made.patches[dab.piece][dab.patch]
-  color = if made.bruised.has(dab.piece) { patch.color.mix(bruise, 0.6) } else { patch.color }
+  is_bruised = made.collisions.any(collision => collision.involves(dab.piece))
+  color = if is_bruised { patch.color.mix(bruise, 0.6) } else { patch.color }
   seen =
     lit(color, patch.normal, brush.camera).mix(gloom, dimming(brush.camera.nearness(patch.anchor)))
   brush.tile(patch.corners, seen.css())

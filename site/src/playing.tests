@@ -38,3 +38,6 @@ pub fn make_frame(tab: BrowserTab) {
     tab.click("6 notches")
   }
 }
+
+pub fn goals_met(tab: BrowserTab) -> List<Text> { tab.texts(css(".goals .met .goal")) }
+pub fn readings(tab: BrowserTab) -> List<Text> { tab.texts(css(".goals small:not(:empty)")) }

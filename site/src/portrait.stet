@@ -7,6 +7,7 @@ import ./challenge { Challenge }
 import ./crust
 import ./loaf { Loaf }
 import ./paint { Sculpture }
+import ./ribbon
 import ./shape { Shape }
 
 // The side from which each challenge is first seen.
@@ -25,7 +26,8 @@ pub view Portrait(challenge: Challenge, loaf: Loaf, width: F64, height: F64) {
     shape = Shape(loaf, challenge.start())
     side = best_side(challenge)
     lens = Camera(side, camera.fit(paint.extent(shape, challenge.prop), side, size), size)
-    patches = crust.slice(crust.bake(loaf.length), loaf)
+    sliced = crust.slice(crust.bake(loaf.length), loaf)
+    patches = if shape.ends().are_closed() { ribbon.tied_on(sliced) } else { sliced }
     paint.sculpture(Brush { pen, camera: lens }, Sculpture { shape, patches, prop: challenge.prop })
   }
 

@@ -7,6 +7,7 @@ import ./crust
 import ./marks
 import ./paint { Sculpture }
 import ./portrait { best_side }
+import ./ribbon
 import ./shape { Shape }
 import ./swing { Swing }
 import ./workshop
@@ -26,7 +27,9 @@ var framing: Framing? = none
 var changes = 0
 
 live baked = crust.bake(workshop.challenge.length)
-live patches = crust.slice(@baked, workshop.loaf)
+live sliced = crust.slice(@baked, workshop.loaf)
+live has_ribbon = workshop.report.ends.are_closed() and @swing.is_at_rest()
+live patches = if @has_ribbon { ribbon.tied_on(@sliced) } else { @sliced }
 
 live best_framing = camera.fit(
   paint.extent(Shape(workshop.loaf, workshop.challenge.start()), workshop.challenge.prop),
@@ -104,6 +107,7 @@ fn draw(canvas: HTMLCanvasElement) {
     shape: @drawn,
     patches: @patches,
     prop: workshop.challenge.prop,
+    collisions: workshop.report.collisions,
   })
 
   marks.badges(painter, @drawn, workshop.bench.selected)

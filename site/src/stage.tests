@@ -23,6 +23,29 @@ test "a twist turns the loaf around a corner on the canvas" {
   expect not has_bread(tab, 0.2, 0.5) and not has_bread(tab, 0.8, 0.5)
 }
 
+// Its middle piece runs down through the picture, and the piece before that is clear.
+test "a piece that collides is painted red" {
+  tab = open_workshop()
+  cut_on_board(tab, 10)
+  tab.click("6 notches")
+  wait(2s)
+  box = tab.bounding_box(css(canvas))
+  colors = List.filled_by(
+    30,
+    i => tab.color_at(css(canvas), box.width / 2.0 + F64(i * 3), box.height * 0.6),
+  )
+  expect colors.any(seen => seen.a == 255 and seen.r > 150 and seen.r > 2 * seen.g)
+  tab.click("Cut 1")
+  for _ in 0..5 { tab.click("Move toward the tip") }
+  wait(2s)
+  mended = List.filled_by(
+    30,
+    i => tab.color_at(css(canvas), box.width / 2.0 + F64(i * 3), box.height * 0.6),
+  )
+  expect mended.any(seen => seen.a == 255 and seen.r > 150 and 3 * seen.g > 2 * seen.r)
+  expect not mended.any(seen => seen.a == 255 and seen.r > 150 and seen.r > 2 * seen.g)
+}
+
 test "the view can be turned to look along the loaf, and put back" {
   tab = open_workshop()
   tab.click("Closed knot")

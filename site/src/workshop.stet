@@ -3,6 +3,7 @@ import extra/undo
 import widgets/toasts
 import ./bench { Bench }
 import ./challenge { Challenge }
+import ./report { Report }
 
 pub var bench = Bench(:frame)
 var history = undo.History<Bench>.new()
@@ -12,6 +13,7 @@ var before_drag: Bench? = none
 
 pub live challenge = @bench.challenge
 pub live loaf = @bench.loaf
+pub live report = Report(@challenge, @loaf)
 pub live can_undo = @history.can_undo()
 pub live can_redo = @history.can_redo()
 pub live is_dragging = @before_drag is not none
