@@ -44,6 +44,9 @@ h1, h2, h3 { font-family: var(--font-heading) }
 
 .stage { grid-area: stage; position: relative; overflow: hidden; border-radius: 14px; background: var(--slate) }
 .stage canvas { position: absolute; inset: 0; width: 100%; height: 100%; cursor: grab; touch-action: none }
+.stage canvas.over-bread { cursor: crosshair }
+.stage canvas.over-mark { cursor: pointer }
+.how { position: absolute; inset: auto 7rem 0.75rem 1rem; margin: 0; color: #b5cbc8; font-size: 0.8125rem; line-height: 1.3; pointer-events: none }
 .view-buttons { position: absolute; right: 0.5rem; bottom: 0.5rem; display: flex }
 .stage button.ghost { color: var(--chalk) }
 .stage button.ghost:hover { background: #ffffff1f }

@@ -1,10 +1,10 @@
 // What's drawn over the bread while it's being worked on.
 import browser
+import ./aim
 import ./brush { Brush }
 import ./shape { Shape }
 
-pub const badge_radius = 10.0
-
+const badge_radius = 10.0
 const butter = "#ffd766"
 
 // Numbers the cuts as the cutting board does.
@@ -18,5 +18,20 @@ pub fn badges(brush: Brush, shape: Shape, selected: Size?) {
     brush.dot(spot, badge_radius, if selected == i { butter } else { "rgb(40 22 12 / 0.72)" })
     pen.fill_style = if selected == i { "#3a2213" } else { "#f5e6cb" }
     pen.fill_text("{i + 1}", spot.x, spot.y + 0.5)
+  }
+}
+
+// The twelve ways that the piece after a joint can head.
+pub fn ring(brush: Brush, shape: Shape, joint: Size) {
+  notches = aim.ring(shape, brush.camera, joint)
+  twist = shape.loaf.cuts[joint].twist
+  brush.line(notches + [notches[0]], "rgb(255 215 102 / 0.55)", 1.5)
+  brush.line([shape.joints()[joint], notches[twist]], butter, 2.0)
+  for notch, at in notches {
+    // Nearer notches are larger, which tells the ring's front from its back.
+    nearness = brush.pixels(brush.camera.nearness(at) - brush.camera.nearness(shape.joints()[joint]))
+    radius = if notch == twist { 7.0 } else { 4.0 + nearness / 60.0 }
+    brush.dot(brush.camera.spot(at), radius + 1.5, "rgb(40 22 12 / 0.72)")
+    brush.dot(brush.camera.spot(at), radius, butter)
   }
 }

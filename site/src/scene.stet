@@ -38,7 +38,7 @@ live best_framing = camera.fit(
 )
 
 pub live lens = Camera(@viewpoint, @framing else @best_framing, @size)
-pub live drawn = @swing.shape(workshop.challenge.start())
+live drawn = @swing.shape(workshop.challenge.start())
 
 task begin_challenge {
   restart on workshop.challenge
@@ -110,5 +110,9 @@ fn draw(canvas: HTMLCanvasElement) {
     collisions: workshop.report.collisions,
   })
 
-  marks.badges(painter, @drawn, workshop.bench.selected)
+  selected = workshop.bench.selected
+  if selected is some(joint) { marks.ring(painter, @drawn, joint) }
+
+  // A finished piece is left bare, to be admired.
+  if selected is some(_) or not workshop.report.is_finished() { marks.badges(painter, @drawn, selected) }
 }

@@ -1,32 +1,26 @@
-// The canvas that shows the sculpture, and what a hand can do on it.
+// The canvas that shows the sculpture.
 import browser
 import icons { Icon }
 import extra/gestures
+import ./hand
 import ./scene
 import ./workshop
-
-const degrees_per_pixel = 0.4
-
-var pointers = gestures.Pointers.new()
-
-fn move(event: PointerEvent) {
-  motion = @pointers.move(event) else return
-  scene.orbit(-motion.dx * degrees_per_pixel, motion.dy * degrees_per_pixel)
-  scene.zoom(motion.scale)
-}
 
 pub view Stage() {
   <section class="stage dark">
     <canvas
       role="img"
+      class.over-bread={hand.hovered is :bread(_, _)}
+      class.over-mark={hand.hovered is :joint(_) | :notch(_, _)}
       aria-label="The loaf, in {(workshop.loaf.cuts.size + 1).with_noun("piece", "pieces")}"
       on.mount={await scene.show_on(element)}
-      on.pointerdown={if event.button == 0 { @pointers.press(event) }}
-      on.pointermove={move(event)}
-      on.pointerup={@pointers.lift(event)}
-      on.pointercancel={@pointers.cancel(event)}
+      on.pointerdown={hand.press(event)}
+      on.pointermove={hand.move(event)}
+      on.pointerup={hand.lift(event)}
+      on.pointercancel={hand.cancel(event)}
       on.wheel.prevent={scene.zoom(gestures.wheel(event, always_zooms: true).scale)}
     ></canvas>
+    <p class="how">"Click the bread to cut it. Drag a piece to twist it, or the air to look around."</p>
     <div class="view-buttons">
       <button
         class="ghost small icon"

@@ -1,0 +1,85 @@
+// What a pointer does on the stage. A tap on the bread cuts it, a drag on the bread twists it, and
+// a drag anywhere else turns the view.
+import vectors
+import extra/gestures
+import ./aim { Target }
+import ./camera { Spot }
+import ./scene
+import ./shape { Shape }
+import ./workshop
+
+const degrees_per_pixel = 0.4
+
+// A press could still be a tap until it moves.
+type Grip = pressing(Target) | twisting | looking
+
+var pointers = gestures.Pointers.new()
+var grip = Grip.looking
+
+// What a mouse is over, for its cursor.
+pub var hovered = Target.nothing
+
+live shape = Shape(workshop.loaf, workshop.challenge.start())
+
+fn spot_of(event: PointerEvent) -> Spot { vectors.vec2(event.x, event.y) }
+
+fn target_of(event: PointerEvent) -> Target {
+  aim.target(@shape, scene.lens, workshop.bench.selected, spot_of(event))
+}
+
+pub fn press(event: PointerEvent) {
+  if event.button != 0 { return }
+  @pointers.press(event)
+
+  // A second finger makes it a pinch, and takes back what the first one twisted.
+  if @grip == :twisting { workshop.cancel_drag() }
+  @grip = if @pointers.count() == 1 { :pressing(target_of(event)) } else { :looking }
+}
+
+pub fn move(event: PointerEvent) {
+  if @pointers.count() == 0 { @hovered = target_of(event) }
+  motion = @pointers.move(event) else return
+  if @grip is :pressing(target) { take_hold(target) }
+  if @grip == :twisting {
+    twist_toward(spot_of(event))
+  } else {
+    scene.orbit(-motion.dx * degrees_per_pixel, motion.dy * degrees_per_pixel)
+    scene.zoom(motion.scale)
+  }
+}
+
+fn take_hold(target: Target) {
+  @grip = :looking
+  joint = target.joint_to_twist() else return
+  workshop.begin_drag(joint)
+  @grip = :twisting
+}
+
+fn twist_toward(spot: Spot) {
+  joint = workshop.bench.selected else return
+  twist = aim.notch_toward(@shape, scene.lens, joint, spot)
+  workshop.drag(it => it.set_twist(twist))
+}
+
+pub fn lift(event: PointerEvent) {
+  was_tap = @pointers.lift(event)
+  match replace(edit @grip, :looking) {
+    :pressing(target) if was_tap => tap(target)
+    :twisting => workshop.end_drag()
+    else => {}
+  }
+}
+
+fn tap(target: Target) {
+  match target {
+    :notch(_, twist) => workshop.change(it => it.set_twist(twist))
+    :joint(joint) => workshop.select(joint)
+    :bread(_, along) => workshop.cut(along)
+    :nothing => workshop.select(none)
+  }
+}
+
+pub fn cancel(event: PointerEvent) {
+  @pointers.cancel(event)
+  if replace(edit @grip, :looking) == :twisting { workshop.cancel_drag() }
+}

@@ -1,0 +1,80 @@
+import test_tabs { BrowserTab, css, wait }
+import ./playing { listed, open_workshop, sum }
+
+with test_tabs
+
+const canvas = ".stage canvas"
+
+// The knot's straight loaf lies across the middle of the canvas, with 8 cm to spare at each end.
+fn x_of(tab: BrowserTab, along: F64) -> F64 {
+  tab.bounding_box(css(canvas)).width * (along + 8.0) / 196.0
+}
+
+fn middle(tab: BrowserTab) -> F64 { tab.bounding_box(css(canvas)).height / 2.0 }
+
+fn click_at(tab: BrowserTab, x: F64, y: F64) {
+  tab.point_at(css(canvas), x, y)
+  tab.pointer_down()
+  tab.pointer_up()
+}
+
+fn cut_at_60() -> BrowserTab {
+  tab = open_workshop()
+  tab.click("Closed knot")
+  wait(1s)
+  click_at(tab, x_of(tab, 60.0), middle(tab))
+  tab
+}
+
+// Half a turn at a cut that leans right sends the loaf down the canvas.
+fn pull_down(tab: BrowserTab) {
+  tab.point_at(css(canvas), x_of(tab, 120.0), middle(tab))
+  tab.pointer_down()
+  tab.point_at(css(canvas), x_of(tab, 100.0), middle(tab) + 100.0)
+  tab.point_at(css(canvas), x_of(tab, 60.0), middle(tab) + 70.0)
+}
+
+const untwisted = "1, 60 cm, 60 cm, 45° right, 0 notches"
+
+test "a tap on the bread cuts it there, and a tap on the air puts the cut down" {
+  tab = cut_at_60()
+  expect sum(tab) == "60 + 120 = 180 cm" and tab.is_visible("at 60 cm")
+  click_at(tab, 30.0, 30.0)
+  expect not tab.is_visible("at 60 cm")
+  click_at(tab, x_of(tab, 60.0), middle(tab))
+  expect sum(tab) == "60 + 120 = 180 cm" and tab.is_visible("at 60 cm")
+}
+
+test "dragging a piece twists the joint before it, as one step to undo" {
+  tab = cut_at_60()
+  pull_down(tab)
+  tab.pointer_up()
+  expect listed(tab) == ["1, 60 cm, 60 cm, 45° right, 6 notches", "2, 120 cm, the tip"]
+  tab.click("Undo")
+  expect listed(tab)[0] == untwisted
+}
+
+test "dragging the heel or the air twists nothing" {
+  tab = cut_at_60()
+  for y in [middle(tab), 40.0] {
+    tab.point_at(css(canvas), x_of(tab, 20.0), y)
+    tab.pointer_down()
+    tab.point_at(css(canvas), x_of(tab, 40.0), y + 80.0)
+    tab.pointer_up()
+    expect listed(tab) == [untwisted, "2, 120 cm, the tip"]
+  }
+}
+
+test "a second finger, or an interruption, takes back a twist" {
+  tab = cut_at_60()
+  tab.finger_down(css(canvas), x_of(tab, 120.0), middle(tab))
+  tab.finger_move(css(canvas), x_of(tab, 60.0), middle(tab) + 70.0)
+  expect listed(tab)[0] != untwisted
+  if each(true, false) {
+    tab.finger_down(css(canvas), 50.0, 50.0, finger: 2)
+  } else {
+    tab.cancel_touch()
+  }
+
+  expect listed(tab)[0] == untwisted
+}
