@@ -47,6 +47,12 @@ h1, h2, h3 { font-family: var(--font-heading) }
 .stage canvas.over-bread { cursor: crosshair }
 .stage canvas.over-mark { cursor: pointer }
 .how { position: absolute; inset: auto 7rem 0.75rem 1rem; margin: 0; color: #b5cbc8; font-size: 0.8125rem; line-height: 1.3; pointer-events: none }
+.hints { position: absolute; top: 0.5rem; right: 0.5rem; display: grid; justify-items: end; gap: 0.25rem; color: var(--chalk); font-size: 0.875rem; pointer-events: none }
+.hints > * { pointer-events: auto }
+.hints label { color: inherit; font-weight: inherit }
+.hint { display: grid; justify-items: start; gap: 0.4rem; max-width: 15rem; padding: 0.6rem 0.75rem; border-radius: 10px; background: #0b1e22e0 }
+.hint p { margin: 0 }
+.hint button { background: var(--butter); color: #3a2213 }
 .view-buttons { position: absolute; right: 0.5rem; bottom: 0.5rem; display: flex }
 .stage button.ghost { color: var(--chalk) }
 .stage button.ghost:hover { background: #ffffff1f }
@@ -70,9 +76,9 @@ h1, h2, h3 { font-family: var(--font-heading) }
 .board { position: relative; min-width: 46rem; user-select: none }
 .blade { position: absolute; inset: 0; cursor: crosshair }
 
-.handle { position: absolute; top: 0; width: 1.75rem; height: 78%; padding: 0; translate: -50%; cursor: ew-resize; touch-action: none }
-.handle, .handle:hover { background: none }
-.handle span, .knife-label {
+.handle, .chalk-mark { position: absolute; top: 0; width: 1.75rem; height: 78%; padding: 0; translate: -50%; cursor: ew-resize; touch-action: none }
+.handle, .handle:hover, .chalk-mark, .chalk-mark:hover { background: none }
+.handle span, .chalk-mark span, .knife-label {
   position: absolute;
   top: 0;
   left: 50%;
@@ -87,6 +93,9 @@ h1, h2, h3 { font-family: var(--font-heading) }
   text-align: center;
 }
 .handle[aria-pressed="true"] span { background: var(--butter); box-shadow: 0 0 0 3px #ffd76655 }
+.chalk-mark { height: 1.5rem; cursor: pointer }
+.chalk-mark span { outline: 1.5px dashed #ffffffb0; outline-offset: -1.5px; background: none; color: white }
+.chalk-mark:hover span { background: #ffffff30 }
 .knife-label { padding: 0 0.5rem; background: white; white-space: nowrap; pointer-events: none }
 
 .drawing { display: block; width: 100% }

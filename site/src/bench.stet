@@ -90,3 +90,37 @@ pub fn Bench.remove_cut(edit self) {
   @loaf.remove(index)
   @selected = none
 }
+
+// How many cuts, from the heel on, are just as the baker would make them.
+pub fn Bench.cuts_as_bakers(self) -> Size {
+  recipe = @challenge.recipe()
+  var count = 0
+  while count < recipe.size and @loaf.cuts.get(count) == recipe[count] { count += 1 }
+
+  count
+}
+
+// The first of the baker's cuts that this loaf lacks.
+pub fn Bench.hint(self) -> Cut? { @challenge.recipe().get(@cuts_as_bakers()) }
+
+// The cuts that are in places where the baker makes none.
+pub fn Bench.stray_cuts(self) -> List<Cut> {
+  recipe = @challenge.recipe()
+  @loaf.cuts.filter(cut => not recipe.any(bakers => bakers.at == cut.at))
+}
+
+// Makes the hinted cut and mends the stray ones. Later cuts that are in the baker's places stay.
+pub fn Bench.follow_hint(edit self) {
+  strays = @stray_cuts()
+  var next = Loaf(@challenge.length)
+  for cut in @challenge.recipe()[..@cuts_as_bakers()] { _ = next.add(cut) }
+
+  hinted = if @hint() is some(cut) { next.add(cut) } else { none }
+  for cut in @loaf.cuts {
+    if not strays.has(cut) { _ = next.add(cut) }
+  }
+
+  @selected = none
+  @loaf = next
+  @select(hinted)
+}

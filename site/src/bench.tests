@@ -1,3 +1,5 @@
+import ./helpers { Step, loaf_from }
+
 fn cut_at(places: [Int]) -> Bench {
   var bench = Bench(:frame)
   for at in places { bench.cut(at) }
@@ -31,3 +33,23 @@ test "the tools do nothing when no cut is selected" {
 }
 
 expect cut_at([20, 80]).roomiest_place() == 50 and cut_at([20]).roomiest_place() == 60
+
+test "following the hints finishes a challenge, from any loaf" (steps: List<Step>) {
+  var bench = Bench(each(:frame, :spiral, :knot))
+  for cut in loaf_from(steps).cuts {
+    bench.cut(cut.at)
+    bench.set_slant(cut.slant)
+    bench.set_twist(cut.twist)
+  }
+
+  for _ in bench.challenge.recipe() { bench.follow_hint() }
+  expect bench.loaf.cuts == bench.challenge.recipe() and bench.hint() is none
+}
+
+test "a hint keeps the later cuts that are in the baker's places" {
+  var bench = cut_at([15, 25, 65])
+  bench.follow_hint()
+  expect bench.selected == 0
+  expect bench.loaf.cuts
+    == [Cut { at: 15, slant: :right45, twist: 6 }, Cut { at: 65, slant: :right45 }]
+}

@@ -49,6 +49,7 @@ pub view Board() {
         on.pointerleave={@knife = none}
         on.click={workshop.cut(place(event))}
       ></div>
+      if workshop.shows_chalk { <ChalkMarks/> }
       <Handles/>
       if @knife is some(along) and workshop.bench.cut_at(along) is not none {
         <span class="knife-label" style.left="{drawing.percent_across(workshop.loaf, along)}%">
@@ -71,6 +72,21 @@ view Handles() {
       on.pointermove={}
     >
       <span>"{i + 1}"</span>
+    </button>
+  }
+}
+
+// The places where the baker would cut, and the player hasn't.
+view ChalkMarks() {
+  for bakers in workshop.challenge.recipe() key bakers.at {
+    if workshop.loaf.cuts.any(cut => cut.at == bakers.at) { continue }
+    <button
+      class="plain chalk-mark"
+      aria-label="Cut at {bakers.at} cm"
+      style.left="{drawing.percent_across(workshop.loaf, bakers.at)}%"
+      on.click={workshop.cut(bakers.at)}
+    >
+      <span>"+"</span>
     </button>
   }
 }

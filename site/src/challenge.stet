@@ -1,6 +1,6 @@
 // What the baker asks for, and one way to make each thing.
 import ./geometry { Pose, point, rotation, x_axis, z_axis }
-import ./loaf { Centimeters, Cut }
+import ./loaf { Centimeters, Cut, Loaf }
 import ./props { Prop }
 
 pub table Challenge | title: Str      | length: Centimeters | prop: Prop? {
@@ -22,6 +22,7 @@ pub type Goal =
   | around_picture
   | two_turns
   | climbs
+  | hugs_bottle
   | ends_touch
   | ends_line_up
   | knotted
@@ -31,7 +32,7 @@ pub type Goal =
 pub fn Challenge.goals(self) -> List<Goal> {
   match self {
     :frame => [:four_corners, :around_picture, :ends_touch, :ends_line_up, :no_collisions]
-    :spiral => [:two_turns, :climbs, :no_collisions]
+    :spiral => [:two_turns, :climbs, :hugs_bottle, :no_collisions]
     :knot => [:ends_touch, :ends_line_up, :knotted, :no_collisions]
     :free => [:has_corner, :no_collisions]
   }
@@ -79,6 +80,10 @@ pub fn Challenge.recipe(self) -> List<Cut> {
     ])
     :free => []
   }
+}
+
+pub fn Challenge.bakers_loaf(self) -> Loaf {
+  Loaf.with_cuts(@length, @recipe()) else panic("the baker's cuts fit")
 }
 
 fn repeated(times: Size, spacing: Centimeters, cuts: [Cut]) -> List<Cut> {

@@ -5,7 +5,6 @@ import extra/gestures
 import ./aim { Target }
 import ./camera { Spot }
 import ./scene
-import ./shape { Shape }
 import ./workshop
 
 const degrees_per_pixel = 0.4
@@ -19,12 +18,10 @@ var grip = Grip.looking
 // What a mouse is over, for its cursor.
 pub var hovered = Target.nothing
 
-live shape = Shape(workshop.loaf, workshop.challenge.start())
-
 fn spot_of(event: PointerEvent) -> Spot { vectors.vec2(event.x, event.y) }
 
 fn target_of(event: PointerEvent) -> Target {
-  aim.target(@shape, scene.lens, workshop.bench.selected, spot_of(event))
+  aim.target(workshop.shape, scene.lens, workshop.bench.selected, spot_of(event))
 }
 
 pub fn press(event: PointerEvent) {
@@ -57,7 +54,7 @@ fn take_hold(target: Target) {
 
 fn twist_toward(spot: Spot) {
   joint = workshop.bench.selected else return
-  twist = aim.notch_toward(@shape, scene.lens, joint, spot)
+  twist = aim.notch_toward(workshop.shape, scene.lens, joint, spot)
   workshop.drag(it => it.set_twist(twist))
 }
 

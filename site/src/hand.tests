@@ -1,5 +1,5 @@
 import test_tabs { BrowserTab, css, wait }
-import ./playing { listed, open_workshop, sum }
+import ./playing { listed, open_without_chalk, sum }
 
 with test_tabs
 
@@ -19,7 +19,7 @@ fn click_at(tab: BrowserTab, x: F64, y: F64) {
 }
 
 fn cut_at_60() -> BrowserTab {
-  tab = open_workshop()
+  tab = open_without_chalk()
   tab.click("Closed knot")
   wait(1s)
   click_at(tab, x_of(tab, 60.0), middle(tab))

@@ -29,9 +29,25 @@ pub fn ring(brush: Brush, shape: Shape, joint: Size) {
   brush.line([shape.joints()[joint], notches[twist]], butter, 2.0)
   for notch, at in notches {
     // Nearer notches are larger, which tells the ring's front from its back.
-    nearness = brush.pixels(brush.camera.nearness(at) - brush.camera.nearness(shape.joints()[joint]))
+    nearness =
+      brush.pixels(brush.camera.nearness(at) - brush.camera.nearness(shape.joints()[joint]))
     radius = if notch == twist { 7.0 } else { 4.0 + nearness / 60.0 }
     brush.dot(brush.camera.spot(at), radius + 1.5, "rgb(40 22 12 / 0.72)")
     brush.dot(brush.camera.spot(at), radius, butter)
+  }
+}
+
+// The part of the baker's shape that's still to be made, after the first `done` cuts. The side that
+// the next cut should send the loaf along is drawn boldest.
+pub fn chalk(brush: Brush, bakers: Shape, done: Size) {
+  line = bakers.center_line()
+  if done + 2 >= line.size { return }
+  brush.pen.set_line_dash([1.0, 7.0])
+  brush.line(line[done + 2..], "rgb(233 241 236 / 0.6)", 2.5)
+  brush.pen.set_line_dash([9.0, 8.0])
+  brush.line(line[done + 1..done + 3], "white", 3.5)
+  brush.pen.set_line_dash(List<F64>())
+  for corner in line[done + 1..line.size - 1] {
+    brush.dot(brush.camera.spot(corner), 3.5, "rgb(233 241 236 / 0.8)")
   }
 }

@@ -10,6 +10,18 @@ pub fn open_workshop() -> BrowserTab {
   tab
 }
 
+// Without the chalk line, the stage shows nothing but the loaf and its prop.
+pub fn open_without_chalk() -> BrowserTab {
+  tab = open_workshop()
+  tab.click("Chalk guide")
+  tab
+}
+
+pub fn finish_by_hints(tab: BrowserTab, cuts: Int) {
+  if not tab.is_visible("Do it for me") { tab.click("Hint") }
+  for _ in 0..cuts { tab.click("Do it for me") }
+}
+
 // The drawing is 1,000 units wide, and the loaf runs from 24 to 976.
 pub fn point_at_board(tab: BrowserTab, along: Int, length: Int) {
   board = tab.bounding_box(css(".board"))

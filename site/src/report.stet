@@ -17,6 +17,7 @@ pub type Report {
   pub readonly corners: List<Int>,
   pub readonly is_around_picture: Bool,
   pub readonly coil: Coil,
+  pub readonly loose_cm: Size,
   pub readonly is_knotted: Bool,
 }
   // Only a closed loop that doesn't pass through itself is ever called a knot.
@@ -37,6 +38,7 @@ pub fn Report.new(challenge: Challenge, loaf: Loaf) -> Report {
     corners: loaf.cuts.map(shape.corner_degrees).filter(degrees => degrees > 0),
     is_around_picture: challenge == :frame and winding.is_around_picture(made),
     coil: if challenge == :spiral { winding.coil(made) } else { Coil {} },
+    loose_cm: if challenge == :spiral { winding.loose_cm(made) } else { 0 },
   }
 }
 
@@ -46,6 +48,7 @@ pub fn Report.meets(self, goal: Goal) -> Bool {
     :around_picture => @is_around_picture
     :two_turns => @coil.tenths_of_a_turn >= spiral_turns * 10
     :climbs => @coil.climb_cm >= spiral_climb_cm
+    :hugs_bottle => @loose_cm == 0
     :ends_touch => @ends.touch()
     :ends_line_up => @ends.line_up()
     :knotted => @is_knotted

@@ -5,9 +5,7 @@ fn unmet(challenge: Challenge, cuts: [(Int, Int, Int)]) -> List<Goal> {
   challenge.goals().filter(goal => not report.meets(goal))
 }
 
-fn by_the_baker(challenge: Challenge) -> Report {
-  Report(challenge, Loaf.with_cuts(challenge.length, challenge.recipe()) else panic("it fits"))
-}
+fn by_the_baker(challenge: Challenge) -> Report { Report(challenge, challenge.bakers_loaf()) }
 
 test "the baker's recipes finish their challenges" {
   expect by_the_baker(each(:frame, :spiral, :knot)).is_finished()
@@ -40,7 +38,15 @@ test "the baker's spiral makes two and a quarter turns" {
 }
 
 test "one turn around the bottle isn't a spiral" {
-  expect unmet(:spiral, [(14, -45, 7), (28, 45, 6), (42, -45, 7)]) == [:two_turns, :climbs]
+  expect unmet(:spiral, [(14, -45, 7), (28, 45, 6), (42, -45, 7)])
+    == [:two_turns, :climbs, :hugs_bottle]
+}
+
+// The last side passes 7 cm from the axis, so it's within 14 cm for the first 19 of its 32 cm.
+test "two turns with a tail sticking out aren't finished" {
+  report =
+    Report(:spiral, Loaf.with_cuts(130, Challenge.spiral.recipe()[..7]) else panic("it fits"))
+  expect report.meets(:two_turns) and report.loose_cm == 13 and not report.is_finished()
 }
 
 test "a coil beside the bottle isn't around it" {

@@ -31,11 +31,13 @@ live sliced = crust.slice(@baked, workshop.loaf)
 live has_ribbon = workshop.report.ends.are_closed() and @swing.is_at_rest()
 live patches = if @has_ribbon { ribbon.tied_on(@sliced) } else { @sliced }
 
-live best_framing = camera.fit(
-  paint.extent(Shape(workshop.loaf, workshop.challenge.start()), workshop.challenge.prop),
-  @viewpoint,
-  @size,
-)
+live bakers = Shape(workshop.challenge.bakers_loaf(), workshop.challenge.start())
+live has_chalk = workshop.shows_chalk and not @bakers.loaf.cuts.is_empty()
+
+live in_view = paint.extent(workshop.shape, workshop.challenge.prop)
+  + if @has_chalk { @bakers.joints() } else { [] }
+
+live best_framing = camera.fit(@in_view, @viewpoint, @size)
 
 pub live lens = Camera(@viewpoint, @framing else @best_framing, @size)
 live drawn = @swing.shape(workshop.challenge.start())
@@ -49,7 +51,7 @@ task begin_challenge {
 }
 
 task notice_changes {
-  restart on workshop.bench, workshop.is_dragging, @viewpoint, @size
+  restart on workshop.bench, workshop.is_dragging, @has_chalk, @viewpoint, @size
 
   @changes += 1
 }
@@ -110,9 +112,15 @@ fn draw(canvas: HTMLCanvasElement) {
     collisions: workshop.report.collisions,
   })
 
+  if @has_chalk {
+    marks.chalk(painter, @bakers, workshop.bench.cuts_as_bakers())
+  }
+
   selected = workshop.bench.selected
   if selected is some(joint) { marks.ring(painter, @drawn, joint) }
 
   // A finished piece is left bare, to be admired.
-  if selected is some(_) or not workshop.report.is_finished() { marks.badges(painter, @drawn, selected) }
+  if selected is not none or not workshop.report.is_finished() {
+    marks.badges(painter, @drawn, selected)
+  }
 }

@@ -3,6 +3,7 @@ import browser
 import icons { Icon }
 import extra/gestures
 import ./hand
+import ./hints { Hints }
 import ./scene
 import ./workshop
 
@@ -20,7 +21,10 @@ pub view Stage() {
       on.pointercancel={hand.cancel(event)}
       on.wheel.prevent={scene.zoom(gestures.wheel(event, always_zooms: true).scale)}
     ></canvas>
-    <p class="how">"Click the bread to cut it. Drag a piece to twist it, or the air to look around."</p>
+    if workshop.challenge != :free { <Hints/> }
+    <p class="how">
+      "Click the bread to cut it. Drag a piece to twist it, or the air to look around."
+    </p>
     <div class="view-buttons">
       <button
         class="ghost small icon"

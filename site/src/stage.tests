@@ -1,5 +1,5 @@
 import test_tabs { BrowserTab, css, wait }
-import ./playing { cut_on_board, open_workshop }
+import ./playing { cut_on_board, open_without_chalk }
 
 with test_tabs
 
@@ -13,7 +13,7 @@ fn has_bread(tab: BrowserTab, across: F64, down: F64) -> Bool {
 }
 
 test "a twist turns the loaf around a corner on the canvas" {
-  tab = open_workshop()
+  tab = open_without_chalk()
   tab.click("Closed knot")
   wait(1s)
   expect has_bread(tab, 0.2, 0.5) and has_bread(tab, 0.8, 0.5) and not has_bread(tab, 0.5, 0.3)
@@ -25,7 +25,7 @@ test "a twist turns the loaf around a corner on the canvas" {
 
 // Its middle piece runs down through the picture, and the piece before that is clear.
 test "a piece that collides is painted red" {
-  tab = open_workshop()
+  tab = open_without_chalk()
   cut_on_board(tab, 10)
   tab.click("6 notches")
   wait(2s)
@@ -47,7 +47,7 @@ test "a piece that collides is painted red" {
 }
 
 test "the view can be turned to look along the loaf, and put back" {
-  tab = open_workshop()
+  tab = open_without_chalk()
   tab.click("Closed knot")
   for _ in 0..3 { tab.click("Look from the left") }
   wait(2s)

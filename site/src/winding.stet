@@ -28,6 +28,13 @@ pub fn coil(shape: Shape) -> Coil {
   coils.max_by(coil => coil.tenths_of_a_turn) else Coil {}
 }
 
+// How many centimeters of the loaf are away from the bottle.
+pub fn loose_cm(shape: Shape) -> Size { every_centimeter(shape).count(at => not is_by_bottle(at)) }
+
+fn is_by_bottle(at: Point) -> Bool {
+  0.0 <= at.y <= props.bottle_height and at.xz().length() <= bottle_reach
+}
+
 fn every_centimeter(shape: Shape) -> List<Point> {
   var points: List<Point> = [shape.heel()]
   for piece in 0..shape.poses.size {
@@ -42,7 +49,7 @@ fn every_centimeter(shape: Shape) -> List<Point> {
 fn stretches_by_bottle(points: [Point]) -> List<List<Point>> {
   var stretches = List<List<Point>>(), stretch = List<Point>()
   for at in points {
-    if 0.0 <= at.y <= props.bottle_height and at.xz().length() <= bottle_reach {
+    if is_by_bottle(at) {
       stretch.push(at)
     } else if not stretch.is_empty() {
       stretches.push(replace(edit stretch, []))

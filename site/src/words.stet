@@ -20,8 +20,9 @@ pub fn goal(of: Goal) -> Text {
   match of {
     :four_corners => "Four square corners"
     :around_picture => "Goes around the picture"
-    :two_turns => "{report.spiral_turns} turns close to the bottle"
+    :two_turns => "{report.spiral_turns} turns around the bottle"
     :climbs => "Climbs {report.spiral_climb_cm} cm on the way"
+    :hugs_bottle => "Stays close to it"
     :ends_touch => "The ends meet"
     :ends_line_up => "The ends point the same way"
     :knotted => "Tied in a knot"
@@ -37,6 +38,7 @@ pub fn reading(of: Goal, found: Report) -> Text {
     :around_picture => ""
     :two_turns => "{tenths(found.coil.tenths_of_a_turn)} turns"
     :climbs => "{found.coil.climb_cm} cm"
+    :hugs_bottle => "{found.loose_cm} cm sticks out"
     :ends_touch => "{tenths(found.ends.gap_mm)} cm apart"
     :ends_line_up => "{found.ends.kink_degrees}° off"
     :knotted => knot(found)

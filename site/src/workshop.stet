@@ -4,6 +4,7 @@ import widgets/toasts
 import ./bench { Bench }
 import ./challenge { Challenge }
 import ./report { Report }
+import ./shape { Shape }
 
 pub var bench = Bench(:frame)
 var history = undo.History<Bench>.new()
@@ -11,12 +12,18 @@ var history = undo.History<Bench>.new()
 // The bench as it was when a drag began. A whole drag is one step to undo.
 var before_drag: Bench? = none
 
+pub var wants_chalk = true
+
 pub live challenge = @bench.challenge
 pub live loaf = @bench.loaf
+pub live shape = Shape(@loaf, @challenge.start())
 pub live report = Report(@challenge, @loaf)
 pub live can_undo = @history.can_undo()
 pub live can_redo = @history.can_redo()
 pub live is_dragging = @before_drag is not none
+pub live shows_chalk = @wants_chalk and not @report.is_finished()
+
+pub fn set_chalk(is_wanted: Bool) { @wants_chalk = is_wanted }
 
 pub fn change(tool: fn(edit Bench)) {
   end_drag()
