@@ -16,6 +16,11 @@ pub fn Bench.new(challenge: Challenge) -> Bench {
   Bench { challenge, loaf: Loaf(challenge.length), selected: none }
 }
 
+// Returns none if any of the cuts doesn't fit.
+pub fn Bench.with_cuts(challenge: Challenge, cuts: [Cut]) -> Bench? {
+  Bench { challenge, loaf: try Loaf.with_cuts(challenge.length, cuts), selected: none }
+}
+
 pub fn Bench.selected_cut(self) -> Cut? { @loaf.cuts[try @selected] }
 
 pub fn Bench.select(edit self, index: Size?) {

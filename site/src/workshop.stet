@@ -1,18 +1,25 @@
 // What the player is working on. Every change to the loaf comes through here.
+import json { Json }
+import storage
 import extra/undo
 import widgets/toasts
 import ./bench { Bench }
 import ./challenge { Challenge }
+import ./code
 import ./report { Report }
 import ./shape { Shape }
 
-pub var bench = Bench(:frame)
+// Each challenge's loaf, as its code. The one that was worked on last comes first.
+data Drafts is Json { codes: List<Text> = [] }
+
+live drafts = storage.slot("drafts", Drafts {}, on.outside_change: take_other_tabs_work())
+live chalk_setting = storage.slot("chalk", true)
+
+pub var bench = saved_benches().first() else Bench(:frame)
 var history = undo.History<Bench>.new()
 
 // The bench as it was when a drag began. A whole drag is one step to undo.
 var before_drag: Bench? = none
-
-pub var wants_chalk = true
 
 pub live challenge = @bench.challenge
 pub live loaf = @bench.loaf
@@ -21,9 +28,10 @@ pub live report = Report(@challenge, @loaf)
 pub live can_undo = @history.can_undo()
 pub live can_redo = @history.can_redo()
 pub live is_dragging = @before_drag is not none
+pub live wants_chalk = @chalk_setting.value
 pub live shows_chalk = @wants_chalk and not @report.is_finished()
 
-pub fn set_chalk(is_wanted: Bool) { @wants_chalk = is_wanted }
+pub fn set_chalk(is_wanted: Bool) { @chalk_setting.set(is_wanted) }
 
 pub fn change(tool: fn(edit Bench)) {
   end_drag()
@@ -34,7 +42,29 @@ pub fn change(tool: fn(edit Bench)) {
 
 // Selecting a cut isn't a step, and nor is a change that left the loaf as it was.
 fn record(before: Bench) {
-  if before.loaf != @bench.loaf { @history.record(before) }
+  if before.loaf == @bench.loaf { return }
+  @history.record(before)
+  save()
+}
+
+fn save() {
+  (name, draft) = (@challenge.name, code.write(@challenge, @loaf))
+  @drafts.change(it => it.codes = [draft] + it.codes.filter(other => not other.starts_with(name)))
+}
+
+fn saved_benches() -> List<Bench> { @drafts.value.codes.filter_map(draft => code.read(draft)) }
+
+fn saved_bench(wanted: Challenge) -> Bench {
+  saved_benches().first_where(saved => saved.challenge == wanted) else Bench(wanted)
+}
+
+// The history goes too, or Undo would erase what the other tab did.
+fn take_other_tabs_work() {
+  saved = saved_bench(@challenge)
+  if saved.loaf == (@before_drag else @bench).loaf { return }
+  @before_drag = none
+  @bench = saved
+  @history.clear()
 }
 
 pub fn select(index: Size?) { change(it => it.select(index)) }
@@ -52,18 +82,18 @@ pub fn start_over() { change(it => it = Bench(it.challenge)) }
 pub fn open(chosen: Challenge) {
   if chosen == @challenge { return }
   end_drag()
-  @bench = Bench(chosen)
+  @bench = saved_bench(chosen)
   @history.clear()
 }
 
 pub fn undo_step() {
   end_drag()
-  @history.undo(edit @bench)
+  if @history.undo(edit @bench) { save() }
 }
 
 pub fn redo_step() {
   end_drag()
-  @history.redo(edit @bench)
+  if @history.redo(edit @bench) { save() }
 }
 
 pub fn begin_drag(index: Size) {
