@@ -152,3 +152,35 @@ h1, h2, h3 { font-family: var(--font-heading) }
 .cut-list :is(th, td) { height: auto; padding: 0.3rem 0.5rem; white-space: nowrap }
 .cut-list tr:has(.current) { --row-background: light-dark(#ffedb8, #4a3a14) }
 .side .cut-list { flex: 0 1 auto; min-height: 4.5rem }
+
+/* Finished pieces */
+
+.done { display: inline-flex; color: light-dark(#26803a, #6fd083) }
+.window-button { margin-left: auto }
+
+.applause { position: absolute; top: 0.75rem; left: 1rem; display: grid; justify-items: start; gap: 0.4rem }
+.applause > * { animation: pop 0.4s 0.25s backwards }
+.applause strong { color: var(--butter); font: italic 700 2rem / 1.1 var(--font-heading); text-shadow: 0 1px 6px #10292d }
+.applause button { background: var(--butter); color: #3a2213; font-weight: 600 }
+@keyframes pop { from { opacity: 0; translate: 0 0.5rem } }
+
+dialog { background: var(--paper) }
+dialog > header { display: flex; align-items: start; justify-content: space-between }
+dialog h2 { margin: 0; font-size: 1.6rem }
+.portrait { display: block; width: 100%; border-radius: 12px; background: var(--slate); print-color-adjust: exact }
+
+dialog:is(.display, .recipe) { width: min(56rem, 100vw - 1.5rem); max-width: none }
+.exhibits { display: grid; grid-template-columns: repeat(auto-fill, minmax(14rem, 1fr)); gap: 1rem; padding: 0; list-style: none; outline: 0 }
+.exhibits li { position: relative; margin: 0 }
+.exhibits .plain { display: grid; gap: 0; width: 100%; padding: 0; text-align: left }
+.exhibits strong { margin-top: 0.4rem }
+.exhibits small { color: var(--muted-foreground) }
+.exhibits .icon { position: absolute; right: 0; bottom: 0.25rem }
+
+.recipe > * + * { margin-top: 0.6rem }
+.recipe-body { display: grid; grid-template-columns: repeat(auto-fit, minmax(min(20rem, 100%), 1fr)); align-items: start; gap: 1rem }
+.recipe .drawing { --ink: var(--foreground) }
+.recipe .sum { margin: 0; color: inherit; font-weight: 600; text-align: center }
+.method { color: var(--muted-foreground); font-size: 0.8125rem }
+
+@media print { .recipe :is(footer, header button) { display: none } }

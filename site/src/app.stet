@@ -1,3 +1,4 @@
+import icons { Icon }
 import widgets/tabs
 import widgets/toasts
 import ./board { Board }
@@ -5,6 +6,8 @@ import ./challenge { Challenge }
 import ./cut_list { CutList }
 import ./inspector { Inspector }
 import ./order { Order }
+import ./shelf
+import ./shop_window { ShopWindow }
 import ./stage { Stage }
 import ./tools { Tools }
 import ./workshop
@@ -20,8 +23,12 @@ view Page() {
         selected={workshop.challenge}
         on.select={workshop.open(value)}
       >
-        view label(challenge) { {challenge.title} }
+        view label(challenge) {
+          {challenge.title}
+          if shelf.has_done(challenge) { <span class="done" aria-hidden="true"><Icon name={icons.check}/></span> }
+        }
       </tabs.Tabs>
+      <ShopWindow/>
     </header>
     <main>
       <tabs.Panel id="challenges" class="workshop">

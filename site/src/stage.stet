@@ -5,6 +5,7 @@ import extra/gestures
 import ./hand
 import ./hints { Hints }
 import ./scene
+import ./shop_window { Applause }
 import ./workshop
 
 pub view Stage() {
@@ -22,6 +23,7 @@ pub view Stage() {
       on.wheel.prevent={scene.zoom(gestures.wheel(event, always_zooms: true).scale)}
     ></canvas>
     if workshop.challenge != :free { <Hints/> }
+    <Applause/>
     <p class="how">
       "Click the bread to cut it. Drag a piece to twist it, or the air to look around."
     </p>

@@ -1,6 +1,6 @@
 // How cuts and measurements are put into words.
 import ./challenge { Goal }
-import ./loaf { Notches, Slant }
+import ./loaf { Loaf, Notches, Slant }
 import ./report { Report }
 
 pub fn slant(of: Slant) -> Text {
@@ -72,3 +72,5 @@ fn collisions(found: Report) -> Text {
 
   if found.collisions.size == 1 { first } else { "{first}, +{found.collisions.size - 1}" }
 }
+
+pub fn summary(of: Loaf) -> Text { "{of.cuts.size.with_noun("cut", "cuts")} in a {of.length} cm loaf" }

@@ -86,6 +86,12 @@ pub fn open(chosen: Challenge) {
   @history.clear()
 }
 
+// Undo brings back the loaf that this replaces.
+pub fn load(other: Bench) {
+  open(other.challenge)
+  change(it => it = other)
+}
+
 pub fn undo_step() {
   end_drag()
   if @history.undo(edit @bench) { save() }

@@ -1,0 +1,41 @@
+// The finished pieces that are in the shop window, and the one whose recipe is open.
+import json { Json }
+import storage
+import widgets/toasts
+import ./challenge { Challenge }
+import ./code
+import ./exhibit { Exhibit }
+import ./workshop
+
+// The newest comes first.
+data Shelf is Json { codes: List<Text> = [] }
+
+live saved = storage.slot("window", Shelf {})
+
+pub var reading: Exhibit? = none
+
+pub live exhibits = @saved.value.codes.filter_map(text => Exhibit.read(text))
+pub live has_bench_piece = @saved.value.codes.has(code.write(workshop.challenge, workshop.loaf))
+
+pub fn has_done(challenge: Challenge) -> Bool {
+  @exhibits.any(exhibit => exhibit.challenge() == challenge)
+}
+
+// Puts the piece that's on the bench in the window, unless it's there already, and opens its recipe.
+pub fn show_bench_piece() {
+  exhibit = Exhibit.of(workshop.bench) else return
+  add(exhibit.code())
+  @reading = exhibit
+}
+
+fn add(text: Text) { @saved.change(it => if not it.codes.has(text) { it.codes.insert(0, text) }) }
+
+pub action take_out(text: Text) {
+  overlap if running
+
+  @saved.change(it => it.codes.retain(other => other != text))
+  if await toasts.show_with_button("It's been taken out of the window.", "Put it back") { add(text) }
+}
+
+pub fn open_recipe(exhibit: Exhibit) { @reading = exhibit }
+pub fn close_recipe() { @reading = none }

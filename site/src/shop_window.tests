@@ -1,0 +1,55 @@
+import test_tabs { BrowserTab, css }
+import ./playing { listed, make_frame, open_workshop, sum }
+
+with test_tabs
+
+fn titles(tab: BrowserTab) -> List<Text> { tab.texts(css(".exhibits strong")) }
+
+test "a finished frame goes in the window, with its cuts and twists" {
+  tab = open_workshop()
+  make_frame(tab)
+  tab.click("Put it in the window")
+  expect tab.is_visible("4 cuts in a 100 cm loaf")
+  expect listed(tab, ".recipe") == [
+    "1, 15 cm, 15 cm, 45° right, 6 notches",
+    "2, 20 cm, 35 cm, 45° left, 6 notches",
+    "3, 30 cm, 65 cm, 45° right, 6 notches",
+    "4, 20 cm, 85 cm, 45° left, 6 notches",
+    "5, 15 cm, the tip",
+  ]
+
+  expect tab.texts(css(".recipe .sum")) == ["15 + 20 + 30 + 20 + 15 = 100 cm"]
+  tab.click("Close the recipe")
+  tab.click("See its recipe")
+  tab.click("Next: Bottle spiral")
+  expect sum(tab) == "One whole loaf, 130 cm" and not tab.is_visible("Put it in the window")
+  tab.reload()
+  expect tab.count(css("[role=tab] .done")) == 1
+  tab.click("Shop window")
+  expect titles(tab) == ["Picture frame"]
+}
+
+test "a piece in the window keeps its recipe, and can go back on the bench" {
+  tab = open_workshop()
+  tab.store(:local, "window", `{"codes": ["free_40.-30.5"]}`)
+  tab.click("Free play")
+  tab.click("Add a cut")
+  tab.click("Shop window")
+  tab.click("Recipe for Free play")
+  expect listed(tab, ".recipe") == ["1, 40 cm, 40 cm, 30° left, 5 notches", "2, 110 cm, the tip"]
+  tab.click("Put it on the bench")
+  expect sum(tab) == "40 + 110 = 150 cm" and tab.count(css("dialog")) == 0
+  tab.click("Undo")
+  expect sum(tab) == "75 + 75 = 150 cm"
+}
+
+test "a piece that's taken out can be put back, and an unfinished one is never shown" {
+  tab = open_workshop()
+  tab.store(:local, "window", `{"codes": ["knot_40.-30.5", "free_40.-30.5"]}`)
+  tab.click("Shop window")
+  expect titles(tab) == ["Free play"]
+  tab.click("Take out Free play")
+  expect tab.is_visible("It's bare. Fill one of the baker's orders, and your piece can go here.")
+  tab.click("Put it back")
+  expect titles(tab) == ["Free play"]
+}
