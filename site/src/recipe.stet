@@ -38,6 +38,7 @@ pub view Recipe(exhibit: Exhibit, on.leave) {
     </p>
     <footer>
       <button class="ghost" on.click={Window.print()}><Icon name={icons.printer}/>"Print"</button>
+      <button class="ghost" on.click={shelf.copy_link(exhibit.code())}><Icon name={icons.link}/>"Copy link"</button>
       if exhibit.loaf() != workshop.loaf or @challenge != workshop.challenge {
         <button on.click={workshop.load(exhibit.bench); on.leave()}>"Put it on the bench"</button>
       } else if @challenge.next() is some(next) {

@@ -1,5 +1,7 @@
 // The finished pieces that are in the shop window, and the one whose recipe is open.
+import browser
 import json { Json }
+import router
 import storage
 import widgets/toasts
 import ./challenge { Challenge }
@@ -38,4 +40,27 @@ pub action take_out(text: Text) {
 }
 
 pub fn open_recipe(exhibit: Exhibit) { @reading = exhibit }
-pub fn close_recipe() { @reading = none }
+
+// The link that led here is dropped, or a reload would open its recipe again.
+pub fn close_recipe() {
+  @reading = none
+  if router.query("piece") is some(_) { router.replace("?") }
+}
+
+pub action copy_link(text: Text) {
+  skip if running
+
+  link = "{window.location.origin}{window.location.pathname}?piece={text}"
+  if await Clipboard.write(link) {
+    toasts.show("The link has been copied.", kind: :success)
+  } else {
+    toasts.show("This browser wouldn't copy it. The link is {link}", duration: 0s)
+  }
+}
+
+// A friend's link only opens a recipe, and leaves the bench and the window as they were.
+task follow_link {
+  text = router.query("piece") else return
+  @reading = Exhibit.read(text)
+  if @reading is none { toasts.show("That link doesn't lead to a finished piece.", kind: :error) }
+}

@@ -1,4 +1,4 @@
-import test_tabs { BrowserTab, css }
+import test_tabs { BrowserTab, css, open_tab }
 import ./playing { listed, make_frame, open_workshop, sum }
 
 with test_tabs
@@ -52,4 +52,26 @@ test "a piece that's taken out can be put back, and an unfinished one is never s
   expect tab.is_visible("It's bare. Fill one of the baker's orders, and your piece can go here.")
   tab.click("Put it back")
   expect titles(tab) == ["Free play"]
+}
+
+test "a copied link opens the same recipe for a friend, and changes nothing of theirs" {
+  tab = open_workshop()
+  make_frame(tab)
+  tab.click("Put it in the window")
+  tab.click("Copy link")
+  (_, query) = (tab.copied() else "").cut('?')
+  expect query == "piece=frame_15.45.6_35.-45.6_65.45.6_85.-45.6"
+  friend = open_tab("/?{query else ""}", browser: "friend")
+  expect listed(friend, ".recipe") == listed(tab, ".recipe")
+  friend.click("Close the recipe")
+  expect sum(friend) == "One whole loaf, 100 cm"
+    and friend.texts(css(".window-button .badge")) == ["0"]
+  friend.reload()
+  expect friend.count(css(".recipe")) == 0
+}
+
+test "a link to an unfinished piece says so" {
+  tab = open_tab("/?piece=knot_40.45.6")
+  expect tab.is_visible("That link doesn't lead to a finished piece.")
+  expect tab.count(css(".recipe")) == 0
 }
