@@ -5,6 +5,7 @@ import ./board { Board }
 import ./challenge { Challenge }
 import ./cut_list { CutList }
 import ./inspector { Inspector }
+import ./keys
 import ./order { Order }
 import ./shelf
 import ./shop_window { ShopWindow }
@@ -13,7 +14,7 @@ import ./tools { Tools }
 import ./workshop
 
 view Page() {
-  <div class="shop">
+  <div class="shop" on.keydown={keys.press(event)}>
     <header>
       <h1>"Tie a Baguette in Knots"</h1>
       <tabs.Tabs

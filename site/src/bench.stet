@@ -27,6 +27,13 @@ pub fn Bench.select(edit self, index: Size?) {
   @selected = if index is some(i) and i < @loaf.cuts.size { i } else { none }
 }
 
+// Goes to the next cut if `step` is 1, or the one before if it's -1, and around at the ends.
+pub fn Bench.select_next(edit self, step: Int) {
+  if @loaf.cuts.is_empty() { return }
+  from: Int = @selected else if step > 0 { -1 } else { 0 }
+  @select((from + step).floor_mod(@loaf.cuts.size))
+}
+
 // The cut that the knife would make here, or none if there's no room for any.
 //
 // Corners that turn the same way need slants that take turns, so the knife leans against the cut
@@ -77,6 +84,11 @@ pub fn Bench.can_slant(self, slant: Slant) -> Bool {
 
 pub fn Bench.set_slant(edit self, slant: Slant) {
   if @selected is some(index) { @loaf.recut(index, Cut { ..@loaf.cuts[index], slant }) }
+}
+
+pub fn Bench.lean_by(edit self, steps: Int) {
+  cut = @selected_cut() else return
+  if Slant.all.get(Int(cut.slant) + steps) is some(slant) { @set_slant(slant) }
 }
 
 pub fn Bench.set_twist(edit self, twist: Notches) {

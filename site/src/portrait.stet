@@ -12,7 +12,7 @@ import ./shape { Shape }
 
 // The side from which each challenge is first seen.
 pub table best_side(challenge: Challenge) -> Viewpoint {
-  :frame  => Viewpoint { turn: -14.0, tilt: 14.0 }
+  :frame  => Viewpoint { turn: -6.0, tilt: 24.0 }
   :spiral => Viewpoint { turn: -24.0, tilt: 20.0 }
   :knot   => Viewpoint { turn: 0.0, tilt: 12.0 }
   :free   => Viewpoint { turn: -18.0, tilt: 34.0 }

@@ -1,0 +1,51 @@
+// The keyboard's shortcuts.
+import widgets/shortcuts { Command }
+import ./workshop
+
+table Key      | label: Str                     | keys: Str     | needs_cut: Bool {
+  add_cut      | "Add a cut"                    | "c"           | false
+  previous_cut | "Pick the cut before"          | "["           | false
+  next_cut     | "Pick the next cut"            | "]"           | false
+  twist_on     | "Twist one notch on"           | "up"          | true
+  twist_back   | "Twist one notch back"         | "down"        | true
+  toward_heel  | "Move the cut toward the heel" | "left"        | true
+  toward_tip   | "Move the cut toward the tip"  | "right"       | true
+  lean_left    | "Lean the cut to the left"     | "shift+left"  | true
+  lean_right   | "Lean the cut to the right"    | "shift+right" | true
+  remove       | "Remove the cut"               | "delete"      | true
+  put_down     | "Let go of the cut"            | "escape"      | true
+  undo         | "Undo"                         | "mod+z"       | false
+  redo         | "Redo"                         | "mod+shift+z" | false
+}
+
+var listener = shortcuts.Listener()
+
+fn commands(keys: [Key]) -> List<Command<Key>> {
+  keys.map(key => Command { id: key, label: key.label, keys: key.keys })
+}
+
+// While no cut is selected, the arrows are left to scroll the page.
+pub fn press(event: KeyEvent) {
+  usable = Key.all.filter(key => not key.needs_cut or workshop.bench.selected is not none)
+  if @listener.press(event, commands(usable)) is some(key) { run(key) }
+}
+
+fn run(key: Key) {
+  match key {
+    :add_cut => workshop.cut(workshop.bench.roomiest_place())
+    :previous_cut => workshop.change(it => it.select_next(-1))
+    :next_cut => workshop.change(it => it.select_next(1))
+    :twist_on => workshop.change(it => it.twist_by(1))
+    :twist_back => workshop.change(it => it.twist_by(-1))
+    :toward_heel => workshop.change(it => it.slide_by(-1))
+    :toward_tip => workshop.change(it => it.slide_by(1))
+    :lean_left => workshop.change(it => it.lean_by(-1))
+    :lean_right => workshop.change(it => it.lean_by(1))
+    :remove => workshop.change(it => it.remove_cut())
+    :put_down => if workshop.is_dragging { workshop.cancel_drag() } else { workshop.select(none) }
+    :undo => workshop.undo_step()
+    :redo => workshop.redo_step()
+  }
+}
+
+pub view KeyList() { <shortcuts.Sheet commands={commands(Key.all)}/> }

@@ -1,0 +1,39 @@
+import test_tabs
+import ./playing { listed, open_workshop, point_at_board, sum }
+
+with test_tabs
+
+test "the keys make, move, lean, twist and remove cuts" {
+  tab = open_workshop()
+  for key in ["c", "up", "up", "right", "shift+left", "c", "down", "left", "shift+right"] {
+    tab.press(key)
+  }
+
+  both: List<Text> = [
+    "1, 24 cm, 24 cm, 60° right, 11 notches",
+    "2, 27 cm, 51 cm, 30° right, 2 notches",
+    "3, 49 cm, the tip",
+  ]
+  expect listed(tab) == both
+  tab.press("]")
+  tab.press("delete")
+  expect sum(tab) == "24 + 76 = 100 cm"
+  tab.press("control+z")
+  expect listed(tab) == both
+  tab.press("escape")
+  tab.press("up")
+  expect listed(tab) == both
+}
+
+test "a key in the middle of a drag ends it" {
+  tab = open_workshop()
+  tab.press("c")
+  point_at_board(tab, 50, 100)
+  tab.pointer_down()
+  point_at_board(tab, 70, 100)
+  expect sum(tab) == "70 + 30 = 100 cm"
+  tab.press(each("escape", "control+z"))
+  point_at_board(tab, 80, 100)
+  tab.pointer_up()
+  expect sum(tab) == "50 + 50 = 100 cm"
+}
