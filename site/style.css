@@ -28,8 +28,8 @@ h1, h2, h3 { font-family: var(--font-heading) }
     linear-gradient(#000 10px, #0000 0);
 }
 
-.shop > header { display: flex; flex-wrap: wrap; align-items: center; gap: 0.25rem 2rem; padding: 0.5rem 1rem }
-.shop > header h1 { margin: 0; font-size: 1.55rem; font-style: italic }
+.shop > header { display: flex; flex-wrap: wrap; align-items: center; gap: 0.25rem; padding: 0.5rem 1rem }
+.shop > header h1 { margin: 0 1.5rem 0 0; font-size: 1.55rem; font-style: italic }
 .shop [role="tablist"] { margin: 0; border: 0; box-shadow: none }
 .shop > main { flex: 1; min-height: 0; padding: 0 1rem 1rem }
 
@@ -182,5 +182,38 @@ dialog:is(.display, .recipe) { width: min(56rem, 100vw - 1.5rem); max-width: non
 .recipe .drawing { --ink: var(--foreground) }
 .recipe .sum { margin: 0; color: inherit; font-weight: 600; text-align: center }
 .method { color: var(--muted-foreground); font-size: 0.8125rem }
+
+/* The welcome */
+
+dialog.welcome { display: grid; grid-template-columns: 1.1fr 1fr; align-items: center; gap: 1.5rem; width: min(54rem, 100vw - 1.5rem); max-width: none }
+.welcome > * { margin: 0 }
+.welcome canvas { aspect-ratio: 440 / 420 }
+.welcome h2 { line-height: 1.2 }
+.welcome ol { display: grid; gap: 0.4rem; margin: 0; padding-left: 1.25rem; font-size: 1rem }
+.welcome p { margin: 0 }
+.welcome .primary { min-height: 2.75rem; font-size: 1rem }
+
+/* On a narrow screen everything is in one column, with the tools nearest to the stage. */
+@media (width < 56rem) {
+  .shop { height: auto }
+  .shop > header { padding: 0.25rem 0.75rem 0.5rem }
+  .shop > header h1 { margin: 0; font-size: 1.2rem }
+  .shop [role="tablist"] { order: 1; width: 100%; gap: 0; justify-content: space-between }
+  .shop [role="tab"] { gap: 0.1rem; font-size: 0.8125rem }
+  .shop > main { padding: 0 0.75rem 1rem }
+  .workshop { display: flex; flex-direction: column; gap: 0.5rem }
+  .stage { height: min(42svh, 28rem); min-height: 17rem }
+  .side { overflow: visible }
+  .inspector { order: -1 }
+  .tools { flex-wrap: wrap }
+  .tools > :first-child { margin-right: auto }
+  .tools .sum { order: 1; flex-basis: 100%; font-size: 0.8125rem }
+  .how { font-size: 0.6875rem }
+  .applause { top: 2.75rem }
+  .applause strong { font-size: 1.4rem }
+  dialog.welcome { grid-template-columns: 1fr; gap: 1rem; max-width: 26rem }
+  dialog h2 { font-size: 1.3rem }
+  .recipe { padding: 1rem 0.75rem }
+}
 
 @media print { .recipe :is(footer, header button) { display: none } }

@@ -11,6 +11,7 @@ import ./shelf
 import ./shop_window { ShopWindow }
 import ./stage { Stage }
 import ./tools { Tools }
+import ./welcome { Help }
 import ./workshop
 
 view Page() {
@@ -26,10 +27,13 @@ view Page() {
       >
         view label(challenge) {
           {challenge.title}
-          if shelf.has_done(challenge) { <span class="done" aria-hidden="true"><Icon name={icons.check}/></span> }
+          if shelf.has_done(challenge) {
+            <span class="done" aria-hidden="true"><Icon name={icons.check}/></span>
+          }
         }
       </tabs.Tabs>
       <ShopWindow/>
+      <Help/>
     </header>
     <main>
       <tabs.Panel id="challenges" class="workshop">

@@ -10,7 +10,7 @@ pub type Exhibit { pub readonly bench: Bench }
   claim Report(@bench.challenge, @bench.loaf).is_finished()
 
 pub fn Exhibit.of(bench: Bench) -> Exhibit? {
-  claim (result is some(_)) == Report(bench.challenge, bench.loaf).is_finished()
+  claim (result is not none) == Report(bench.challenge, bench.loaf).is_finished()
   claim if result is some(exhibit) { exhibit.bench == bench }
 
   if Report(bench.challenge, bench.loaf).is_finished() { Exhibit { bench } } else { none }

@@ -7,6 +7,7 @@ pub fn open_workshop() -> BrowserTab {
   tab.resize(1280, 800)
   tab.set_frame_rate(5)
   tab.visit("/")
+  if tab.is_visible("Pick up the knife") { tab.click("Pick up the knife") }
   tab
 }
 

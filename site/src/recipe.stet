@@ -28,7 +28,9 @@ pub view Recipe(exhibit: Exhibit, on.leave) {
     </div>
     <Drawing loaf={exhibit.loaf()} role="img" aria-label="Where to cut">
       for i, cut in exhibit.loaf().cuts key i {
-        <text class="length" x="{drawing.percent_across(exhibit.loaf(), cut.at)}%" y="18">"{i + 1}"</text>
+        <text class="length" x="{drawing.percent_across(exhibit.loaf(), cut.at)}%" y="18">
+          "{i + 1}"
+        </text>
       }
     </Drawing>
     <p class="sum">{words.sum(exhibit.loaf().piece_lengths())}</p>
@@ -38,11 +40,28 @@ pub view Recipe(exhibit: Exhibit, on.leave) {
     </p>
     <footer>
       <button class="ghost" on.click={Window.print()}><Icon name={icons.printer}/>"Print"</button>
-      <button class="ghost" on.click={shelf.copy_link(exhibit.code())}><Icon name={icons.link}/>"Copy link"</button>
+      <button class="ghost" on.click={shelf.copy_link(exhibit.code())}>
+        <Icon name={icons.link}/>"Copy link"
+      </button>
       if exhibit.loaf() != workshop.loaf or @challenge != workshop.challenge {
-        <button on.click={workshop.load(exhibit.bench); on.leave()}>"Put it on the bench"</button>
+        <button
+          on.click={
+            workshop.load(exhibit.bench)
+            on.leave()
+          }
+        >
+          "Put it on the bench"
+        </button>
       } else if @challenge.next() is some(next) {
-        <button class="primary" on.click={workshop.open(next); on.leave()}>"Next: {next.title}"</button>
+        <button
+          class="primary"
+          on.click={
+            workshop.open(next)
+            on.leave()
+          }
+        >
+          "Next: {next.title}"
+        </button>
       }
     </footer>
   </dialog.Dialog>

@@ -23,20 +23,25 @@ pub fn has_done(challenge: Challenge) -> Bool {
   @exhibits.any(exhibit => exhibit.challenge() == challenge)
 }
 
-// Puts the piece that's on the bench in the window, unless it's there already, and opens its recipe.
+// Puts the piece that's on the bench in the window, unless it's there already, and opens its
+// recipe.
 pub fn show_bench_piece() {
   exhibit = Exhibit.of(workshop.bench) else return
   add(exhibit.code())
   @reading = exhibit
 }
 
-fn add(text: Text) { @saved.change(it => if not it.codes.has(text) { it.codes.insert(0, text) }) }
+fn add(text: Text) {
+  @saved.change(it => if not it.codes.has(text) { it.codes.insert(0, text) })
+}
 
 pub action take_out(text: Text) {
   overlap if running
 
   @saved.change(it => it.codes.retain(other => other != text))
-  if await toasts.show_with_button("It's been taken out of the window.", "Put it back") { add(text) }
+  if await toasts.show_with_button("It's been taken out of the window.", "Put it back") {
+    add(text)
+  }
 }
 
 pub fn open_recipe(exhibit: Exhibit) { @reading = exhibit }
@@ -44,7 +49,7 @@ pub fn open_recipe(exhibit: Exhibit) { @reading = exhibit }
 // The link that led here is dropped, or a reload would open its recipe again.
 pub fn close_recipe() {
   @reading = none
-  if router.query("piece") is some(_) { router.replace("?") }
+  if router.query("piece") is not none { router.replace("?") }
 }
 
 pub action copy_link(text: Text) {
@@ -62,5 +67,7 @@ pub action copy_link(text: Text) {
 task follow_link {
   text = router.query("piece") else return
   @reading = Exhibit.read(text)
-  if @reading is none { toasts.show("That link doesn't lead to a finished piece.", kind: :error) }
+  if @reading is none {
+    toasts.show("That link doesn't lead to a finished piece.", kind: :error)
+  }
 }

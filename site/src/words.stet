@@ -73,4 +73,6 @@ fn collisions(found: Report) -> Text {
   if found.collisions.size == 1 { first } else { "{first}, +{found.collisions.size - 1}" }
 }
 
-pub fn summary(of: Loaf) -> Text { "{of.cuts.size.with_noun("cut", "cuts")} in a {of.length} cm loaf" }
+pub fn summary(of: Loaf) -> Text {
+  "{of.cuts.size.with_noun("cut", "cuts")} in a {of.length} cm loaf"
+}
