@@ -50,6 +50,8 @@ h1, h2, h3 { font-family: var(--font-heading) }
 .hints { position: absolute; top: 0.5rem; right: 0.5rem; display: grid; justify-items: end; gap: 0.25rem; color: var(--chalk); font-size: 0.875rem; pointer-events: none }
 .hints > * { pointer-events: auto }
 .hints label { color: inherit; font-weight: inherit }
+.ideas { --gap: 0 }
+.ideas span { margin-right: 0.25rem; color: #b5cbc8 }
 .hint { display: grid; justify-items: start; gap: 0.4rem; max-width: 15rem; padding: 0.6rem 0.75rem; border-radius: 10px; background: #0b1e22e0 }
 .hint p { margin: 0 }
 .hint button { background: var(--butter); color: #3a2213 }

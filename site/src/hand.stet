@@ -76,6 +76,8 @@ fn tap(target: Target) {
   }
 }
 
+pub fn roll(event: PointerEvent) { scene.zoom(gestures.wheel(event, always_zooms: true).scale) }
+
 pub fn cancel(event: PointerEvent) {
   @pointers.cancel(event)
   if replace(edit @grip, :looking) == :twisting { workshop.cancel_drag() }

@@ -15,7 +15,7 @@ pub table best_side(challenge: Challenge) -> Viewpoint {
   :frame  => Viewpoint { turn: -6.0, tilt: 24.0 }
   :spiral => Viewpoint { turn: -24.0, tilt: 20.0 }
   :knot   => Viewpoint { turn: 0.0, tilt: 12.0 }
-  :free   => Viewpoint { turn: -18.0, tilt: 34.0 }
+  :free   => Viewpoint { turn: -30.0, tilt: 48.0 }
 }
 
 // It's painted once, so give it a `key` if its loaf can change.

@@ -1,9 +1,9 @@
 // The canvas that shows the sculpture.
 import browser
 import icons { Icon }
-import extra/gestures
 import ./hand
 import ./hints { Hints }
+import ./ideas { Ideas }
 import ./scene
 import ./shop_window { Applause }
 import ./workshop
@@ -20,9 +20,9 @@ pub view Stage() {
       on.pointermove={hand.move(event)}
       on.pointerup={hand.lift(event)}
       on.pointercancel={hand.cancel(event)}
-      on.wheel.prevent={scene.zoom(gestures.wheel(event, always_zooms: true).scale)}
+      on.wheel.prevent={hand.roll(event)}
     ></canvas>
-    if workshop.challenge != :free { <Hints/> }
+    if workshop.challenge == :free { <Ideas/> } else { <Hints/> }
     <Applause/>
     <p class="how">
       "Click the bread to cut it. Drag a piece to twist it, or the air to look around."
