@@ -206,13 +206,18 @@ dialog.welcome { display: grid; grid-template-columns: 1.1fr 1fr; align-items: c
   .workshop { display: flex; flex-direction: column; gap: 0.5rem }
   .stage { height: min(42svh, 28rem); min-height: 17rem }
   .side { overflow: visible }
-  .inspector { order: -1 }
+  .inspector { order: -1; min-height: 0 }
+  .inspector .prompt { display: flex; margin: 0 }
+  .inspector .prompt svg { width: 1.25rem }
+  .recipe .drawing .length { font-size: 22px }
+  .recipe .drawing { overflow: visible }
   .tools { flex-wrap: wrap }
   .tools > :first-child { margin-right: auto }
   .tools .sum { order: 1; flex-basis: 100%; font-size: 0.8125rem }
   .how { font-size: 0.6875rem }
-  .applause { top: 2.75rem }
-  .applause strong { font-size: 1.4rem }
+  .applause { top: auto; bottom: 0.5rem; left: 0.5rem }
+  .applause strong { position: absolute; bottom: 2.4rem; font-size: 1.1rem; white-space: nowrap }
+  .applause:has(button) + .how { display: none }
   dialog.welcome { grid-template-columns: 1fr; gap: 1rem; max-width: 26rem }
   dialog h2 { font-size: 1.3rem }
   .recipe { padding: 1rem 0.75rem }

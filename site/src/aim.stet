@@ -6,9 +6,11 @@ import ./geometry { Point, x_axis }
 import ./loaf { Notches }
 import ./shape { Shape }
 
-// In pixels: how far a joint's notches are drawn from it, and how near a pointer has to come.
-const ring_size = 96.0
+// How near a pointer has to come, in pixels.
 const slack = 12.0
+
+// How far a joint's notches are drawn from it, in pixels.
+fn ring_size(camera: Camera) -> F64 { (camera.size.x / 8.0).clamp(60.0, 96.0) }
 
 pub type Target =
   | notch(joint: Size, twist: Notches)
@@ -68,7 +70,7 @@ fn nearest_along(shape: Shape, camera: Camera, piece: Size, spot: Spot) -> F64 {
 // For each notch of a joint, a point that the next piece would head through.
 pub fn ring(made: Shape, camera: Camera, joint: Size) -> List<Point> {
   cut = made.loaf.cuts[joint]
-  ahead = x_axis * (F64(cut.at) + ring_size / camera.framing.scale)
+  ahead = x_axis * (F64(cut.at) + ring_size(camera) / camera.framing.scale)
   List.filled_by(loaf.notches_per_turn, notch => {
     degrees = F64(notch * loaf.degrees_per_notch)
     shape.pose_beyond(made.poses[joint], cut, degrees).transform_point(ahead)
@@ -82,7 +84,7 @@ pub fn notch_toward(shape: Shape, camera: Camera, joint: Size, spot: Spot) -> No
   pull = spot - middle
   misses = ring(shape, camera, joint).map(at => {
     way = camera.spot(at) - middle
-    shortfall = (way.length() - min(pull.length(), ring_size)) / ring_size
+    shortfall = (way.length() - min(pull.length(), ring_size(camera))) / ring_size(camera)
     space.signed_angle_between(way, pull).abs() + 0.25 * shortfall.abs()
   })
 

@@ -19,8 +19,8 @@ test "a pointer finds the place on the loaf, even around a corner" {
 
 test "only the selected joint has notches to point at" {
   bent = shape_of(100, [(40, 45, 6)])
-  expect target(bent, overhead(), 0, vec2(496.0, 0.0)) == :notch(0, 0)
-  expect target(bent, overhead(), none, vec2(496.0, 0.0)) == :nothing
+  expect target(bent, overhead(), 0, vec2(460.0, 0.0)) == :notch(0, 0)
+  expect target(bent, overhead(), none, vec2(460.0, 0.0)) == :nothing
 }
 
 test "of two pieces that cross, the pointer finds the one on top" {

@@ -98,8 +98,8 @@ fn scores(length: F64) -> List<Patch> {
 fn score(along: F64, around: F64, length: F64) -> List<Patch> {
   bands = [(-1.25, -0.8, ear), (-0.8, 0.35, bloom), (0.35, 1.0, pale)]
   var patches = List<Patch>()
-  for step in 0..8 {
-    (from, to) = (F64(step) / 4.0 - 1.0, F64(step + 1) / 4.0 - 1.0)
+  for step in 0..12 {
+    (from, to) = (F64(step) / 6.0 - 1.0, F64(step + 1) / 6.0 - 1.0)
     for (near, far, color) in bands {
       corners = [(from, near), (to, near), (to, far), (from, far)].map(((run, across)) => {
         (along + run * 5.6, around + run * 0.8 + across * 0.4 * (1.0 - run * run))
@@ -137,6 +137,8 @@ pub fn slice(baked: [Patch], loaf: Loaf) -> List<List<Patch>> {
     var rest: Patch? = patch
     for piece, cut in loaf.cuts {
       part = rest else break
+
+      // No patch and no slant is long enough to bridge this much.
       if F64(cut.at) < part.anchor.x - 8.0 { continue }
       if part.beside(cut, -1.0) is some(before) { pieces[piece].push(before) }
       rest = part.beside(cut, 1.0)

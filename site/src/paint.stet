@@ -18,11 +18,14 @@ pub data Sculpture {
   collisions: List<Collision> = [],
 }
 
-// The points that a camera has to show, which include the shadow under them.
-pub fn extent(shape: Shape, prop: Prop?) -> List<Point> {
-  shape.center_line() + match prop {
+// The points that a camera has to show.
+pub fn extent(shape: Shape, prop: Prop?) -> List<Point> { shape.center_line() + skeleton(prop) }
+
+// A prop as a line that's as thick as bread, to be framed and to cast a shadow in the same way.
+fn skeleton(prop: Prop?) -> List<Point> {
+  match prop {
     some(:picture) => props.picture_face(0.0)
-    some(:bottle) => [point(0.0, body.radius, 0.0), point(0.0, props.bottle_height, 0.0)]
+    some(:bottle) => [point(0.0, body.radius, 0.0), point(0.1, props.bottle_height, 0.0)]
     none => []
   }
 }
@@ -51,18 +54,10 @@ fn dabs_of(made: Sculpture, camera: Camera, brushes: [Brush]) -> List<Dab> {
     local = brushes[piece].camera
     for i, patch in patches {
       if patch.normal.dot(local.back) <= 0.0 { continue }
-      is_over_prop = made.prop is some(prop)
-        and paint_props.is_in_front(
-          made.shape.poses[piece].transform_point(patch.anchor),
-          prop,
-          camera,
-        )
-      dabs.push(Dab {
-        piece,
-        patch: i,
-        nearness: local.nearness(patch.anchor) + patch.lift,
-        is_over_prop,
-      })
+      at = made.shape.poses[piece].transform_point(patch.anchor)
+      is_over_prop = made.prop is some(prop) and paint_props.is_in_front(at, prop, camera)
+      nearness = camera.nearness(at) + patch.lift
+      dabs.push(Dab { piece, patch: i, nearness, is_over_prop })
     }
   }
 
@@ -71,8 +66,8 @@ fn dabs_of(made: Sculpture, camera: Camera, brushes: [Brush]) -> List<Dab> {
 }
 
 const bruise = rgb(235.0, 50.0, 60.0)
-const shade = rgb(74.0, 34.0, 22.0)
-const gloom = rgb(48.0, 30.0, 26.0)
+const shade = rgb(88.0, 38.0, 10.0)
+const gloom = rgb(56.0, 28.0, 8.0)
 const glint = rgb(255.0, 240.0, 205.0)
 
 fn paint_dab(brush: Brush, made: Sculpture, dab: Dab) {
@@ -85,7 +80,7 @@ fn paint_dab(brush: Brush, made: Sculpture, dab: Dab) {
 }
 
 // Without perspective, it's the dimness of far bread that shows which strand of a knot is behind.
-fn dimming(nearness: F64) -> F64 { 0.36 / (1.0 + ((nearness + 3.0) / 2.0).exp()) }
+fn dimming(nearness: F64) -> F64 { 0.32 / (1.0 + ((nearness + 3.0) / 2.0).exp()) }
 
 // The lamp is over the viewer's left shoulder. Edges darken, which parts bread from the bread
 // behind.
@@ -99,10 +94,14 @@ fn lit(color: Color, normal: Point, camera: Camera) -> Color {
 // The shadow falls straight down, onto a table that's just under the lowest thing.
 fn paint_shadow(brush: Brush, made: Sculpture) {
   lowest = extent(made.shape, made.prop).map(at => at.y).min() else 0.0
-  line = made.shape.center_line().map(at => point(at.x, lowest - body.radius, at.z))
-  pen = brush.pen
+  for line in [made.shape.center_line(), skeleton(made.prop)] {
+    smudge(brush, line.map(at => point(at.x, lowest - body.radius, at.z)))
+  }
+}
 
-  // A round pen is squashed to lie flat on the table.
+// A round pen is squashed to lie flat on the table.
+fn smudge(brush: Brush, line: [Point]) {
+  pen = brush.pen
   for spread in 1..=8 {
     brush.trace(line)
     pen.save()

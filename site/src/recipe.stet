@@ -36,7 +36,8 @@ pub view Recipe(exhibit: Exhibit, on.leave) {
     <p class="sum">{words.sum(exhibit.loaf().piece_lengths())}</p>
     <p class="method">
       "Lay the loaf with its heel on your left, and make every cut straight down before you twist any. "
-      "Lengths follow the center line. A notch is 30°, clockwise as you look along the loaf from the heel."
+      "Lengths follow the center line, and slants are measured from square across. "
+      "A notch is 30°, clockwise as you look along the loaf from the heel."
     </p>
     <footer>
       <button class="ghost" on.click={Window.print()}><Icon name={icons.printer}/>"Print"</button>

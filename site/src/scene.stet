@@ -37,7 +37,9 @@ live has_chalk = workshop.shows_chalk and not @bakers.loaf.cuts.is_empty()
 live in_view = paint.extent(workshop.shape, workshop.challenge.prop)
   + if @has_chalk { @bakers.joints() } else { [] }
 
-live best_framing = camera.fit(@in_view, @viewpoint, @size)
+// The stage has buttons along its top and bottom, which the bread keeps clear of.
+live best_framing =
+  camera.fit(@in_view, @viewpoint, vectors.vec2(@size.x, max(@size.y - 56.0, 1.0)))
 
 pub live lens = Camera(@viewpoint, @framing else @best_framing, @size)
 live drawn = @swing.shape(workshop.challenge.start())

@@ -20,7 +20,10 @@ test "a twist turns the loaf around a corner on the canvas" {
   cut_on_board(tab, 90, 180)
   tab.click("6 notches")
   wait(2s)
-  expect not has_bread(tab, 0.2, 0.5) and not has_bread(tab, 0.8, 0.5)
+
+  // The first half runs along the top, and the second comes down the right.
+  expect has_bread(tab, 0.5, 0.14) and has_bread(tab, 0.81, 0.5) and has_bread(tab, 0.81, 0.8)
+  expect not has_bread(tab, 0.2, 0.5) and not has_bread(tab, 0.5, 0.5)
 }
 
 // Its middle piece runs down through the picture, and the piece before that is clear.
