@@ -120,6 +120,12 @@ pub fn Bench.cuts_as_bakers(self) -> Size {
 // The first of the baker's cuts that this loaf lacks.
 pub fn Bench.hint(self) -> Cut? { @challenge.recipe().get(@cuts_as_bakers()) }
 
+// The place of a baker's cut that's still to be made, if there's one within 2 cm.
+pub fn Bench.chalk_mark_near(self, along: Int) -> Int? {
+  near = try @challenge.recipe().first_where(bakers => (bakers.at - along).abs() <= 2)
+  if @loaf.cuts.any(cut => cut.at == near.at) { none } else { near.at }
+}
+
 // The cuts that are in places where the baker makes none.
 pub fn Bench.stray_cuts(self) -> List<Cut> {
   recipe = @challenge.recipe()

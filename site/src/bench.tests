@@ -32,6 +32,9 @@ test "the tools do nothing when no cut is selected" {
   expect bench.loaf == cut_at([20]).loaf
 }
 
+expect [12, 13, 17, 18, 36].map(at => cut_at([35]).chalk_mark_near(at))
+  == [none, 15, 15, none, none]
+
 expect cut_at([20, 80]).roomiest_place() == 50 and cut_at([20]).roomiest_place() == 60
 
 test "following the hints finishes a challenge, from any loaf" (steps: List<Step>) {

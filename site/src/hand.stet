@@ -71,9 +71,14 @@ fn tap(target: Target) {
   match target {
     :notch(_, twist) => workshop.change(it => it.set_twist(twist))
     :joint(joint) => workshop.select(joint)
-    :bread(_, along) => workshop.cut(along)
+    :bread(_, along) => workshop.cut(steadied(along))
     :nothing => workshop.select(none)
   }
+}
+
+// The stage has no ruler, so a tap beside a corner of the chalk line is taken to mean that corner.
+fn steadied(along: Int) -> Int {
+  if workshop.shows_chalk { workshop.bench.chalk_mark_near(along) else along } else { along }
 }
 
 pub fn roll(event: PointerEvent) { scene.zoom(gestures.wheel(event, always_zooms: true).scale) }

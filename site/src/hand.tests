@@ -45,6 +45,23 @@ test "a tap on the bread cuts it there, and a tap on the air puts the cut down" 
   expect sum(tab) == "60 + 120 = 180 cm" and tab.is_visible("at 60 cm")
 }
 
+test "a tap beside a chalk corner cuts at the corner, but only while the chalk shows" {
+  tab = open_without_chalk()
+  tab.click("Closed knot")
+  wait(1s)
+  click_at(tab, x_of(tab, 100.0), middle(tab))
+  tab.click("Chalk guide")
+  wait(2s)
+
+  // The chalk knot rises from the loaf, which now lies lower, and starts farther to the right.
+  box = tab.bounding_box(css(canvas))
+  x = box.width * 0.93
+  rows = List.filled_by(60, i => middle(tab) + F64(i * 3))
+  bread = rows.filter(y => tab.color_at(css(canvas), x, y).a == 255)
+  click_at(tab, x, bread[bread.size / 2])
+  expect sum(tab) == "100 + 71 + 9 = 180 cm"
+}
+
 test "dragging a piece twists the joint before it, as one step to undo" {
   tab = cut_at_60()
   pull_down(tab)
