@@ -94,6 +94,7 @@ h1, h2, h3 { font-family: var(--font-heading) }
   line-height: 1.375rem;
   text-align: center;
 }
+.handle[aria-pressed="true"] { z-index: 1 }
 .handle[aria-pressed="true"] span { background: var(--butter); box-shadow: 0 0 0 3px #ffd76655 }
 .chalk-mark { height: 1.5rem; cursor: pointer }
 .chalk-mark span { outline: 1.5px dashed #ffffffb0; outline-offset: -1.5px; background: none; color: white }
@@ -183,6 +184,7 @@ dialog:is(.display, .recipe) { width: min(56rem, 100vw - 1.5rem); max-width: non
 .recipe-body { display: grid; grid-template-columns: repeat(auto-fit, minmax(min(20rem, 100%), 1fr)); align-items: start; gap: 1rem }
 .recipe .drawing { --ink: var(--foreground) }
 .recipe .sum { margin: 0; color: inherit; font-weight: 600; text-align: center }
+@media screen { .recipe .cut-list { max-height: 26rem } }
 .method { color: var(--muted-foreground); font-size: 0.8125rem }
 
 /* The welcome */

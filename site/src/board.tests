@@ -14,6 +14,19 @@ test "the knife cuts where its label says, and the pieces add up" {
   expect tab.texts(css(".board .length")) == ["15", "20", "65"]
 }
 
+// At 9.52 units to a centimeter, 35 cm is at 357.2. The line runs 2.8 cm to each side of the
+// middle.
+test "a cut is drawn at its place, leaning the way that it says" {
+  tab = open_workshop()
+  cut_on_board(tab, 35)
+  tab.click("30° left")
+  ends = ["x1", "y1", "x2", "y2"].map(name => {
+    (tab.attribute(css(".board .cut"), name)?.to_float() else 0.0).round()
+  })
+
+  expect ends == [342.0, 25.0, 373.0, 79.0]
+}
+
 test "a cut in the narrow end is refused, with a reason" {
   tab = open_workshop()
   cut_on_board(tab, 3)

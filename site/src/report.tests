@@ -1,4 +1,5 @@
 import ./helpers { loaf_of }
+import ./loaf { Cut, Notches, Slant }
 
 fn unmet(challenge: Challenge, cuts: [(Int, Int, Int)]) -> List<Goal> {
   report = Report(challenge, loaf_of(challenge.length, cuts))
@@ -62,6 +63,19 @@ test "a knot's mirror image is a knot" {
   mirrored =
     Challenge.knot.recipe().map(cut => (Int(cut.at), cut.slant.degrees, (12 - cut.twist) % 12))
   expect unmet(:knot, mirrored) == []
+}
+
+test "a cut that isn't twisted neither ties a knot nor undoes one" (at: u8, slant: Slant) {
+  var tied = Challenge.knot.bakers_loaf()
+  var ring = loaf_of(180, [(20, 45, 6), (70, -45, 6), (110, 45, 6), (160, -45, 6)])
+  _ = tied.add(Cut { at, slant })
+  _ = ring.add(Cut { at, slant })
+  expect Report(:knot, tied).is_knotted and not Report(:knot, ring).is_knotted
+}
+
+test "a loaf with as many cuts as will fit can be judged" (twist: Notches) {
+  cuts = List.filled_by(169, i => (i + 6, 15, Int(twist)))
+  expect not Report(:knot, loaf_of(180, cuts)).is_finished()
 }
 
 test "a knot with loose ends isn't finished" {

@@ -70,6 +70,15 @@ test "a copied link opens the same recipe for a friend, and changes nothing of t
   expect friend.count(css(".recipe")) == 0
 }
 
+test "a recipe with every cut that fits can be read and put on the bench" {
+  set_time_limit(120s)
+  cuts = List.filled_by(139, i => "_{i + 6}.15.1").join("")
+  tab = open_tab("/?piece=free{cuts}")
+  expect tab.is_visible("139 cuts in a 150 cm loaf")
+  tab.click("Put it on the bench")
+  expect tab.count(css(".handle")) == 139 and sum(tab) == "140 pieces, 150 cm in all"
+}
+
 test "a link to an unfinished piece says so" {
   tab = open_tab("/?piece=knot_40.45.6")
   expect tab.is_visible("That link doesn't lead to a finished piece.")

@@ -1,5 +1,5 @@
 import test_tabs { BrowserTab, css, wait }
-import ./playing { cut_on_board, open_without_chalk }
+import ./playing { cut_on_board, make_frame, open_without_chalk }
 
 with test_tabs
 
@@ -47,6 +47,45 @@ test "a piece that collides is painted red" {
   )
   expect mended.any(seen => seen.a == 255 and seen.r > 150 and 3 * seen.g > 2 * seen.r)
   expect not mended.any(seen => seen.a == 255 and seen.r > 150 and seen.r > 2 * seen.g)
+}
+
+// The frame is 30 cm by 20 cm, which makes about 14.4 pixels to a centimeter.
+test "a closed frame is drawn around its picture, with a ribbon that goes when it's opened" {
+  tab = open_without_chalk()
+  make_frame(tab)
+  tab.press("escape")
+  wait(2s)
+  expect has_bread(tab, 0.255, 0.5) and has_bread(tab, 0.745, 0.5) and has_bread(tab, 0.5, 0.74)
+  sun = tab.color_at(css(canvas), 368.0, 285.0)
+  expect (sun.r, sun.g, sun.b) == (232, 103, 74) and has_ribbon(tab)
+  tab.click("Cut 4")
+  tab.click("Move toward the heel")
+  tab.press("escape")
+  wait(2s)
+  expect not has_ribbon(tab)
+}
+
+fn has_ribbon(tab: BrowserTab) -> Bool {
+  List
+    .filled_by(12, i => tab.color_at(css(canvas), 390.0 + F64(i * 8), 145.0))
+    .any(seen => seen.a == 255 and seen.b > 2 * seen.r)
+}
+
+test "the chalk line is drawn until it's rubbed out" {
+  tab = open_without_chalk()
+  tab.click("Chalk guide")
+  wait(2s)
+  expect has_chalk_at_first_corner(tab)
+  tab.click("Chalk guide")
+  wait(2s)
+  expect not has_chalk_at_first_corner(tab)
+}
+
+// The frame's right side comes down 30 cm from its left one, at about 6.7 pixels to a centimeter.
+fn has_chalk_at_first_corner(tab: BrowserTab) -> Bool {
+  List
+    .filled_by(6, i => tab.color_at(css(canvas), 255.0, 290.0 + F64(i * 4)))
+    .any(seen => (seen.r, seen.g, seen.b) == (255, 255, 255))
 }
 
 test "the view can be turned to look along the loaf, and put back" {

@@ -12,6 +12,7 @@ pub fn twist(of: Notches) -> Text { Int(of).with_noun("notch", "notches") }
 
 pub fn sum(lengths: [Int]) -> Text {
   if lengths is [whole] { return "One whole loaf, {whole} cm" }
+  if lengths.size > 16 { return "{lengths.size} pieces, {lengths.sum()} cm in all" }
   terms = lengths.map(length => "{length}").join(" + ")
   "{terms} = {lengths.sum()} cm"
 }
