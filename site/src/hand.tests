@@ -62,6 +62,13 @@ test "a tap beside a chalk corner cuts at the corner, but only while the chalk s
   expect sum(tab) == "100 + 71 + 9 = 180 cm"
 }
 
+// The ring is 96 pixels out. Half a turn heads 47° out of level, as this loaf is held and seen.
+test "a tap on a dot of the ring twists to that notch" {
+  tab = cut_at_60()
+  click_at(tab, x_of(tab, 60.0), middle(tab) + 96.0 * 47.0.to_radians().sin())
+  expect listed(tab) == ["1, 60 cm, 60 cm, 45° right, 6 notches", "2, 120 cm, the tip"]
+}
+
 test "dragging a piece twists the joint before it, as one step to undo" {
   tab = cut_at_60()
   pull_down(tab)

@@ -63,6 +63,12 @@ test "a copied link opens the same recipe for a friend, and changes nothing of t
   expect query == "piece=frame_15.45.6_35.-45.6_65.45.6_85.-45.6"
   friend = open_tab("/?{query else ""}", browser: "friend")
   expect listed(friend, ".recipe") == listed(tab, ".recipe")
+  expect friend.texts(css(".recipe .sum")) == ["15 + 20 + 30 + 20 + 15 = 100 cm"]
+
+  // The frame's right side is 38 cm across a portrait of 46 cm.
+  box = friend.bounding_box(css(".recipe canvas"))
+  side = friend.color_at(css(".recipe canvas"), box.width * 0.826, box.height * 0.62)
+  expect side.a == 255 and side.r > side.g > side.b
   friend.click("Close the recipe")
   expect sum(friend) == "One whole loaf, 100 cm"
     and friend.texts(css(".window-button .badge")) == ["0"]

@@ -18,6 +18,11 @@ test "each challenge keeps its own loaf, and a reload returns to the last one" {
   expect not tab.is_checked("Chalk guide")
   tab.click("Picture frame")
   expect sum(tab) == "20 + 80 = 100 cm"
+  tab.click("Add a cut")
+  tab.click("Undo")
+  tab.click("Redo")
+  tab.reload()
+  expect sum(tab) == "20 + 40 + 40 = 100 cm"
 }
 
 test "two tabs share their loaves, and neither undoes the other's work" {
