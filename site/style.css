@@ -28,7 +28,13 @@ h1, h2, h3 { font-family: var(--font-heading) }
     linear-gradient(#000 10px, #0000 0);
 }
 
-.shop > header { display: flex; flex-wrap: wrap; align-items: center; gap: 0.25rem; padding: 0.5rem 1rem }
+.shop > header {
+  display: flex;
+  flex-wrap: wrap;
+  align-items: center;
+  gap: 0.25rem;
+  padding: 0.5rem 1rem;
+}
 .shop > header h1 { margin: 0 1.5rem 0 0; font-size: 1.55rem; font-style: italic }
 .shop [role="tablist"] { margin: 0; border: 0; box-shadow: none }
 .shop > main { flex: 1; min-height: 0; padding: 0 1rem 1rem }
@@ -42,17 +48,56 @@ h1, h2, h3 { font-family: var(--font-heading) }
   margin: 0;
 }
 
-.stage { grid-area: stage; position: relative; overflow: hidden; border-radius: 14px; background: var(--slate) }
-.stage canvas { position: absolute; inset: 0; width: 100%; height: 100%; cursor: grab; touch-action: none }
+.stage {
+  grid-area: stage;
+  position: relative;
+  overflow: hidden;
+  border-radius: 14px;
+  background: var(--slate);
+}
+.stage canvas {
+  position: absolute;
+  inset: 0;
+  width: 100%;
+  height: 100%;
+  cursor: grab;
+  touch-action: none;
+}
 .stage canvas.over-bread { cursor: crosshair }
 .stage canvas.over-mark { cursor: pointer }
-.how { position: absolute; inset: auto 7rem 0.75rem 1rem; margin: 0; color: #b5cbc8; font-size: 0.8125rem; line-height: 1.3; pointer-events: none }
-.hints { position: absolute; top: 0.5rem; right: 0.5rem; display: grid; justify-items: end; gap: 0.25rem; color: var(--chalk); font-size: 0.875rem; pointer-events: none }
+.how {
+  position: absolute;
+  inset: auto 7rem 0.75rem 1rem;
+  margin: 0;
+  color: #b5cbc8;
+  font-size: 0.8125rem;
+  line-height: 1.3;
+  pointer-events: none;
+}
+.hints {
+  position: absolute;
+  top: 0.5rem;
+  right: 0.5rem;
+  display: grid;
+  justify-items: end;
+  gap: 0.25rem;
+  color: var(--chalk);
+  font-size: 0.875rem;
+  pointer-events: none;
+}
 .hints > * { pointer-events: auto }
 .hints label { color: inherit; font-weight: inherit }
 .ideas { --gap: 0 }
 .ideas span { margin-right: 0.25rem; color: #b5cbc8 }
-.hint { display: grid; justify-items: start; gap: 0.4rem; max-width: 15rem; padding: 0.6rem 0.75rem; border-radius: 10px; background: #0b1e22e0 }
+.hint {
+  display: grid;
+  justify-items: start;
+  gap: 0.4rem;
+  max-width: 15rem;
+  padding: 0.6rem 0.75rem;
+  border-radius: 10px;
+  background: #0b1e22e0;
+}
 .hint p { margin: 0 }
 .hint button { background: var(--butter); color: #3a2213 }
 .view-buttons { position: absolute; right: 0.5rem; bottom: 0.5rem; display: flex }
@@ -64,7 +109,13 @@ h1, h2, h3 { font-family: var(--font-heading) }
 .counter { grid-area: counter; min-width: 0 }
 .tools { display: flex; align-items: center; gap: 0.25rem; margin-bottom: 0.5rem }
 .tools button { flex: none }
-.sum { flex: 1; margin: 0 0.5rem; color: var(--muted-foreground); font-size: 0.875rem; font-variant-numeric: tabular-nums }
+.sum {
+  flex: 1;
+  margin: 0 0.5rem;
+  color: var(--muted-foreground);
+  font-size: 0.875rem;
+  font-variant-numeric: tabular-nums;
+}
 
 .board-scroller {
   overflow-x: auto;
@@ -78,7 +129,16 @@ h1, h2, h3 { font-family: var(--font-heading) }
 .board { position: relative; min-width: 46rem; user-select: none }
 .blade { position: absolute; inset: 0; cursor: crosshair }
 
-.handle, .chalk-mark { position: absolute; top: 0; width: 1.75rem; height: 78%; padding: 0; translate: -50%; cursor: ew-resize; touch-action: none }
+.handle, .chalk-mark {
+  position: absolute;
+  top: 0;
+  width: 1.75rem;
+  height: 78%;
+  padding: 0;
+  translate: -50%;
+  cursor: ew-resize;
+  touch-action: none;
+}
 .handle, .handle:hover, .chalk-mark, .chalk-mark:hover { background: none }
 .handle span, .chalk-mark span, .knife-label {
   position: absolute;
@@ -97,7 +157,12 @@ h1, h2, h3 { font-family: var(--font-heading) }
 .handle[aria-pressed="true"] { z-index: 1 }
 .handle[aria-pressed="true"] span { background: var(--butter); box-shadow: 0 0 0 3px #ffd76655 }
 .chalk-mark { height: 1.5rem; cursor: pointer }
-.chalk-mark span { outline: 1.5px dashed #ffffffb0; outline-offset: -1.5px; background: none; color: white }
+.chalk-mark span {
+  outline: 1.5px dashed #ffffffb0;
+  outline-offset: -1.5px;
+  background: none;
+  color: white;
+}
 .chalk-mark:hover span { background: #ffffff30 }
 .knife-label { padding: 0 0.5rem; background: white; white-space: nowrap; pointer-events: none }
 
@@ -113,43 +178,115 @@ h1, h2, h3 { font-family: var(--font-heading) }
 
 /* The side panel */
 
-.side { grid-area: side; display: flex; flex-direction: column; gap: 0.75rem; min-height: 0; overflow-y: auto }
+.side {
+  grid-area: side;
+  display: flex;
+  flex-direction: column;
+  gap: 0.75rem;
+  min-height: 0;
+  overflow-y: auto;
+}
 .side > * { flex: none }
 .side .card { padding: 0.75rem 1rem; margin: 0 }
 .side h2 { margin: 0; font-size: 1.2rem }
-.side h3 { margin: 0 0 0.25rem; color: var(--muted-foreground); font: 600 0.75rem var(--font-sans); letter-spacing: 0.06em; text-transform: uppercase }
+.side h3 {
+  margin: 0 0 0.25rem;
+  color: var(--muted-foreground);
+  font: 600 0.75rem var(--font-sans);
+  letter-spacing: 0.06em;
+  text-transform: uppercase;
+}
 
-.order blockquote { margin: 0 0 0.5rem; padding: 0; border: 0; color: inherit; font: italic 1.1rem / 1.3 var(--font-heading) }
+.order blockquote {
+  margin: 0 0 0.5rem;
+  padding: 0;
+  border: 0;
+  color: inherit;
+  font: italic 1.1rem / 1.3 var(--font-heading);
+}
 .goals { display: grid; gap: 0.2rem; margin: 0; padding: 0; list-style: none; font-size: 0.875rem }
 .goals li { display: flex; align-items: center; gap: 0.4rem; margin: 0 }
 .goals [role="img"] { display: flex; color: var(--muted-foreground) }
 .goals .goal { flex: none }
-.goals small { margin-left: auto; color: var(--muted-foreground); font-variant-numeric: tabular-nums; line-height: 1.2; text-align: right }
+.goals small {
+  margin-left: auto;
+  color: var(--muted-foreground);
+  font-variant-numeric: tabular-nums;
+  line-height: 1.2;
+  text-align: right;
+}
 .goals .met [role="img"] { color: light-dark(#26803a, #6fd083) }
 .goals .clash :is(span, small) { color: light-dark(#c0202c, #ff8a8a) }
 
-.inspector { display: grid; grid-template-columns: 1fr 9.75rem; gap: 0.5rem 1rem; min-height: 15.25rem; outline: 0 }
-.inspector header { grid-column: 1 / -1; display: flex; align-items: center; justify-content: space-between; margin: 0 }
-.inspector .prompt { grid-column: 1 / -1; display: grid; place-content: center; justify-items: center; gap: 0.5rem; color: var(--muted-foreground); text-align: center }
+.inspector {
+  display: grid;
+  grid-template-columns: 1fr 9.75rem;
+  gap: 0.5rem 1rem;
+  min-height: 15.25rem;
+  outline: 0;
+}
+.inspector header {
+  grid-column: 1 / -1;
+  display: flex;
+  align-items: center;
+  justify-content: space-between;
+  margin: 0;
+}
+.inspector .prompt {
+  grid-column: 1 / -1;
+  display: grid;
+  place-content: center;
+  justify-items: center;
+  gap: 0.5rem;
+  color: var(--muted-foreground);
+  text-align: center;
+}
 .inspector .prompt svg { width: 2rem; height: 2rem }
 .place { display: flex; align-items: center }
 .place output { min-width: 5.5rem; font-variant-numeric: tabular-nums; text-align: center }
 
 .slants { display: grid; grid-template-columns: repeat(4, 1fr); gap: 3px }
-.slants button { display: grid; justify-items: center; gap: 0; padding: 5px 0 2px; border-radius: 6px; background: var(--muted); font-size: 0.75rem }
+.slants button {
+  display: grid;
+  justify-items: center;
+  gap: 0;
+  padding: 5px 0 2px;
+  border-radius: 6px;
+  background: var(--muted);
+  font-size: 0.75rem;
+}
 .slants button:disabled { opacity: 0.3 }
 .slants svg { width: 24px; height: 18px }
 .slants rect { fill: #e3a552 }
 .slants line { stroke: currentColor; stroke-width: 2; stroke-linecap: round }
-.corner { margin: 0.5rem 0 0; color: var(--muted-foreground); font-size: 0.8125rem; line-height: 1.3 }
+.corner {
+  margin: 0.5rem 0 0;
+  color: var(--muted-foreground);
+  font-size: 0.8125rem;
+  line-height: 1.3;
+}
 
 .dial { position: relative; aspect-ratio: 1; border-radius: 50%; background: var(--muted) }
 .dial svg { display: block; width: 100%; height: 100% }
 .dial ellipse { fill: #fff4d6e0; stroke: #c47026; stroke-width: 2.5 }
 .dial ellipse.fixed { fill: #e4c792; stroke: #c4702680 }
 .dial path { stroke: #b4432c; stroke-width: 2.5; stroke-linecap: round }
-.dial button { position: absolute; display: grid; place-items: center; width: 1.75rem; height: 1.75rem; padding: 0; translate: -50% -50%; border-radius: 50%; font-size: 0.8125rem }
-.inspector [aria-pressed="true"], .inspector [aria-pressed="true"]:hover { background: var(--primary); color: var(--primary-foreground); font-weight: 700 }
+.dial button {
+  position: absolute;
+  display: grid;
+  place-items: center;
+  width: 1.75rem;
+  height: 1.75rem;
+  padding: 0;
+  translate: -50% -50%;
+  border-radius: 50%;
+  font-size: 0.8125rem;
+}
+.inspector [aria-pressed="true"], .inspector [aria-pressed="true"]:hover {
+  background: var(--primary);
+  color: var(--primary-foreground);
+  font-weight: 700;
+}
 
 .cut-list { font-size: 0.8125rem; font-variant-numeric: tabular-nums }
 .cut-list :is(th, td) { height: auto; padding: 0.3rem 0.5rem; white-space: nowrap }
@@ -161,19 +298,43 @@ h1, h2, h3 { font-family: var(--font-heading) }
 .done { display: inline-flex; color: light-dark(#26803a, #6fd083) }
 .window-button { margin-left: auto }
 
-.applause { position: absolute; top: 0.75rem; left: 1rem; display: grid; justify-items: start; gap: 0.4rem }
+.applause {
+  position: absolute;
+  top: 0.75rem;
+  left: 1rem;
+  display: grid;
+  justify-items: start;
+  gap: 0.4rem;
+}
 .applause > * { animation: pop 0.4s 0.25s backwards }
-.applause strong { color: var(--butter); font: italic 700 2rem / 1.1 var(--font-heading); text-shadow: 0 1px 6px #10292d }
+.applause strong {
+  color: var(--butter);
+  font: italic 700 2rem / 1.1 var(--font-heading);
+  text-shadow: 0 1px 6px #10292d;
+}
 .applause button { background: var(--butter); color: #3a2213; font-weight: 600 }
 @keyframes pop { from { opacity: 0; translate: 0 0.5rem } }
 
 dialog { background: var(--paper) }
 dialog > header { display: flex; align-items: start; justify-content: space-between }
 dialog h2 { margin: 0; font-size: 1.6rem }
-.portrait { display: block; width: 100%; border-radius: 12px; background: var(--slate); print-color-adjust: exact }
+.portrait {
+  display: block;
+  width: 100%;
+  border-radius: 12px;
+  background: var(--slate);
+  print-color-adjust: exact;
+}
 
 dialog:is(.display, .recipe) { width: min(56rem, 100vw - 1.5rem); max-width: none }
-.exhibits { display: grid; grid-template-columns: repeat(auto-fill, minmax(14rem, 1fr)); gap: 1rem; padding: 0; list-style: none; outline: 0 }
+.exhibits {
+  display: grid;
+  grid-template-columns: repeat(auto-fill, minmax(14rem, 1fr));
+  gap: 1rem;
+  padding: 0;
+  list-style: none;
+  outline: 0;
+}
 .exhibits li { position: relative; margin: 0 }
 .exhibits .plain { display: grid; gap: 0; width: 100%; padding: 0; text-align: left }
 .exhibits strong { margin-top: 0.4rem }
@@ -181,7 +342,12 @@ dialog:is(.display, .recipe) { width: min(56rem, 100vw - 1.5rem); max-width: non
 .exhibits .icon { position: absolute; right: 0; bottom: 0.25rem }
 
 .recipe > * + * { margin-top: 0.6rem }
-.recipe-body { display: grid; grid-template-columns: repeat(auto-fit, minmax(min(20rem, 100%), 1fr)); align-items: start; gap: 1rem }
+.recipe-body {
+  display: grid;
+  grid-template-columns: repeat(auto-fit, minmax(min(20rem, 100%), 1fr));
+  align-items: start;
+  gap: 1rem;
+}
 .recipe .drawing { --ink: var(--foreground) }
 .recipe .sum { margin: 0; color: inherit; font-weight: 600; text-align: center }
 @media screen { .recipe .cut-list { max-height: 26rem } }
@@ -189,7 +355,14 @@ dialog:is(.display, .recipe) { width: min(56rem, 100vw - 1.5rem); max-width: non
 
 /* The welcome */
 
-dialog.welcome { display: grid; grid-template-columns: 1.1fr 1fr; align-items: center; gap: 1.5rem; width: min(54rem, 100vw - 1.5rem); max-width: none }
+dialog.welcome {
+  display: grid;
+  grid-template-columns: 1.1fr 1fr;
+  align-items: center;
+  gap: 1.5rem;
+  width: min(54rem, 100vw - 1.5rem);
+  max-width: none;
+}
 .welcome > * { margin: 0 }
 .welcome canvas { aspect-ratio: 440 / 420 }
 .welcome h2 { line-height: 1.2 }
