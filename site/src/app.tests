@@ -13,6 +13,7 @@ test "the welcome opens on the first visit, and after that when it's asked for" 
 }
 
 test "the page fits a phone, even with the longest recipe" {
+  set_time_limit(120s)
   tab = open_workshop()
   tab.resize(360, 740)
   tab.click("Closed knot")

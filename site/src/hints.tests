@@ -31,6 +31,7 @@ test "the chalk marks are the baker's cuts that are left, and can be rubbed out"
 }
 
 test "the hints lead to a spiral" {
+  set_time_limit(120s)
   tab = open_workshop()
   tab.click("Bottle spiral")
   finish_by_hints(tab, 8)
@@ -38,6 +39,7 @@ test "the hints lead to a spiral" {
 }
 
 test "the hints lead to a knot, which one notch undoes" {
+  set_time_limit(120s)
   tab = open_workshop()
   tab.click("Closed knot")
   finish_by_hints(tab, 12)

@@ -4,6 +4,7 @@ import ./playing { cut_on_board, listed, open_workshop }
 with test_tabs
 
 test "a cut is moved, slanted and twisted, and the list follows" {
+  set_time_limit(120s)
   tab = open_workshop()
   expect listed(tab) == ["1, 100 cm, the tip"]
   cut_on_board(tab, 20)

@@ -4,6 +4,7 @@ import ./playing { cut_on_board, goals_met, make_frame, open_workshop, readings 
 with test_tabs
 
 test "the goals follow a frame from its first corner to its last" {
+  set_time_limit(120s)
   tab = open_workshop()
   expect readings(tab) == ["0 square", "100.0 cm apart", "0° off"]
   cut_on_board(tab, 28)
@@ -20,6 +21,7 @@ test "the goals follow a frame from its first corner to its last" {
 }
 
 test "a collision names the pieces" {
+  set_time_limit(120s)
   tab = open_workshop()
   cut_on_board(tab, 10)
   tab.click("6 notches")

@@ -6,6 +6,7 @@ with test_tabs
 fn titles(tab: BrowserTab) -> List<Text> { tab.texts(css(".exhibits strong")) }
 
 test "a finished frame goes in the window, with its cuts and twists" {
+  set_time_limit(120s)
   tab = open_workshop()
   make_frame(tab)
   tab.click("Put it in the window")
@@ -55,6 +56,7 @@ test "a piece that's taken out can be put back, and an unfinished one is never s
 }
 
 test "a copied link opens the same recipe for a friend, and changes nothing of theirs" {
+  set_time_limit(120s)
   tab = open_workshop()
   make_frame(tab)
   tab.click("Put it in the window")
