@@ -55,12 +55,33 @@ pub type Loaf { pub readonly length: Centimeters, pub readonly cuts: List<Cut> }
     every earlier in 0..later { @cuts[earlier].is_before(@cuts[later]) }
   }
 
-pub fn Loaf.new(length: Centimeters) -> Loaf { Loaf { length, cuts: [] } }
+pub fn Loaf.new(length: Centimeters) -> Loaf {
+  claim result.length == length and result.cuts.is_empty()
+
+  Loaf { length, cuts: [] }
+}
+
+// Whether all of these cuts can be made in one loaf. They may be in any order.
+pub spec fn all_fit(length: Centimeters, cuts: [Cut]) -> Bool {
+  every later, cut in cuts {
+    cut.spares_the_ends(length)
+      and every earlier in 0..later { cuts[earlier].is_before(cut) or cut.is_before(cuts[earlier]) }
+  }
+}
 
 // Returns none if any of the cuts doesn't fit.
 pub fn Loaf.with_cuts(length: Centimeters, cuts: [Cut]) -> Loaf? {
+  claim (result is not none) == all_fit(length, cuts)
+
+  // No cut is lost, added or altered.
+  claim if result is some(made) { made.length == length and is_permutation(made.cuts, cuts) }
+
   var loaf = Loaf(length)
-  for cut in cuts { _ = try loaf.add(cut) }
+  for done, cut in cuts {
+    invariant is_permutation(loaf.cuts, cuts[..done]) and all_fit(length, cuts[..done])
+
+    _ = try loaf.add(cut)
+  }
 
   loaf
 }
@@ -110,6 +131,23 @@ pub fn Loaf.recut(edit self, index: Size, cut: Cut) -> ignorable Bool {
 // Moves a cut toward `to`, and stops where something is in its way.
 pub fn Loaf.slide(edit self, index: Size, to: Int) {
   require index < @cuts.size
+  spec before = old self
+  spec from = before.cuts[index].at
+  claim @length == before.length and @cuts.size == before.cuts.size
+
+  // Nothing changes but this cut's place.
+  claim every i, was in before.cuts {
+    @cuts[i] == if i == index { Cut { ..was, at: @cuts[index].at } } else { was }
+  }
+
+  // It never goes the wrong way or too far, and no place on the way that has room is farther.
+  claim min(from, to) <= @cuts[index].at <= max(from, to)
+  claim every at: Centimeters {
+    if min(from, to) <= at <= max(from, to)
+        and before.can_recut(index, Cut { ..before.cuts[index], at }) {
+      (at - from).abs() <= (@cuts[index].at - from).abs()
+    }
+  }
 
   while @cuts[index].at != to {
     cut = @cuts[index]
@@ -165,5 +203,7 @@ pub fn Loaf.piece_lengths(self) -> List<Int> {
 }
 
 pub fn twisted_by(twist: Notches, notches: Int) -> Notches {
+  claim (twist + notches - result) % 12 == 0
+
   (twist + notches.floor_mod(notches_per_turn)) % notches_per_turn
 }
