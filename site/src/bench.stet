@@ -13,22 +13,35 @@ pub type Bench {
   claim if @selected is some(index) { index < @loaf.cuts.size }
 
 pub fn Bench.new(challenge: Challenge) -> Bench {
+  claim result.challenge == challenge and result.loaf.cuts.is_empty() and result.selected is none
+
   Bench { challenge, loaf: Loaf(challenge.length), selected: none }
 }
 
 // Returns none if any of the cuts doesn't fit.
 pub fn Bench.with_cuts(challenge: Challenge, cuts: [Cut]) -> Bench? {
+  claim (result is not none) == loaf.all_fit(challenge.length, cuts)
+  claim if result is some(made) {
+    made.challenge == challenge and is_permutation(made.loaf.cuts, cuts) and made.selected is none
+  }
+
   Bench { challenge, loaf: try Loaf.with_cuts(challenge.length, cuts), selected: none }
 }
 
 pub fn Bench.selected_cut(self) -> Cut? { @loaf.cuts[try @selected] }
 
 pub fn Bench.select(edit self, index: Size?) {
+  claim self == Bench { ..old self, selected: @selected }
+  claim @selected == if index is some(i) and i < @loaf.cuts.size { index } else { none }
+
   @selected = if index is some(i) and i < @loaf.cuts.size { i } else { none }
 }
 
 // Goes to the next cut if `step` is 1, or the one before if it's -1, and around at the ends.
 pub fn Bench.select_next(edit self, step: Int) {
+  claim self == Bench { ..old self, selected: @selected }
+  claim (@selected is none) == @loaf.cuts.is_empty()
+
   if @loaf.cuts.is_empty() { return }
   from: Int = @selected else if step > 0 { -1 } else { 0 }
   @select((from + step).floor_mod(@loaf.cuts.size))
@@ -39,6 +52,11 @@ pub fn Bench.select_next(edit self, step: Int) {
 // Corners that turn the same way need slants that take turns, so the knife leans against the cut
 // before. Where that doesn't fit, it takes the nearest slant that does.
 pub fn Bench.cut_at(self, along: Int) -> Cut? {
+  claim match result {
+    some(cut) => cut.at == along and cut.twist == 0 and @loaf.has_room_for(cut)
+    none => every cut: Cut { cut.at != along or not @loaf.has_room_for(cut) }
+  }
+
   at = try Centimeters.of(along)
   wanted = if @loaf.cuts.last_where(cut => cut.at < at) is some(cut) {
     -cut.slant.degrees
@@ -52,6 +70,18 @@ pub fn Bench.cut_at(self, along: Int) -> Cut? {
 
 // Makes a cut and selects it. Returns false if there's no room.
 pub fn Bench.cut(edit self, along: Int) -> ignorable Bool {
+  spec before = old self
+  claim result == (before.cut_at(along) is not none)
+  claim if not result { self == before }
+
+  // There's one more cut, and the others are as they were.
+  claim if result {
+    @challenge == before.challenge
+      and @selected is some(index)
+      and @loaf.cuts[index] == before.cut_at(along)
+      and @loaf.cuts.without(index) == before.loaf.cuts
+  }
+
   cut = @cut_at(along) else return false
   @selected = @loaf.add(cut)
   true
@@ -70,11 +100,44 @@ pub fn Bench.roomiest_place(self) -> Int {
 
 // The tools from here on work on the selected cut, and do nothing if there's none.
 
+// Whether this is `before` with its selected cut changed to `cut`, and all else left alone.
+spec fn Bench.is_recut(self, before: Bench, cut: Cut) -> Bool {
+  index = before.selected else return false
+  @challenge == before.challenge
+    and @selected == index
+    and @loaf.cuts == before.loaf.cuts.with_item_at(index, cut)
+}
+
+// Whether this is `before` with its selected cut as near to `along` as there's room for.
+spec fn Bench.is_slid(self, before: Bench, along: Int) -> Bool {
+  index = before.selected else return self == before
+  was = before.loaf.cuts[index]
+  now = @selected_cut() else return false
+  @is_recut(before, Cut { ..was, at: now.at }) and every at: Centimeters {
+    if before.loaf.can_recut(index, Cut { ..was, at }) {
+      (now.at - along).abs() <= (at - along).abs()
+    }
+  }
+}
+
+// Whether this is `before` with its selected cut at this slant, unless there's no room for that.
+spec fn Bench.is_slanted(self, before: Bench, slant: Slant) -> Bool {
+  was = before.selected_cut() else return self == before
+  if before.can_slant(slant) { @is_recut(before, Cut { ..was, slant }) } else { self == before }
+}
+
 pub fn Bench.slide_to(edit self, along: Int) {
+  claim @is_slid(old self, along)
+
   if @selected is some(index) { @loaf.slide(index, along) }
 }
 
 pub fn Bench.slide_by(edit self, centimeters: Int) {
+  claim match old @selected_cut() {
+    some(was) => @is_slid(old self, was.at + centimeters)
+    none => self == old self
+  }
+
   if @selected_cut() is some(cut) { @slide_to(cut.at + centimeters) }
 }
 
@@ -83,10 +146,18 @@ pub fn Bench.can_slant(self, slant: Slant) -> Bool {
 }
 
 pub fn Bench.set_slant(edit self, slant: Slant) {
+  claim @is_slanted(old self, slant)
+
   if @selected is some(index) { @loaf.recut(index, Cut { ..@loaf.cuts[index], slant }) }
 }
 
 pub fn Bench.lean_by(edit self, steps: Int) {
+  claim if old @selected_cut() is some(was) and 0 <= Int(was.slant) + steps < Slant.all.size {
+    @is_slanted(old self, Slant.all[Int(was.slant) + steps])
+  } else {
+    self == old self
+  }
+
   cut = @selected_cut() else return
   if Slant.all.get(Int(cut.slant) + steps) is some(slant) { @set_slant(slant) }
 }
@@ -94,15 +165,30 @@ pub fn Bench.lean_by(edit self, steps: Int) {
 pub fn Bench.set_twist(edit self, twist: Notches) {
   claim @loaf
     == if old @selected is some(index) { shape.twisted(old @loaf, index, twist) } else { old @loaf }
+  claim match old @selected_cut() {
+    some(was) => @is_recut(old self, Cut { ..was, twist })
+    none => self == old self
+  }
 
   if @selected is some(index) { @loaf.set_twist(index, twist) }
 }
 
 pub fn Bench.twist_by(edit self, notches: Int) {
+  claim match old @selected_cut() {
+    some(was) => @is_recut(old self, Cut { ..was, twist: loaf.twisted_by(was.twist, notches) })
+    none => self == old self
+  }
+
   if @selected_cut() is some(cut) { @set_twist(loaf.twisted_by(cut.twist, notches)) }
 }
 
 pub fn Bench.remove_cut(edit self) {
+  claim @challenge == old @challenge and @selected is none
+  claim @loaf.cuts == match old @selected {
+    some(index) => (old @loaf.cuts).without(index)
+    none => old @loaf.cuts
+  }
+
   index = @selected else return
   @loaf.remove(index)
   @selected = none
@@ -110,6 +196,10 @@ pub fn Bench.remove_cut(edit self) {
 
 // How many cuts, from the heel on, are just as the baker would make them.
 pub fn Bench.cuts_as_bakers(self) -> Size {
+  spec bakers = @challenge.recipe()
+  claim result <= bakers.size and bakers[..result].is_prefix_of(@loaf.cuts)
+  claim result == bakers.size or @loaf.cuts.get(result) != bakers[result]
+
   recipe = @challenge.recipe()
   var count = 0
   while count < recipe.size and @loaf.cuts.get(count) == recipe[count] { count += 1 }
@@ -134,12 +224,25 @@ pub fn Bench.stray_cuts(self) -> List<Cut> {
 
 // Makes the hinted cut and mends the stray ones. Later cuts that are in the baker's places stay.
 pub fn Bench.follow_hint(edit self) {
+  spec recipe = (old @challenge).recipe()
+  spec kept = (old @loaf.cuts).filter(cut => recipe.any(bakers => bakers.at == cut.at))
+  claim @challenge == old @challenge
+
+  // Each cut is either the baker's, or one of the player's just as it was.
+  claim every cut in @loaf.cuts { recipe.has(cut) or kept.has(cut) }
+
   strays = @stray_cuts()
   var next = Loaf(@challenge.length)
-  for cut in @challenge.recipe()[..@cuts_as_bakers()] { _ = next.add(cut) }
+  for cut in @challenge.recipe()[..@cuts_as_bakers()] {
+    invariant every made in next.cuts { recipe.has(made) }
+
+    _ = next.add(cut)
+  }
 
   hinted = if @hint() is some(cut) { next.add(cut) } else { none }
   for cut in @loaf.cuts {
+    invariant every made in next.cuts { recipe.has(made) or kept.has(made) }
+
     if not strays.has(cut) { _ = next.add(cut) }
   }
 

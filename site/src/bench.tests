@@ -37,14 +37,39 @@ expect [12, 13, 17, 18, 36].map(at => cut_at([35]).chalk_mark_near(at))
 
 expect cut_at([20, 80]).roomiest_place() == 50 and cut_at([20]).roomiest_place() == 60
 
-test "following the hints finishes a challenge, from any loaf" (steps: List<Step>) {
-  var bench = Bench(each(:frame, :spiral, :knot))
+test "the next cut is found from any cut or from none, and around at the ends" {
+  (from, step, to) = each((none, 1, 0), (none, -1, 2), (0, 1, 1), (2, 1, 0), (2, -1, 1), (0, -1, 2))
+  var bench = cut_at([20, 50, 80])
+  bench.select(from)
+  bench.select_next(step)
+  expect bench.selected == to
+}
+
+fn cut_by_hand(challenge: Challenge, steps: [Step]) -> Bench {
+  var bench = Bench(challenge)
   for cut in loaf_from(steps).cuts {
     bench.cut(cut.at)
     bench.set_slant(cut.slant)
     bench.set_twist(cut.twist)
   }
 
+  bench
+}
+
+test "a hint makes the cut that it names, and removes only stray ones" (steps: List<Step>) {
+  before = cut_by_hand(each(:frame, :spiral, :knot), steps)
+  hinted = before.hint() else return
+  var after = copy before
+  after.follow_hint()
+  expect after.selected_cut() == hinted and after.stray_cuts() == []
+  for cut in before.loaf.cuts {
+    is_in_bakers_place = before.challenge.recipe().any(bakers => bakers.at == cut.at)
+    if cut.at != hinted.at { expect after.loaf.cuts.has(cut) == is_in_bakers_place }
+  }
+}
+
+test "following the hints finishes a challenge, from any loaf" (steps: List<Step>) {
+  var bench = cut_by_hand(each(:frame, :spiral, :knot), steps)
   for _ in bench.challenge.recipe() { bench.follow_hint() }
   expect bench.loaf.cuts == bench.challenge.recipe() and bench.hint() is none
 }
