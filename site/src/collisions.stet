@@ -18,14 +18,43 @@ fn are_neighbors(earlier: Size, later: Size, last: Size, is_closed: Bool) -> Boo
   later == earlier + 1 or (is_closed and earlier == 0 and later == last)
 }
 
+// Any overlap counts, unless it's at a joint or between the ends of a closed loop.
+spec fn Collision.happens(self, shape: Shape, prop: [Solid]) -> Bool {
+  pieces = body.solids(shape)
+  match self {
+    :prop(piece) => piece < pieces.size and any part in prop { part.overlaps(pieces[piece]) }
+    :pieces(earlier, later) => earlier + 1 < later < pieces.size
+      and not (earlier == 0 and later == shape.loaf.cuts.size and shape.ends().are_closed())
+      and pieces[earlier].overlaps(pieces[later])
+  }
+}
+
+// Whether the search tries this before it tries piece `later` against piece `earlier`.
+spec fn Collision.comes_before(self, earlier: Int, later: Int) -> Bool {
+  match self {
+    :prop(piece) => piece <= later
+    :pieces(first, second) => second < later or (second == later and first < earlier)
+  }
+}
+
 // The collisions are in order of the later piece, since that's the order in which to mend them.
 pub fn find(shape: Shape, prop: [Solid]) -> List<Collision> {
+  claim every one: Collision { result.has(one) == one.happens(shape, prop) }
+
   pieces = body.solids(shape)
   is_closed = shape.ends().are_closed()
   var found = List<Collision>()
   for later, piece in pieces {
+    invariant every one: Collision {
+      found.has(one) == (one.happens(shape, prop) and one.comes_before(later, later - 1))
+    }
+
     if prop.any(part => part.overlaps(piece)) { found.push(:prop(later)) }
     for earlier in 0..later {
+      invariant every one: Collision {
+        found.has(one) == (one.happens(shape, prop) and one.comes_before(earlier, later))
+      }
+
       if are_neighbors(earlier, later, pieces.size - 1, is_closed) { continue }
       if pieces[earlier].overlaps(piece) { found.push(:pieces(earlier, later)) }
     }

@@ -3,6 +3,7 @@ import ./challenge { Challenge, Goal }
 import ./collisions { Collision }
 import ./knot
 import ./loaf { Loaf }
+import ./props { Prop }
 import ./shape { Ends, Shape }
 import ./winding { Coil }
 
@@ -24,7 +25,28 @@ pub type Report {
   claim if @is_knotted { @ends.are_closed() and @collisions.is_empty() }
 
 pub fn Report.new(challenge: Challenge, loaf: Loaf) -> Report {
-  claim result.challenge == challenge and result.ends == Shape(loaf, challenge.start()).ends()
+  spec sculpture = Shape(loaf, challenge.start())
+  claim result.challenge == challenge and result.ends == sculpture.ends()
+
+  // Every figure is measured on this loaf, with its own challenge's prop in the way.
+  claim result.collisions == match challenge {
+    :frame => collisions.find(sculpture, Prop.picture.solids())
+    :spiral => collisions.find(sculpture, Prop.bottle.solids())
+    :knot | :free => collisions.find(sculpture, [])
+  }
+
+  claim result.is_knotted
+    == (result.ends.are_closed()
+      and result.collisions.is_empty()
+      and knot.is_knotted(sculpture.joints()))
+  claim result.corners == loaf.cuts.map(shape.corner_degrees).filter(degrees => degrees > 0)
+  claim if challenge == :frame {
+    result.is_around_picture == winding.is_around_picture(sculpture)
+  }
+
+  claim if challenge == :spiral {
+    result.coil == winding.coil(sculpture) and result.loose_cm == winding.loose_cm(sculpture)
+  }
 
   made = Shape(loaf, challenge.start())
   ends = made.ends()
@@ -43,6 +65,20 @@ pub fn Report.new(challenge: Challenge, loaf: Loaf) -> Report {
 }
 
 pub fn Report.meets(self, goal: Goal) -> Bool {
+  // The figures are spelled out, so that a slip in a constant can't change the claim as well.
+  claim result == match goal {
+    :four_corners => @corners.size == 4 and every degrees in @corners { degrees == 90 }
+    :around_picture => @is_around_picture
+    :two_turns => @coil.tenths_of_a_turn >= 20
+    :climbs => @coil.climb_cm >= 15
+    :hugs_bottle => @loose_cm == 0
+    :ends_touch => @ends.gap_mm <= 5
+    :ends_line_up => @ends.kink_degrees <= 3
+    :knotted => @is_knotted
+    :has_corner => @corners.size >= 1
+    :no_collisions => @collisions.size == 0
+  }
+
   match goal {
     :four_corners => @corners == [90, 90, 90, 90]
     :around_picture => @is_around_picture
@@ -61,6 +97,15 @@ pub fn Report.is_finished(self) -> Bool {
   claim if result { @collisions.is_empty() }
   claim if result and @challenge is :frame | :knot { @ends.are_closed() }
   claim if @challenge == :knot { result == @is_knotted }
+
+  // Each challenge asks for all of this, and for no more.
+  claim result
+    == (@collisions.is_empty() and match @challenge {
+      :frame => @meets(:four_corners) and @is_around_picture and @ends.are_closed()
+      :spiral => @meets(:two_turns) and @meets(:climbs) and @loose_cm == 0
+      :knot => @is_knotted
+      :free => @meets(:has_corner)
+    })
 
   @challenge.goals().all(goal => @meets(goal))
 }

@@ -33,6 +33,43 @@ test "a cut that isn't twisted isn't a corner" {
   expect unmet(:frame, [(15, 45, 6), (35, -45, 6), (50, 15, 0), (65, 45, 6), (85, -45, 6)]) == []
 }
 
+test "a closed loop with four corners isn't a frame unless they're square" {
+  leaning = [(20, 60, 6), (42, -30, 6), (70, 60, 6), (92, -30, 6)]
+  expect Report(:frame, loaf_of(100, leaning)).corners == [120, 60, 120, 60]
+  expect unmet(:frame, leaning) == [:four_corners, :no_collisions]
+}
+
+test "a frame has four corners, and not three or five" {
+  three = [(15, 45, 6), (35, -45, 6), (65, 45, 6)]
+  expect unmet(:frame, three).has(:four_corners)
+  expect unmet(:frame, three + [(85, -45, 6), (92, each(45, 15), 6)]).has(:four_corners)
+}
+
+// The baker's first four cuts, and then these.
+fn spiral_ending(cuts: [(Int, Int, Int)]) -> List<(Int, Int, Int)> {
+  [(14, -45, 7), (28, 45, 6), (42, -45, 7), (56, 45, 6)] + cuts
+}
+
+test "a spiral that runs through the glass isn't finished" {
+  tight = spiral_ending([(70, -45, 7), (84, 45, 6), (98, -45, 7), (112, 60, 6)])
+  expect unmet(:spiral, tight) == [:no_collisions]
+  expect Report(:spiral, loaf_of(130, tight)).collisions == [:prop(8)]
+}
+
+// They make 1.98 and 2.08 turns.
+test "a spiral needs all of its two turns" {
+  short = spiral_ending([(70, -45, 7), (85, 45, 5), (99, -45, 8), (113, 45, 7)])
+  enough = spiral_ending([(70, -45, 7), (84, 45, 5), (99, -45, 8), (113, 45, 6)])
+  expect unmet(:spiral, short) == [:two_turns] and unmet(:spiral, enough) == []
+}
+
+// They climb 14.9 cm and 15.5 cm.
+test "a spiral needs all of its 15 cm" {
+  short = spiral_ending([(70, -45, 7), (84, 45, 6), (101, -45, 7), (115, 45, 4)])
+  enough = spiral_ending([(70, -45, 7), (84, 45, 6), (101, -45, 7), (116, 45, 4)])
+  expect unmet(:spiral, short) == [:climbs] and unmet(:spiral, enough) == []
+}
+
 // It has nine sides of 14 cm, and 4 cm more, and rises about 2.6 cm along each.
 test "the baker's spiral makes two and a quarter turns" {
   expect by_the_baker(:spiral).coil == Coil { tenths_of_a_turn: 22, climb_cm: 23 }
