@@ -36,6 +36,13 @@ pub type Shape { pub readonly loaf: Loaf, pub readonly poses: List<Pose> }
 
 // `start` is the pose of the heel.
 pub fn Shape.new(loaf: Loaf, start: Pose) -> Shape {
+  claim result.loaf == loaf and identical(result.poses[0], start)
+
+  // Each joint is turned by a whole number of notches, of 30° each.
+  claim every i, cut in loaf.cuts {
+    identical(result.poses[i + 1], pose_beyond(result.poses[i], cut, F64(cut.twist * 30)))
+  }
+
   Shape.mid_twist(loaf, start, loaf.cuts.map(twist_degrees))
 }
 
@@ -98,6 +105,15 @@ pub fn Shape.center_line(self) -> List<Point> { [@heel()] + @joints() + [@tip()]
 pub data Ends { gap_mm: Int, kink_degrees: Int }
 
 pub fn Shape.ends(self) -> Ends {
+  spec last = @poses[@loaf.cuts.size]
+  spec gap =
+    last.transform_point(x_axis * F64(@loaf.length)) - @poses[0].transform_point(x_axis * 0.0)
+  spec kink = geometry.degrees_between(@poses[0].turn.rotate(x_axis), last.turn.rotate(x_axis))
+
+  // Each is rounded to the nearest millimeter or degree, and no further.
+  claim result.gap_mm == (gap.length() * 10.0).round().to_int()
+  claim result.kink_degrees == kink.round().to_int()
+
   Ends {
     gap_mm: whole((@tip() - @heel()).length() * 10.0),
     kink_degrees: whole(geometry.degrees_between(@heading(0), @heading(@loaf.cuts.size))),
