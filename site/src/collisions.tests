@@ -1,3 +1,4 @@
+import random
 import ./geometry { Point, Pose, point, x_axis }
 import ./helpers { Step, loaf_from, shape_of }
 import ./loaf { Cut }
@@ -21,6 +22,38 @@ test "the ends of a closed loop don't collide, but ends that overshoot do" {
   expect find(shape_of(100, [(15, 45, 6), (35, -45, 6), (65, 45, 6), (85, -45, 6)]), []) == []
   overshot = shape_of(102, [(15, 45, 6), (35, -45, 6), (65, 45, 6), (85, -45, 6)])
   expect find(overshot, []) == [:pieces(0, 4)]
+}
+
+// In both, the tip runs about 2 mm into the heel. The first is 3° off, and the second is 4° off.
+test "ends that press together collide, unless they line up" {
+  in_line = shape_of(126, [(19, 60, 4), (48, -45, 8), (74, 30, 4), (91, -45, 8), (114, 45, 3)])
+  askew = shape_of(110, [(10, -45, 7), (45, 60, 4), (60, -45, 8), (76, 30, 9), (99, 60, 7)])
+  expect in_line.ends().touch() and find(in_line, []) == []
+  expect askew.ends().touch() and find(askew, []) == [:pieces(0, 5)]
+}
+
+test "a closed loop can still collide, where it crosses itself" {
+  eight = shape_of(180, [
+    (10, 45, 6), (60, 45, 6), (80, -45, 6), (110, 45, 6), (150, 45, 6), (170, -45, 6),
+  ])
+  expect eight.ends().are_closed() and find(eight, []) == [:pieces(1, 4)]
+}
+
+test "a collision involves its own pieces, and no others" {
+  expect [0, 1, 2, 3, 4].filter(piece => Collision.pieces(1, 3).involves(piece)) == [1, 3]
+  expect [0, 1, 2, 3, 4].filter(piece => Collision.prop(2).involves(piece)) == [2]
+}
+
+// At 2.5 cm from an end, the bread's radius is 2.1 cm.
+test "the bread reaches both of its ends, and narrows toward them" {
+  shape = shape_of(100, [(40, 45, 0)])
+  for (piece, x, y) in [(0, -0.95, 0.0), (1, 100.95, 0.0), (0, 1.5, 3.05), (1, 98.5, 3.05)] {
+    expect find(shape, [cube(point(x, y, 0.0))]) == [:prop(piece)]
+  }
+
+  for (x, y) in [(-1.05, 0.0), (101.05, 0.0), (1.5, 3.15), (98.5, 3.15)] {
+    expect find(shape, [cube(point(x, y, 0.0))]) == []
+  }
 }
 
 test "a prop collides with the piece that it reaches, and not from a millimeter away" {
@@ -61,16 +94,45 @@ fn deepest(shape: Shape, points: [Point], piece: Size) -> F64 {
   points.map(at => depth_in_straight(shape, piece, back.transform_point(at))).max() else -99.0
 }
 
-test "collisions match a slow model" (steps: [Step; 7]) {
-  set_time_limit(120s)
-  shape = Shape(loaf_from(steps), Pose.identity())
+// Returns how many pairs of pieces clearly overlap.
+fn expect_as_model(shape: Shape) -> Int {
   found = find(shape, [])
   points = List.filled_by(shape.poses.size, piece => points_in(shape, piece))
+  var overlaps = 0
   for later in 2..points.size {
     for earlier in 0..later - 1 {
       depth = max(deepest(shape, points[earlier], later), deepest(shape, points[later], earlier))
-      if depth > 0.1 { expect found.has(:pieces(earlier, later)) }
+      if depth > 0.1 {
+        expect found.has(:pieces(earlier, later))
+        overlaps += 1
+      }
+
       if depth < -0.5 { expect not found.has(:pieces(earlier, later)) }
     }
   }
+
+  overlaps
+}
+
+test "collisions match a slow model" (steps: [Step; 7]) {
+  set_time_limit(120s)
+  _ = expect_as_model(Shape(loaf_from(steps), Pose.identity()))
+}
+
+// Hardly any loaf that's cut at random collides, so these have sharp corners that are close
+// together.
+test "collisions match a slow model in tightly curled loaves" {
+  set_time_limit(120s)
+  var rng = random.new(1), overlaps = 0
+  for _ in 0..60 {
+    steps = List.filled_by(7, i => Step {
+      skip: 8 + rng.below(5),
+      slant: if i % 2 == 0 { :left60 } else { :right45 },
+      twist: 5 + rng.below(3),
+    })
+
+    overlaps += expect_as_model(Shape(loaf_from(steps), Pose.identity()))
+  }
+
+  expect overlaps >= 100
 }
