@@ -29,16 +29,40 @@ pub fn coil(shape: Shape) -> Coil {
 }
 
 // How many centimeters of the loaf are away from the bottle.
-pub fn loose_cm(shape: Shape) -> Size { every_centimeter(shape).count(at => not is_by_bottle(at)) }
+pub fn loose_cm(shape: Shape) -> Size {
+  // None is loose only if no centimeter of any piece is, from the heel to the tip.
+  claim if result == 0 {
+    is_by_bottle(shape.heel()) and every piece in 0..shape.poses.size {
+      every along in shape.loaf.piece_start(piece) + 1..=shape.loaf.piece_end(piece) {
+        is_by_bottle(shape.center(piece, F64(along)))
+      }
+    }
+  }
+
+  every_centimeter(shape).count(at => not is_by_bottle(at))
+}
 
 fn is_by_bottle(at: Point) -> Bool {
+  claim result == (at.y >= 0.0 and at.y <= 34.0 and at.xz().length() <= 14.0)
+
   0.0 <= at.y <= props.bottle_height and at.xz().length() <= bottle_reach
 }
 
 fn every_centimeter(shape: Shape) -> List<Point> {
+  claim result.size == shape.loaf.length + 1 and identical(result[0], shape.heel())
+  claim every piece in 0..shape.poses.size {
+    every along in shape.loaf.piece_start(piece) + 1..=shape.loaf.piece_end(piece) {
+      identical(result[along], shape.center(piece, F64(along)))
+    }
+  }
+
   var points: List<Point> = [shape.heel()]
   for piece in 0..shape.poses.size {
+    invariant points.size == 1 + if piece == 0 { 0 } else { shape.loaf.piece_end(piece - 1) }
+
     for along in shape.loaf.piece_start(piece) + 1..=shape.loaf.piece_end(piece) {
+      invariant points.size == along
+
       points.push(shape.center(piece, F64(along)))
     }
   }
