@@ -1,4 +1,5 @@
 import math { tau }
+import random
 import ./geometry { point, rotation, x_axis, y_axis }
 
 fn sampled(curve: fn(F64) -> Point) -> List<Point> {
@@ -31,6 +32,37 @@ test "a ring isn't knotted, however tangled it looks" (tip: u8, spin: u8) {
   turn = rotation(x_axis, F64(tip) * 1.5).times(rotation(y_axis, F64(spin) * 1.5))
   expect not is_knotted(on_doughnut(4.0, 1.0).map(p => turn.rotate(p)))
   expect not is_knotted(on_doughnut(1.0, 5.0).map(p => turn.rotate(p)))
+}
+
+fn tangle(edit rng: random.Rng, sides: Size) -> List<Point> {
+  List.filled_by(sides, _ => point(rng.float(), rng.float(), rng.float()) * 40.0)
+}
+
+// It's a theorem that five straight sides can't tie a knot, and that six can only tie a trefoil.
+test "five sides are never a knot, and six are a ring or a trefoil" {
+  var rng = random.new(1), trefoils = 0
+  for _ in 0..3000 {
+    expect not is_knotted(tangle(edit rng, 5))
+    found = determinant(tangle(edit rng, 6))
+    expect found == 1.0 or found == 3.0
+    if found == 3.0 { trefoils += 1 }
+  }
+
+  expect trefoils > 0
+}
+
+test "a tangle's determinant is odd, and doesn't depend on how it's looked at" (seed: u32) {
+  var rng = random.new(seed)
+  corners = tangle(edit rng, 14)
+  found = determinant(corners)
+  expect found.floor_mod(2.0) == 1.0 and is_knotted(corners) == (found > 1.0)
+  turn = rotation(x_axis, rng.float() * 360.0).times(rotation(y_axis, rng.float() * 360.0))
+  expect determinant(corners.map(corner => turn.rotate(corner))) == found
+  expect determinant(corners[5..] + corners[..5]) == found
+  expect determinant(corners.reversed()) == found
+
+  // A cut that isn't twisted adds a corner in the middle of a side.
+  expect determinant(corners + [(corners[13] + corners[0]) / 2.0]) == found
 }
 
 expect not is_knotted([])

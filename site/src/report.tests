@@ -96,6 +96,11 @@ test "a closed loop isn't always a knot" {
   expect unmet(:knot, [(20, 45, 6), (70, -45, 6), (110, 45, 6), (160, -45, 6)]) == [:knotted]
 }
 
+test "a closed loop that passes through itself is neither a knot nor finished" {
+  eight = [(10, 45, 6), (60, 45, 6), (80, -45, 6), (110, 45, 6), (150, 45, 6), (170, -45, 6)]
+  expect unmet(:knot, eight) == [:knotted, :no_collisions]
+}
+
 test "a knot's mirror image is a knot" {
   mirrored =
     Challenge.knot.recipe().map(cut => (Int(cut.at), cut.slant.degrees, (12 - cut.twist) % 12))
