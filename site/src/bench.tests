@@ -15,7 +15,8 @@ test "each new cut leans against the one before, and is selected" {
 
 test "the knife takes another slant where the usual one doesn't fit" {
   expect cut_at([6]).loaf.cuts == [Cut { at: 6, slant: :right15 }]
-  expect cut_at([20, 22]).loaf.cuts.map(cut => cut.slant) == [:right45, :right30]
+  expect cut_at([20, 22]).loaf.cuts.map(cut => cut.slant) == [:right45, :right45]
+  expect cut_at([20, 23]).loaf.cuts.map(cut => cut.slant) == [:right45, :right15]
 }
 
 test "there's no cutting an end, another cut or the air" {

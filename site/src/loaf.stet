@@ -20,32 +20,37 @@ pub type Centimeters = Int where 0 <= it <= 1000
 pub type Notches = Int where 0 <= it < notches_per_turn
 
 // Seen from above, a cut leans left like \ or right like /. Its reach is how far it strays along
-// the loaf between the center line and the far edge, rounded away from zero.
-pub table Slant | degrees: Int | reach_mm: Int {
-  left60        | -60          | -44
-  left45        | -45          | -25
-  left30        | -30          | -15
-  left15        | -15          | -7
-  right15       | 15           | 7
-  right30       | 30           | 15
-  right45       | 45           | 25
-  right60       | 60           | 44
+// the loaf between the center line and the far edge, rounded away from zero. Reaches and edges are
+// in tenths of a millimeter, since whole ones would let some cuts come too close.
+pub table Slant | degrees: Int | reach: Int {
+  left60        | -60          | -434
+  left45        | -45          | -250
+  left30        | -30          | -145
+  left15        | -15          | -67
+  right15       | 15           | 67
+  right30       | 30           | 145
+  right45       | 45           | 250
+  right60       | 60           | 434
 }
 
 pub data Cut { at: Centimeters, slant: Slant, twist: Notches = 0 }
 
-fn Cut.far_edge_mm(self) -> Int { @at * 10 + @slant.reach_mm }
-fn Cut.near_edge_mm(self) -> Int { @at * 10 - @slant.reach_mm }
+fn Cut.far_edge(self) -> Int { @at * 100 + @slant.reach }
+fn Cut.near_edge(self) -> Int { @at * 100 - @slant.reach }
 
 // Whether there's bread between the two cuts, on both sides of the loaf.
 fn Cut.is_before(self, later: Cut) -> Bool {
-  later.far_edge_mm() - @far_edge_mm() >= thinnest_mm
-    and later.near_edge_mm() - @near_edge_mm() >= thinnest_mm
+  claim result == ((later.at - @at) * 100 - (later.slant.reach - @slant.reach).abs() >= 100)
+
+  later.far_edge() - @far_edge() >= thinnest_mm * 10
+    and later.near_edge() - @near_edge() >= thinnest_mm * 10
 }
 
 pub fn Cut.spares_the_ends(self, length: Centimeters) -> Bool {
-  min(@far_edge_mm(), @near_edge_mm()) >= taper_mm
-    and max(@far_edge_mm(), @near_edge_mm()) <= length * 10 - taper_mm
+  claim result == (min(@at, length - @at) * 100 - @slant.reach.abs() >= 500)
+
+  min(@far_edge(), @near_edge()) >= taper_mm * 10
+    and max(@far_edge(), @near_edge()) <= length * 100 - taper_mm * 10
 }
 
 pub type Loaf { pub readonly length: Centimeters, pub readonly cuts: List<Cut> }

@@ -10,9 +10,9 @@ test "cuts are kept in order, whatever order they're made in" {
 }
 
 test "a slant's reach covers the true reach of the knife" (slant: Slant) {
-  true_reach = F64(radius_mm) * F64(slant.degrees).to_radians().tan()
-  expect F64(slant.reach_mm).sign() == true_reach.sign()
-  expect -0.001 < F64(slant.reach_mm).abs() - true_reach.abs() < 1.0
+  true_reach = F64(radius_mm * 10) * F64(slant.degrees).to_radians().tan()
+  expect F64(slant.reach).sign() == true_reach.sign()
+  expect -0.001 < F64(slant.reach).abs() - true_reach.abs() < 1.0
 }
 
 test "parallel cuts can be closer than cuts that lean toward each other" {
@@ -20,6 +20,12 @@ test "parallel cuts can be closer than cuts that lean toward each other" {
   expect not two_cuts().has_room_for(Cut { at: 15, slant: :right45 })
   expect not two_cuts().has_room_for(Cut { at: 20, slant: :left45 })
   expect two_cuts().has_room_for(Cut { at: 21, slant: :left45 })
+}
+
+// At 2 cm they'd leave 9.4 mm.
+test "cuts of 45° and 30° that lean the same way need 3 cm" {
+  expect not two_cuts().has_room_for(Cut { at: each(13, 17), slant: :right30 })
+  expect two_cuts().has_room_for(Cut { at: each(12, 18), slant: :right30 })
 }
 
 test "a cut keeps out of the narrow ends" {
@@ -41,3 +47,28 @@ expect Loaf.with_cuts(100, [Cut { at: 20, slant: :left45 }, Cut { at: 22, slant:
   is none
 
 expect twisted_by(11, 1) == 0 and twisted_by(0, -1) == 11 and twisted_by(3, 6) == 9
+
+// Where the knife really meets the far and near edges, in millimeters from the heel.
+fn true_edges(cut: Cut) -> List<F64> {
+  reach = 25.0 * F64(cut.slant.degrees).to_radians().tan()
+  [F64(cut.at * 10) + reach, F64(cut.at * 10) - reach]
+}
+
+test "two cuts fit just when they leave 1 cm of crust between them" (first: Slant, second: Slant) {
+  earlier = Cut { at: 50, slant: first }
+  for at in 50..=62 {
+    later = Cut { at, slant: second }
+    (from, to) = (true_edges(earlier), true_edges(later))
+    thinnest = min(to[0] - from[0], to[1] - from[1])
+    fits = Loaf.with_cuts(100, [earlier, later]) is not none
+    if thinnest < 9.999 { expect not fits }
+    if thinnest > 10.1 { expect fits }
+  }
+}
+
+test "a cut fits just when it keeps out of the last 5 cm of each end" (slant: Slant) {
+  for at in 0..=100 {
+    cut = Cut { at, slant }
+    expect Loaf(100).has_room_for(cut) == true_edges(cut).all(edge => 49.999 < edge < 950.001)
+  }
+}

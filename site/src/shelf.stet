@@ -13,11 +13,12 @@ import ./workshop
 data Shelf is Json { codes: List<Text> = [] }
 
 live saved = storage.slot("window", Shelf {})
+live codes = code.tidied(@saved.value.codes)
 
 pub var reading: Exhibit? = none
 
-pub live exhibits = @saved.value.codes.filter_map(text => Exhibit.read(text))
-pub live has_bench_piece = @saved.value.codes.has(code.write(workshop.challenge, workshop.loaf))
+pub live exhibits = @codes.filter_map(text => Exhibit.read(text))
+pub live has_bench_piece = @codes.has(code.write(workshop.challenge, workshop.loaf))
 
 pub fn has_done(challenge: Challenge) -> Bool {
   @exhibits.any(exhibit => exhibit.challenge() == challenge)
@@ -32,13 +33,13 @@ pub fn show_bench_piece() {
 }
 
 fn add(text: Text) {
-  @saved.change(it => if not it.codes.has(text) { it.codes.insert(0, text) })
+  @saved.change(it => if not code.tidied(it.codes).has(text) { it.codes.insert(0, text) })
 }
 
 pub action take_out(text: Text) {
   overlap if running
 
-  @saved.change(it => it.codes.retain(other => other != text))
+  @saved.change(it => it.codes = code.tidied(it.codes).filter(other => other != text))
   if await toasts.show_with_button("It's been taken out of the window.", "Put it back") {
     add(text)
   }

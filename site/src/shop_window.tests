@@ -55,6 +55,18 @@ test "a piece that's taken out can be put back, and an unfinished one is never s
   expect titles(tab) == ["Free play"]
 }
 
+test "an older piece with two cuts too close is still shown, once, and can be taken out" {
+  tab = open_workshop()
+  tab.store(:local, "window", `{"codes": ["free_40.45.6_42.30.0", "free_40.45.6_43.30.0"]}`)
+  tab.click("Shop window")
+  expect titles(tab) == ["Free play"]
+  tab.click("Recipe for Free play")
+  expect tab.texts(css(".recipe .sum")) == ["40 + 3 + 107 = 150 cm"]
+  tab.click("Close the recipe")
+  tab.click("Take out Free play")
+  expect titles(tab) == []
+}
+
 test "a copied link opens the same recipe for a friend, and changes nothing of theirs" {
   set_time_limit(120s)
   tab = open_workshop()
