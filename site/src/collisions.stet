@@ -37,9 +37,27 @@ spec fn Collision.comes_before(self, earlier: Int, later: Int) -> Bool {
   }
 }
 
+// Only neighbors may touch, and the ends of a closed loop are neighbors.
+pub spec fn is_clear_of_itself(shape: Shape) -> Bool {
+  pieces = body.solids(shape)
+  every later in 2..pieces.size {
+    every earlier in 0..later - 1 {
+      not pieces[earlier].overlaps(pieces[later])
+        or (earlier == 0 and later == pieces.size - 1 and shape.ends().are_closed())
+    }
+  }
+}
+
+pub spec fn is_clear_of(shape: Shape, prop: [Solid]) -> Bool {
+  every piece in body.solids(shape) {
+    every part in prop { not part.overlaps(piece) }
+  }
+}
+
 // The collisions are in order of the later piece, since that's the order in which to mend them.
 pub fn find(shape: Shape, prop: [Solid]) -> List<Collision> {
   claim every one: Collision { result.has(one) == one.happens(shape, prop) }
+  claim if result.is_empty() { is_clear_of_itself(shape) and is_clear_of(shape, prop) }
 
   pieces = body.solids(shape)
   is_closed = shape.ends().are_closed()
@@ -57,6 +75,13 @@ pub fn find(shape: Shape, prop: [Solid]) -> List<Collision> {
 
       if are_neighbors(earlier, later, pieces.size - 1, is_closed) { continue }
       if pieces[earlier].overlaps(piece) { found.push(:pieces(earlier, later)) }
+    }
+  }
+
+  prove if found.is_empty() {
+    every later in 0..pieces.size {
+      not Collision.prop(later).happens(shape, prop)
+        and every earlier in 0..later { not Collision.pieces(earlier, later).happens(shape, prop) }
     }
   }
 

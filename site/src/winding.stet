@@ -59,6 +59,7 @@ fn every_centimeter(shape: Shape) -> List<Point> {
   var points: List<Point> = [shape.heel()]
   for piece in 0..shape.poses.size {
     invariant points.size == 1 + if piece == 0 { 0 } else { shape.loaf.piece_end(piece - 1) }
+    invariant every done in 0..piece { shape.loaf.piece_end(done) < points.size }
 
     for along in shape.loaf.piece_start(piece) + 1..=shape.loaf.piece_end(piece) {
       invariant points.size == along
