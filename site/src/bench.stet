@@ -25,6 +25,8 @@ pub fn Bench.with_cuts(challenge: Challenge, cuts: [Cut]) -> Bench? {
     made.challenge == challenge and is_permutation(made.loaf.cuts, cuts) and made.selected is none
   }
 
+  claim if result is some(made) and loaf.are_in_order(cuts) { made.loaf.cuts == cuts }
+
   Bench { challenge, loaf: try Loaf.with_cuts(challenge.length, cuts), selected: none }
 }
 

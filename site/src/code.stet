@@ -4,13 +4,57 @@ import ./bench { Bench }
 import ./challenge { Challenge }
 import ./loaf { Centimeters, Cut, Loaf, Notches, Slant }
 
+spec fn spelling(cut: Cut) -> [u8] {
+  signed_decimal(cut.at)
+    + ['.']
+    + signed_decimal(cut.slant.degrees)
+    + ['.']
+    + signed_decimal(cut.twist)
+}
+
+spec fn spells(text: Str, challenge: Challenge, cuts: [Cut]) -> Bool {
+  parts = text.bytes.parts('_')
+  parts.size == cuts.size + 1
+    and parts[0] == challenge.name.bytes
+    and every i, cut in cuts { parts[i + 1] == spelling(cut) }
+}
+
 pub fn write(challenge: Challenge, loaf: Loaf) -> Text {
-  cuts = loaf.cuts.map(cut => "_{cut.at}.{cut.slant.degrees}.{cut.twist}").join("")
-  "{challenge.name}{cuts}"
+  claim spells(result, challenge, loaf.cuts)
+
+  var text: Text = challenge.name
+  for done, cut in loaf.cuts {
+    invariant spells(text, challenge, loaf.cuts[..done])
+
+    part = write_cut(cut)
+    proof parts_join(text.bytes, '_', part.bytes)
+    text.add("_{part}")
+  }
+
+  text
+}
+
+fn write_cut(cut: Cut) -> Text {
+  claim result.bytes == spelling(cut) and not result.has('_')
+
+  "{cut.at}.{cut.slant.degrees}.{cut.twist}"
+}
+
+// What's saved or sent is read back as the very same loaf.
+pub proof fn reads_back(saved: Bench) {
+  claim if read(write(saved.challenge, saved.loaf)) returns found {
+    found is some(bench) and bench.challenge == saved.challenge and bench.loaf == saved.loaf
+  }
 }
 
 // The text may come from anyone, so this returns none unless every cut is one that could be made.
 pub fn read(text: Str) -> Bench? {
+  claim every saved: Bench {
+    if spells(text, saved.challenge, saved.loaf.cuts) {
+      result is some(bench) and bench.challenge == saved.challenge and bench.loaf == saved.loaf
+    }
+  }
+
   parts = text.split('_').list()
   challenge = try Challenge.from_name(try parts.first())
   var cuts = List<Cut>()
@@ -48,6 +92,10 @@ pub fn tidied(texts: [Text]) -> List<Text> {
 }
 
 fn read_cut(text: Str) -> Cut? {
+  claim every cut: Cut {
+    if text.bytes == spelling(cut) { result == cut }
+  }
+
   [at, slant, twist] = text.split('.').list() else return none
   degrees = try slant.to_int()
   Cut {

@@ -74,16 +74,24 @@ pub spec fn all_fit(length: Centimeters, cuts: [Cut]) -> Bool {
   }
 }
 
+pub spec fn are_in_order(cuts: [Cut]) -> Bool {
+  every later in 0..cuts.size {
+    every earlier in 0..later { cuts[earlier].is_before(cuts[later]) }
+  }
+}
+
 // Returns none if any of the cuts doesn't fit.
 pub fn Loaf.with_cuts(length: Centimeters, cuts: [Cut]) -> Loaf? {
   claim (result is not none) == all_fit(length, cuts)
 
   // No cut is lost, added or altered.
   claim if result is some(made) { made.length == length and is_permutation(made.cuts, cuts) }
+  claim if result is some(made) and are_in_order(cuts) { made.cuts == cuts }
 
   var loaf = Loaf(length)
   for done, cut in cuts {
     invariant is_permutation(loaf.cuts, cuts[..done]) and all_fit(length, cuts[..done])
+    invariant if are_in_order(cuts) { loaf.cuts == cuts[..done] }
 
     _ = try loaf.add(cut)
   }
