@@ -1,4 +1,4 @@
-import test_tabs
+import test_tabs { BrowserTab }
 import ./playing { cut_on_board, goals_met, make_frame, open_workshop, readings }
 
 with test_tabs
@@ -47,4 +47,33 @@ test "a closed ring isn't taken for a knot" {
 
   expect readings(tab) == ["0.0 cm apart", "0° off", "only a ring"]
   expect goals_met(tab) == ["The ends meet", "The ends point the same way", "Nothing collides"]
+}
+
+fn open_draft(code: Str) -> BrowserTab {
+  tab = open_workshop()
+  tab.store(:local, "drafts", "\{\"codes\": [\"{code}\"]}")
+  tab.reload()
+  tab
+}
+
+test "a spiral through the glass says so, and can't go in the window" {
+  tab = open_draft("spiral_14.-45.7_28.45.6_42.-45.7_56.45.6_70.-45.7_84.45.6_98.-45.7_112.60.6")
+  expect readings(tab) == ["2.4 turns", "21 cm", "0 cm sticks out", "piece 9 hits the bottle"]
+  expect goals_met(tab)
+    == ["2 turns around the bottle", "Climbs 15 cm on the way", "Stays close to it"]
+  expect not tab.is_visible("Put it in the window")
+}
+
+test "ends that meet at a corner don't close a loop" {
+  tab = open_draft("knot_45.45.6_90.-45.6_135.45.6")
+  expect readings(tab)[..3] == ["0.0 cm apart", "90° off", "close the loop first"]
+  expect goals_met(tab).has("The ends meet")
+    and not goals_met(tab).has("The ends point the same way")
+}
+
+test "a loop that passes through itself isn't taken for a knot" {
+  tab = open_draft("knot_10.45.6_60.45.6_80.-45.6_110.45.6_150.45.6_170.-45.6")
+  expect readings(tab)
+    == ["0.0 cm apart", "0° off", "clear the collisions first", "piece 5 hits piece 2"]
+  expect not tab.is_visible("Put it in the window")
 }

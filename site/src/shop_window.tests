@@ -1,4 +1,4 @@
-import test_tabs { BrowserTab, css, open_tab }
+import test_tabs { BrowserTab, css, open_tab, wait }
 import ./playing { listed, make_frame, open_workshop, sum }
 
 with test_tabs
@@ -53,6 +53,23 @@ test "a piece that's taken out can be put back, and an unfinished one is never s
   expect tab.is_visible("It's bare. Fill one of the baker's orders, and your piece can go here.")
   tab.click("Put it back")
   expect titles(tab) == ["Free play"]
+}
+
+test "two tabs fill one window, and neither loses the other's piece" {
+  (first, second) = (open_workshop(), open_workshop())
+  first.click("Free play")
+  second.click("Free play")
+  first.click("Heart")
+  first.click("Put it in the window")
+  second.click("Corkscrew")
+  second.click("Put it in the window")
+  wait(1s)
+  for tab in [first, second] {
+    tab.click("Close the recipe")
+    tab.click("Shop window")
+    expect tab.texts(css(".exhibits small"))
+      == ["10 cuts in a 150 cm loaf", "8 cuts in a 150 cm loaf"]
+  }
 }
 
 test "an older piece with two cuts too close is still shown, once, and can be taken out" {
