@@ -23,13 +23,7 @@ pub fn write(challenge: Challenge, loaf: Loaf) -> Text {
   claim spells(result, challenge, loaf.cuts)
 
   var text: Text = challenge.name
-  for done, cut in loaf.cuts {
-    invariant spells(text, challenge, loaf.cuts[..done])
-
-    part = write_cut(cut)
-    proof parts_join(text.bytes, '_', part.bytes)
-    text.add("_{part}")
-  }
+  for cut in loaf.cuts { text.add("_{write_cut(cut)}") }
 
   text
 }
@@ -59,6 +53,13 @@ pub fn read(text: Str) -> Bench? {
   challenge = try Challenge.from_name(try parts.first())
   var cuts = List<Cut>()
   for part in parts[1..] { cuts.push(try read_cut(part)) }
+
+  // A loaf that was written by the rules has the same cuts again, so none of them is eased.
+  prove every saved: Bench {
+    if spells(text, saved.challenge, saved.loaf.cuts) {
+      challenge == saved.challenge and cuts == saved.loaf.cuts
+    }
+  }
 
   if Bench.with_cuts(challenge, cuts) is some(bench) { return bench }
   Bench.with_cuts(challenge, cuts.map(cut => eased(cut, cuts)))

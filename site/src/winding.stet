@@ -62,8 +62,6 @@ fn every_centimeter(shape: Shape) -> List<Point> {
     invariant every done in 0..piece { shape.loaf.piece_end(done) < points.size }
 
     for along in shape.loaf.piece_start(piece) + 1..=shape.loaf.piece_end(piece) {
-      invariant points.size == along
-
       points.push(shape.center(piece, F64(along)))
     }
   }
