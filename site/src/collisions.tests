@@ -62,6 +62,14 @@ test "a prop collides with the piece that it reaches, and not from a millimeter 
   expect find(shape, [cube(point(43.6, 0.0, 30.0))]) == []
 }
 
+test "a piece is round to within a quarter of a millimeter" {
+  shape = shape_of(100, [(40, 60, 0), (60, -60, 0)])
+  around = F64(each(0..72) * 5).to_radians()
+  out = point(0.0, around.cos(), around.sin())
+  expect find(shape, [Solid([x_axis * 50.0 + out * 2.475])]) == [:prop(1)]
+  expect find(shape, [Solid([x_axis * 50.0 + out * 2.501])]) == []
+}
+
 // The slow model knows nothing of solids. It fills each piece with points, and asks how deep each
 // is in another piece. A negative depth is outside, and is never more than the true distance.
 fn depth_in_straight(shape: Shape, piece: Size, at: Point) -> F64 {

@@ -34,6 +34,18 @@ test "a ring isn't knotted, however tangled it looks" (tip: u8, spin: u8) {
   expect not is_knotted(on_doughnut(1.0, 5.0).map(p => turn.rotate(p)))
 }
 
+// Five bars run across five others, on a grid. Seen along an axis, its corners and sides hide
+// behind each other.
+test "a trefoil that's all right angles is a knot, whichever face is in front" {
+  turn = rotation(x_axis, F64(each(0..4) * 90)).times(rotation(y_axis, F64(each(0..4) * 90)))
+  trefoil = [0, 2, 4, 1, 3].flat_map(bar => {
+    (from, to) = (F64(bar), F64((bar + 2) % 5))
+    [point(from, from, 0.0), point(from, from, 1.0), point(from, to, 1.0), point(from, to, 0.0)]
+  })
+
+  expect determinant(trefoil.map(corner => turn.rotate(corner))) == 3.0
+}
+
 fn tangle(edit rng: random.Rng, sides: Size) -> List<Point> {
   List.filled_by(sides, _ => point(rng.float(), rng.float(), rng.float()) * 40.0)
 }

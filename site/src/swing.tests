@@ -1,4 +1,5 @@
-import ./helpers { loaf_of }
+import ./challenge { Challenge }
+import ./helpers { Step, loaf_from, loaf_of }
 
 test "a twist swings the short way around, and comes to rest on its notch" {
   before = Swing.at_rest(loaf_of(100, [(20, 45, 11)]))
@@ -10,4 +11,16 @@ test "a twist swings the short way around, and comes to rest on its notch" {
 test "a new cut swings from straight, and the others stay still" {
   before = Swing.at_rest(loaf_of(100, [(50, 45, 6)]))
   expect before.toward(loaf_of(100, [(20, 45, 4), (50, 45, 6)]), 0.5).degrees == [60.0, 180.0]
+}
+
+test "once it's at rest, the shape that's drawn is the one that's judged" (
+  from: List<Step>,
+  to: List<Step>,
+  challenge: Challenge,
+) {
+  var swing = Swing.at_rest(loaf_from(from))
+  for _ in 0..12 { swing = swing.toward(loaf_from(to), 0.5) }
+
+  expect swing.is_at_rest()
+  expect swing.shape(challenge.start()) == Shape(loaf_from(to), challenge.start())
 }
