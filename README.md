@@ -23,19 +23,25 @@ Your loaves and your window are saved in the browser. Undo lasts until you chang
 
 | Rule | Proved | Only tested |
 |-|-|-|
-| The pieces' center lengths add up to the loaf. | The listed lengths are all positive and add up to the loaf's length, which no tool changes. Cuts stay in order, and keep clear of each other and of the narrow ends. | That the pieces are placed and drawn at those lengths, and the table of how far each slant reaches. |
-| Twists use whole notches. | A twist is a whole number from 0 to 11, by its type. A saved loaf or a link is checked as it's read. | That a notch is 30° clockwise. The drawing swings between notches, but the goals only ever see whole ones. |
+| The pieces' center lengths add up to the loaf. | The listed lengths are all positive and add up to the loaf's length, which no tool changes. Cuts stay in order. By the table of how far each slant reaches, they leave 1 cm between them and keep out of the last 5 cm, and any set of cuts that does so is accepted. | That table, against trigonometry. That the pieces are placed and drawn at those lengths. |
+| Twists use whole notches. | A twist is a whole number from 0 to 11, by its type. The shape that's judged has each joint turned by that many times 30°. | That the turn is clockwise, about the cut's face. The drawing swings between notches, and comes to rest on the shape that's judged. |
 | Twisting a joint moves only the bread beyond it. | Setting a twist changes no other cut, and leaves every piece on the heel's side exactly where it was. | That the bread beyond moves as one, and that the two faces stay flat together. |
-| A loop is closed only when its ends meet in position and direction. | It's closed just when the measured gap is at most 5 mm and the measured kink at most 3°. No frame or knot is finished unless it's closed. | Measuring the gap and the kink. |
-| A finished piece has no collisions. | Nothing is finished, or called a knot, while a collision has been found. Each piece in the window is checked against its goals whenever it's read. | Finding the collisions, which is compared with a slow model. Telling a knot from a ring. Counting corners and turns. That each challenge can be finished. |
+| A tool changes only what it's for. | Sliding, slanting or twisting changes that one thing about the selected cut, and nothing else. A slide goes as near to its mark as there's room for. Making or removing a cut leaves the others as they were, and picking one changes none. After a hint, each cut is the baker's or one of yours unchanged. | Which slant the knife picks. That a hint makes the cut that it names and removes only stray ones, and that the hints finish each challenge. Undo. |
+| A loop is closed only when its ends meet in position and direction. | The gap is from the heel to the tip, and the kink is between their headings, each rounded to the nearest millimeter or degree. It's closed just when they're at most 5 mm and 3°. No frame or knot is finished unless it's closed. | Where the twists put the tip, and the distances and angles themselves, which are compared with a plain walk along the bread. |
+| A finished piece has no collisions. | Every piece is tried against its challenge's picture or bottle, and against every other piece but its neighbors. The heel and the tip count as neighbors only in a closed loop. Nothing is finished, or called a knot, if any of those overlap. | Whether two solids overlap, and the solids of the bread, the picture and the bottle. The first two are compared with slow models. |
+| A piece is finished just when it meets its goals. | Its figures are measured on its own loaf. Apart from being clear, a frame needs just four corners of 90°, to go around the picture and to be closed. A spiral needs 2 turns, a 15 cm climb and every centimeter of its center line by the bottle. A knot needs to be closed and knotted, and free play needs a corner. | Measuring corners, turns and climb. Telling whether a loop goes around the picture, and a knot from a ring. That each challenge can be finished. |
+| A recipe is the piece that was made. | A loaf that's written for saving or for a link reads back as the same challenge and the same cuts. | The browser's storage, the link around the text, and the list that's shown. Moving an older loaf's cut, as below. |
 
-Everything on the page itself is only tested, by tests that play it in a browser and read back its lists, figures and pixels.
+Saved loaves and links are checked each time that they're read, and so are the goals of each piece in the window. It's proved that nothing gets past those checks: every loaf keeps the rules for cuts, and every piece in the window is finished.
+
+The proofs are about calls that return. Rounding a measurement would panic if it weren't a number, and only tests show that this doesn't happen. Everything on the page itself is only tested, by tests that play it in a browser and read back its lists, figures and pixels.
 
 ## What the brief left open
 
 - **Ends meet within 5 mm and 3°,** each rounded to a whole number, since bread gives a little. Cuts are placed in whole centimeters, so a frame that's one step out is open. The baker's own loops measure 0 mm and 0°.
 - **The knife comes straight down,** at 15°, 30°, 45° or 60° either way, so every cut can be made on the straight loaf first. A cut leaves at least 1 cm beside the next, and keeps out of the last 5 cm of each end.
-- **A collision doesn't stop a twist.** The pieces turn red, and the piece can't be finished. Only the final shape is checked, and not the path there. The table isn't an obstacle.
+- **An older loaf may have one cut moved.** The knife once let a 30° cut come 2 cm from a 45° one that leans the same way, which leaves only 9.4 mm. A saved loaf or a link like that is read with the 30° cut 1 cm further away. It's refused if there's no room for that, and isn't shown in the window if it then misses a goal.
+- **A collision doesn't stop a twist.** The pieces turn red, and the piece can't be finished. Only the final shape is checked, and not the path there. The table isn't an obstacle. The ends of a closed loop may press into each other by their 5 mm.
 - **The heel is held still.** The camera does move, to keep the whole loaf in view.
 - **A spiral** makes two turns and climbs 15 cm, with all of its center line within 14 cm of the bottle's axis and no higher or lower than the bottle.
 - **A knot** is a closed loop whose determinant isn't 1. That never accepts a plain ring. It would miss a few knots of ten or more crossings.
