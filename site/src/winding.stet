@@ -30,22 +30,36 @@ pub fn coil(shape: Shape) -> Coil {
 
 // How many centimeters of the loaf are away from the bottle.
 pub fn loose_cm(shape: Shape) -> Size {
-  // None is loose only if no centimeter of any piece is, from the heel to the tip.
-  claim if result == 0 {
-    is_by_bottle(shape.heel()) and every piece in 0..shape.poses.size {
-      every along in shape.loaf.piece_start(piece) + 1..=shape.loaf.piece_end(piece) {
-        is_by_bottle(shape.center(piece, F64(along)))
-      }
+  spec is_all_by_bottle = is_by_bottle(shape.heel()) and every piece in 0..shape.poses.size {
+    every along in shape.loaf.piece_start(piece) + 1..=shape.loaf.piece_end(piece) {
+      is_by_bottle(shape.center(piece, F64(along)))
     }
   }
 
-  every_centimeter(shape).count(at => not is_by_bottle(at))
+  claim (result == 0) == is_all_by_bottle
+
+  points = every_centimeter(shape)
+
+  // Each point is the heel, or is on one of the pieces.
+  prove if is_all_by_bottle {
+    every along in 0..points.size {
+      (along == 0 or is_in_a_piece(shape, along)) and is_by_bottle(points[along])
+    }
+  }
+
+  points.count(at => not is_by_bottle(at))
 }
 
 fn is_by_bottle(at: Point) -> Bool {
   claim result == (at.y >= 0.0 and at.y <= 34.0 and at.xz().length() <= 14.0)
 
   0.0 <= at.y <= props.bottle_height and at.xz().length() <= bottle_reach
+}
+
+spec fn is_in_a_piece(shape: Shape, along: Int) -> Bool {
+  any piece in 0..shape.poses.size {
+    shape.loaf.piece_start(piece) < along <= shape.loaf.piece_end(piece)
+  }
 }
 
 fn every_centimeter(shape: Shape) -> List<Point> {
@@ -56,10 +70,13 @@ fn every_centimeter(shape: Shape) -> List<Point> {
     }
   }
 
+  claim every along in 1..result.size { is_in_a_piece(shape, along) }
+
   var points: List<Point> = [shape.heel()]
   for piece in 0..shape.poses.size {
     invariant points.size == 1 + if piece == 0 { 0 } else { shape.loaf.piece_end(piece - 1) }
     invariant every done in 0..piece { shape.loaf.piece_end(done) < points.size }
+    invariant every along in 1..points.size { is_in_a_piece(shape, along) }
 
     for along in shape.loaf.piece_start(piece) + 1..=shape.loaf.piece_end(piece) {
       points.push(shape.center(piece, F64(along)))
