@@ -1,4 +1,4 @@
-import test_tabs
+import test_tabs { css }
 import ./playing { listed, open_workshop, point_at_board, sum }
 
 with test_tabs
@@ -36,4 +36,13 @@ test "a key in the middle of a drag ends it" {
   point_at_board(tab, 80, 100)
   tab.pointer_up()
   expect sum(tab) == "50 + 50 = 100 cm"
+}
+
+// The longest piece is the heel, whose middle is in the narrow end.
+test "Add a cut finds room outside the longest piece" {
+  tab = open_workshop()
+  cuts = List.filled_by(11, i => "_{10 + i * 8}.45.0").join("")
+  tab.store(:local, "drafts", "\{\"codes\": [\"frame{cuts}\"]}")
+  tab.press("c")
+  expect tab.count(css(".handle")) == 12
 }
