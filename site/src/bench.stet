@@ -91,6 +91,9 @@ pub fn Bench.cut(edit self, along: Int) -> ignorable Bool {
 
 // The middle of the longest piece.
 pub fn Bench.roomiest_place(self) -> Int {
+  // The knife is never turned away while there's room for it somewhere.
+  claim @cut_at(result) is not none or every cut: Cut { not @loaf.has_room_for(cut) }
+
   lengths = @loaf.piece_lengths()
   var longest = 0
   for piece, length in lengths {
