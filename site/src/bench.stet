@@ -89,18 +89,33 @@ pub fn Bench.cut(edit self, along: Int) -> ignorable Bool {
   true
 }
 
-// The middle of the longest piece.
-pub fn Bench.roomiest_place(self) -> Int {
+// Of the places where a cut fits, the one that's farthest from any cut or end.
+pub fn Bench.roomiest_place(self) -> Int? {
   // The knife is never turned away while there's room for it somewhere.
-  claim @cut_at(result) is not none or every cut: Cut { not @loaf.has_room_for(cut) }
-
-  lengths = @loaf.piece_lengths()
-  var longest = 0
-  for piece, length in lengths {
-    if length > lengths[longest] { longest = piece }
+  claim match result {
+    some(along) => @cut_at(along) is not none
+    none => every cut: Cut { not @loaf.has_room_for(cut) }
   }
 
-  @loaf.piece_start(longest) + lengths[longest] / 2
+  var roomiest: Int? = none
+  for along in 0..=@loaf.length {
+    invariant if roomiest is none {
+      every cut: Cut { cut.at >= along or not @loaf.has_room_for(cut) }
+    }
+
+    if @cut_at(along) is none { continue }
+    if roomiest is some(best) and @room_around(best) >= @room_around(along) { continue }
+    roomiest = along
+  }
+
+  roomiest
+}
+
+fn Bench.room_around(self, along: Centimeters) -> Int {
+  var room: Int = min(along, @loaf.length - along)
+  for cut in @loaf.cuts { room = min(room, (cut.at - along).abs()) }
+
+  room
 }
 
 // The tools from here on work on the selected cut, and do nothing if there's none.

@@ -32,7 +32,7 @@ pub fn press(event: KeyEvent) {
 
 fn run(key: Key) {
   match key {
-    :add_cut => workshop.cut(workshop.bench.roomiest_place())
+    :add_cut => workshop.add_cut()
     :previous_cut => workshop.change(it => it.select_next(-1))
     :next_cut => workshop.change(it => it.select_next(1))
     :twist_on => workshop.change(it => it.twist_by(1))

@@ -46,3 +46,11 @@ test "Add a cut finds room outside the longest piece" {
   tab.press("c")
   expect tab.count(css(".handle")) == 12
 }
+
+test "Add a cut says so when the loaf is full" {
+  tab = open_workshop()
+  cuts = List.filled_by(89, i => "_{i + 6}.15.0").join("")
+  tab.store(:local, "drafts", "\{\"codes\": [\"frame{cuts}\"]}")
+  tab.press("c")
+  expect tab.is_visible("There's no room for another cut.") and tab.count(css(".handle")) == 89
+}

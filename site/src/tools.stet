@@ -5,7 +5,7 @@ import ./workshop
 
 pub view Tools() {
   <div class="tools">
-    <button class="small" on.click={workshop.cut(workshop.bench.roomiest_place())}>
+    <button class="small" on.click={workshop.add_cut()}>
       <Icon name={icons.slice}/>
       "Add a cut"
     </button>

@@ -77,6 +77,13 @@ pub fn cut(along: Int) {
   change(it => it.cut(along))
 }
 
+pub fn add_cut() {
+  match @bench.roomiest_place() {
+    some(along) => cut(along)
+    none => toasts.show("There's no room for another cut.")
+  }
+}
+
 pub fn start_over() { change(it => it = Bench(it.challenge)) }
 
 pub fn open(chosen: Challenge) {
