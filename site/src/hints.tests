@@ -47,3 +47,16 @@ test "the hints lead to a knot, which one notch undoes" {
   tab.click("5 notches")
   expect readings(tab).has("close the loop first")
 }
+
+test "a stray cut near the heel doesn't make the hint ask for a cut that's there" {
+  tab = open_workshop()
+  finish_by_hints(tab, 2)
+  cut_on_board(tab, 8)
+  expect tab.texts(css(".hint p")) == [
+    "Cut at 65 cm, slant it 45° right and twist it 6 notches.",
+    "The baker would do without 1 of your cuts.",
+  ]
+
+  tab.click("Do it for me")
+  expect sum(tab) == "15 + 20 + 30 + 35 = 100 cm" and tab.is_visible("at 65 cm")
+}
