@@ -228,7 +228,15 @@ pub fn Bench.cuts_as_bakers(self) -> Size {
 }
 
 // The first of the baker's cuts that this loaf lacks.
-pub fn Bench.hint(self) -> Cut? { @challenge.recipe().get(@cuts_as_bakers()) }
+pub fn Bench.hint(self) -> Cut? {
+  // It never asks for a cut that's been made, and never runs out while one is missing.
+  claim match result {
+    some(cut) => @challenge.recipe().has(cut) and not @loaf.cuts.has(cut)
+    none => every cut in @challenge.recipe() { @loaf.cuts.has(cut) }
+  }
+
+  @challenge.recipe().get(@cuts_as_bakers())
+}
 
 // The place of a baker's cut that's still to be made, if there's one within 2 cm.
 pub fn Bench.chalk_mark_near(self, along: Int) -> Int? {
