@@ -235,7 +235,7 @@ pub fn Bench.hint(self) -> Cut? {
     none => every cut in @challenge.recipe() { @loaf.cuts.has(cut) }
   }
 
-  @challenge.recipe().get(@cuts_as_bakers())
+  @challenge.recipe().first_where(cut => not @loaf.cuts.has(cut))
 }
 
 // The place of a baker's cut that's still to be made, if there's one within 2 cm.
@@ -250,7 +250,7 @@ pub fn Bench.stray_cuts(self) -> List<Cut> {
   @loaf.cuts.filter(cut => not recipe.any(bakers => bakers.at == cut.at))
 }
 
-// Makes the hinted cut and mends the stray ones. Later cuts that are in the baker's places stay.
+// Makes the hinted cut and mends the stray ones. Other cuts that are in the baker's places stay.
 pub fn Bench.follow_hint(edit self) {
   spec recipe = (old @challenge).recipe()
   spec kept = (old @loaf.cuts).filter(cut => recipe.any(bakers => bakers.at == cut.at))
@@ -259,15 +259,9 @@ pub fn Bench.follow_hint(edit self) {
   // Each cut is either the baker's, or one of the player's just as it was.
   claim every cut in @loaf.cuts { recipe.has(cut) or kept.has(cut) }
 
-  strays = @stray_cuts()
+  (hinted, strays) = (@hint(), @stray_cuts())
   var next = Loaf(@challenge.length)
-  for cut in @challenge.recipe()[..@cuts_as_bakers()] {
-    invariant every made in next.cuts { recipe.has(made) }
-
-    _ = next.add(cut)
-  }
-
-  hinted = if @hint() is some(cut) { next.add(cut) } else { none }
+  if hinted is some(cut) { _ = next.add(cut) }
   for cut in @loaf.cuts {
     invariant every made in next.cuts { recipe.has(made) or kept.has(made) }
 
@@ -276,5 +270,5 @@ pub fn Bench.follow_hint(edit self) {
 
   @selected = none
   @loaf = next
-  @select(hinted)
+  @select(@loaf.cuts.find_where(cut => cut == hinted))
 }
