@@ -71,3 +71,20 @@ test "a fresh loaf can be undone" {
   tab.click("Undo")
   expect sum(tab) == "25 + 25 + 50 = 100 cm"
 }
+
+test "a finger on one cut doesn't move the cut that's under another finger" {
+  tab = open_workshop()
+  cut_on_board(tab, 20)
+  cut_on_board(tab, 70)
+  width = tab.bounding_box(css(".board")).width
+  tab.finger_down(css(".board"), width * 0.2144, 20.0)
+  tab.finger_down(css(".board"), width * 0.6904, 20.0, finger: 2)
+  tab.finger_move(css(".board"), width * 0.3096, 20.0)
+  expect sum(tab) == "20 + 50 + 30 = 100 cm"
+
+  // The cut that was taken hold of last is still in hand when the other finger lifts.
+  tab.finger_up()
+  tab.finger_move(css(".board"), width * 0.7856, 20.0, finger: 2)
+  tab.finger_up(finger: 2)
+  expect sum(tab) == "20 + 60 + 20 = 100 cm"
+}
