@@ -1,5 +1,5 @@
 import test_tabs { BrowserTab, css, wait }
-import ./playing { listed, open_without_chalk, sum }
+import ./playing { cut_on_board, listed, open_without_chalk, sum }
 
 with test_tabs
 
@@ -101,4 +101,39 @@ test "a second finger, or an interruption, takes back a twist" {
   }
 
   expect listed(tab)[0] == untwisted
+}
+
+// Where a finger can land on a loaf that's cut at 60 cm and 150 cm.
+type Hold = first_handle | second_handle | first_joints_piece | bare_board
+
+fn Hold.place(self, tab: BrowserTab) -> (Text, F64, F64) {
+  (along, is_on_board) = match self {
+    :first_handle => (60.0, true)
+    :second_handle => (150.0, true)
+    :first_joints_piece => (100.0, false)
+    :bare_board => (20.0, true)
+  }
+
+  if not is_on_board { return (css(canvas), x_of(tab, along), middle(tab)) }
+  width = tab.bounding_box(css(".board")).width
+  (css(".board"), width * (0.024 + 0.952 * along / 180.0), 20.0)
+}
+
+test "a finger never changes a cut that it didn't take hold of" {
+  set_time_limit(120s)
+  (mine, other) =
+    (each(Hold.first_handle, :first_joints_piece), each(Hold.second_handle, :bare_board))
+  tab = cut_at_60()
+  cut_on_board(tab, 150, 180)
+  tab.press("escape")
+  (target, x, y) = mine.place(tab)
+  (other_target, other_x, other_y) = other.place(tab)
+  tab.finger_down(target, x, y)
+  tab.finger_move(target, x - 30.0, y + 30.0)
+  tab.finger_down(other_target, other_x, other_y, finger: 2)
+  tab.finger_move(target, x - 60.0, y + 90.0)
+  expect listed(tab)[1].ends_with("150 cm, 45° left, 0 notches")
+  first = listed(tab)[0]
+  tab.finger_move(other_target, other_x + 40.0, other_y, finger: 2)
+  expect listed(tab)[0] == first
 }
