@@ -7,32 +7,26 @@ pub view Board() {
   var knife: Int? = none
 
   // How far from its cut a handle was taken hold of, so that the cut doesn't jump.
-  var grip: Int? = none
+  var grip = 0
 
   fn place(event: PointerEvent) -> Int { drawing.place_at(workshop.loaf, event.x / event.width) }
 
   fn follow(event: PointerEvent) {
-    if @grip is some(offset) {
-      along = place(event) - offset
-      workshop.drag(it => it.slide_to(along))
-    }
-  }
-
-  fn let_go() {
-    if @grip.take() is not none { workshop.end_drag() }
+    along = place(event) - @grip
+    workshop.drag(event.id, it => it.slide_to(along))
   }
 
   <div class="board-scroller">
     <div
       class="board"
       on.pointerdown={
-        if workshop.is_dragging and workshop.bench.selected_cut() is some(cut) {
+        if workshop.is_dragged_by(event.id) and workshop.bench.selected_cut() is some(cut) {
           @grip = place(event) - cut.at
         }
       }
       on.pointermove={follow(event)}
-      on.pointerup={let_go()}
-      on.pointercancel={if @grip.take() is not none { workshop.cancel_drag() }}
+      on.pointerup={workshop.let_go(event.id)}
+      on.pointercancel={workshop.take_back(event.id)}
     >
       <Drawing loaf={workshop.loaf}>
         if workshop.bench.selected_cut() is some(cut) {
@@ -68,7 +62,7 @@ view Handles() {
       aria-pressed={workshop.bench.selected == i}
       style.left="{drawing.percent_across(workshop.loaf, cut.at)}%"
       on.click={workshop.select(i)}
-      on.pointerdown={if event.button == 0 { workshop.begin_drag(i) }}
+      on.pointerdown={if event.button == 0 { workshop.begin_drag(event.id, i) }}
       on.pointermove={}
     >
       <span>"{i + 1}"</span>

@@ -10,7 +10,7 @@ import ./workshop
 const degrees_per_pixel = 0.4
 
 // A press could still be a tap until it moves.
-type Grip = pressing(Target) | twisting | looking
+type Grip = pressing(Target) | twisting(pointer: Int) | looking
 
 var pointers = gestures.Pointers.new()
 var grip = Grip.looking
@@ -29,40 +29,40 @@ pub fn press(event: PointerEvent) {
   @pointers.press(event)
 
   // A second finger makes it a pinch, and takes back what the first one twisted.
-  if @grip == :twisting { workshop.cancel_drag() }
+  if @grip is :twisting(first) { workshop.take_back(first) }
   @grip = if @pointers.count() == 1 { :pressing(target_of(event)) } else { :looking }
 }
 
 pub fn move(event: PointerEvent) {
   if @pointers.count() == 0 { @hovered = target_of(event) }
   motion = @pointers.move(event) else return
-  if @grip is :pressing(target) { take_hold(target) }
-  if @grip == :twisting {
-    twist_toward(spot_of(event))
+  if @grip is :pressing(target) { take_hold(event.id, target) }
+  if @grip is :twisting(pointer) {
+    twist_toward(pointer, spot_of(event))
   } else {
     scene.orbit(-motion.dx * degrees_per_pixel, motion.dy * degrees_per_pixel)
     scene.zoom(motion.scale)
   }
 }
 
-fn take_hold(target: Target) {
+fn take_hold(pointer: Int, target: Target) {
   @grip = :looking
   joint = target.joint_to_twist() else return
-  workshop.begin_drag(joint)
-  @grip = :twisting
+  workshop.begin_drag(pointer, joint)
+  @grip = :twisting(pointer)
 }
 
-fn twist_toward(spot: Spot) {
+fn twist_toward(pointer: Int, spot: Spot) {
   joint = workshop.bench.selected else return
   twist = aim.notch_toward(workshop.shape, scene.lens, joint, spot)
-  workshop.drag(it => it.set_twist(twist))
+  workshop.drag(pointer, it => it.set_twist(twist))
 }
 
 pub fn lift(event: PointerEvent) {
   was_tap = @pointers.lift(event)
   match replace(edit @grip, :looking) {
     :pressing(target) if was_tap => tap(target)
-    :twisting => workshop.end_drag()
+    :twisting(pointer) => workshop.let_go(pointer)
     else => {}
   }
 }
@@ -85,5 +85,5 @@ pub fn roll(event: PointerEvent) { scene.zoom(gestures.wheel(event, always_zooms
 
 pub fn cancel(event: PointerEvent) {
   @pointers.cancel(event)
-  if replace(edit @grip, :looking) == :twisting { workshop.cancel_drag() }
+  if replace(edit @grip, :looking) is :twisting(pointer) { workshop.take_back(pointer) }
 }

@@ -18,8 +18,11 @@ live chalk_setting = storage.slot("chalk", true)
 pub var bench = saved_benches().first() else Bench(:frame)
 var history = undo.History<Bench>.new()
 
-// The bench as it was when a drag began. A whole drag is one step to undo.
-var before_drag: Bench? = none
+// The pointer that has hold of the selected cut, and the bench as it was when it took hold. A whole
+// drag is one step to undo.
+data Drag { pointer: Int, before: Bench }
+
+var held: Drag? = none
 
 pub live challenge = @bench.challenge
 pub live loaf = @bench.loaf
@@ -27,7 +30,7 @@ pub live shape = Shape(@loaf, @challenge.start())
 pub live report = Report(@challenge, @loaf)
 pub live can_undo = @history.can_undo()
 pub live can_redo = @history.can_redo()
-pub live is_dragging = @before_drag is not none
+pub live is_dragging = @held is not none
 pub live wants_chalk = @chalk_setting.value
 pub live shows_chalk = @wants_chalk and not @report.is_finished()
 
@@ -61,8 +64,8 @@ fn saved_bench(wanted: Challenge) -> Bench {
 // The history goes too, or Undo would erase what the other tab did.
 fn take_other_tabs_work() {
   saved = saved_bench(@challenge)
-  if saved.loaf == (@before_drag else @bench).loaf { return }
-  @before_drag = none
+  if saved.loaf == (@held?.before else @bench).loaf { return }
+  @held = none
   @bench = saved
   @history.clear()
 }
@@ -109,20 +112,31 @@ pub fn redo_step() {
   if @history.redo(edit @bench) { save() }
 }
 
-pub fn begin_drag(index: Size) {
+pub fn begin_drag(pointer: Int, index: Size) {
   select(index)
-  @before_drag = @bench
+  @held = Drag { pointer, before: @bench }
 }
 
-// Anything else that changes the bench ends a drag, and the pointer's later moves then do nothing.
-pub fn drag(tool: fn(edit Bench)) {
-  if @is_dragging { tool(edit @bench) }
+pub fn is_dragged_by(pointer: Int) -> Bool { @held?.pointer == pointer }
+
+// Anything else that changes the bench ends a drag, and so does another finger's taking hold. The
+// pointer's later moves then do nothing.
+pub fn drag(pointer: Int, tool: fn(edit Bench)) {
+  if is_dragged_by(pointer) { tool(edit @bench) }
 }
 
-pub fn end_drag() {
-  if @before_drag.take() is some(before) { record(before) }
+pub fn let_go(pointer: Int) {
+  if is_dragged_by(pointer) { end_drag() }
+}
+
+pub fn take_back(pointer: Int) {
+  if is_dragged_by(pointer) { cancel_drag() }
+}
+
+fn end_drag() {
+  if @held.take() is some(ended) { record(ended.before) }
 }
 
 pub fn cancel_drag() {
-  if @before_drag.take() is some(before) { @bench = before }
+  if @held.take() is some(ended) { @bench = ended.before }
 }
