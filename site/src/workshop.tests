@@ -55,3 +55,18 @@ test "the game goes on when nothing can be saved" {
   tab.click("Cut at 35 cm")
   expect sum(tab) == "15 + 20 + 65 = 100 cm"
 }
+
+test "a loaf that a recipe replaced can be brought back after a look at another challenge" {
+  tab = open_workshop()
+  tab.store(:local, "window", `{"codes": ["free_40.-30.5"]}`)
+  tab.click("Free play")
+  tab.click("Add a cut")
+  tab.click("Picture frame")
+  for label in ["Shop window", "Recipe for Free play", "Put it on the bench"] { tab.click(label) }
+
+  tab.click("Picture frame")
+  tab.click("Free play")
+  expect sum(tab) == "40 + 110 = 150 cm" and tab.is_enabled("Undo")
+  tab.click("Undo")
+  expect sum(tab) == "75 + 75 = 150 cm"
+}
