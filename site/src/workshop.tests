@@ -1,3 +1,4 @@
+import random
 import test_tabs { wait }
 import ./playing { cut_on_board, listed, open_workshop, sum }
 
@@ -69,4 +70,42 @@ test "a loaf that a recipe replaced can be brought back after a look at another 
   expect sum(tab) == "40 + 110 = 150 cm" and tab.is_enabled("Undo")
   tab.click("Undo")
   expect sum(tab) == "75 + 75 = 150 cm"
+}
+
+// The model is a list of the loaves that each challenge has had, and a place in that list.
+data Past { loaves: List<List<Text>>, now: Int = 0 }
+
+test "each challenge can undo and redo all of its own steps, in any order of work" {
+  set_time_limit(120s)
+  tab = open_workshop()
+  titles = ["Picture frame", "Free play"]
+  var pasts = [100, 150].map(length => Past { loaves: [["1, {length} cm, the tip"]] })
+  var rng = random.new(1), current = 0
+  for _ in 0..50 {
+    choice = ["switch", "switch", "Undo", "Undo", "Redo", "Add a cut", "Fresh loaf"][rng.below(7)]
+    if choice == "switch" {
+      current = 1 - current
+      tab.click(titles[current])
+    } else if tab.is_enabled(choice) {
+      tab.click(choice)
+      edit past = pasts[current]
+      past.now += if choice == "Undo" { -1 } else { 1 }
+      if choice is not "Undo" | "Redo" { past.loaves = past.loaves[..past.now] + [listed(tab)] }
+    }
+
+    Past { loaves, now } = pasts[current]
+    expect listed(tab) == loaves[now]
+    expect tab.is_enabled("Undo") == (now > 0) and tab.is_enabled("Redo") == (now + 1 < loaves.size)
+  }
+
+  expect pasts.all(past => past.loaves.size > 2)
+}
+
+test "Undo doesn't erase what another tab did to a challenge that was left" {
+  tab = open_workshop()
+  tab.click("Cut at 15 cm")
+  tab.click("Free play")
+  tab.store(:local, "drafts", `{"codes": ["frame_15.45.0_35.-45.0"]}`)
+  tab.click("Picture frame")
+  expect sum(tab) == "15 + 20 + 65 = 100 cm" and tab.is_disabled("Undo")
 }
