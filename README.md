@@ -17,7 +17,7 @@ It's a web page that draws on a 2D canvas, written in Stet. Stet's pages are exp
 - **If you're stuck,** the chalk line shows the baker's own shape, and Hint spells out the next cut. Any loaf that meets the goals counts.
 - **A finished piece** goes in the shop window. Its recipe lists every cut and twist, and can be printed or sent as a link.
 
-Your loaves and your window are saved in the browser. Undo lasts until you change challenge or reload. The ? button lists the keys.
+Your loaves and your window are saved in the browser. Each challenge has its own Undo, which lasts until you reload or another tab changes that loaf. The ? button lists the keys.
 
 ## The rules that it keeps
 

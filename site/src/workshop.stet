@@ -6,6 +6,7 @@ import widgets/toasts
 import ./bench { Bench }
 import ./challenge { Challenge }
 import ./code
+import ./loaf { Loaf }
 import ./report { Report }
 import ./shape { Shape }
 
@@ -17,6 +18,11 @@ live chalk_setting = storage.slot("chalk", true)
 
 pub var bench = saved_benches().first() else Bench(:frame)
 var history = undo.History<Bench>.new()
+
+// A challenge that's been left keeps its history, with the loaf that the history leads back from.
+data SetAside { loaf: Loaf, history: undo.History<Bench> }
+
+var set_aside = Map<Challenge, SetAside>()
 
 // The pointer that has hold of the selected cut, and the bench as it was when it took hold. A whole
 // drag is one step to undo.
@@ -92,8 +98,12 @@ pub fn start_over() { change(it => it = Bench(it.challenge)) }
 pub fn open(chosen: Challenge) {
   if chosen == @challenge { return }
   end_drag()
+  @set_aside[@challenge] = SetAside { loaf: @loaf, history: @history }
   @bench = saved_bench(chosen)
   @history.clear()
+
+  // If another tab has changed the loaf since, the history is no longer its own.
+  if @set_aside.get(chosen) is some(left) and left.loaf == @bench.loaf { @history = left.history }
 }
 
 // Undo brings back the loaf that this replaces.

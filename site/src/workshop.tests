@@ -79,10 +79,11 @@ test "each challenge can undo and redo all of its own steps, in any order of wor
   set_time_limit(120s)
   tab = open_workshop()
   titles = ["Picture frame", "Free play"]
+  choices = ["switch", "switch", "Add a cut", "Add a cut", "Fresh loaf", "Undo", "Undo", "Redo"]
   var pasts = [100, 150].map(length => Past { loaves: [["1, {length} cm, the tip"]] })
   var rng = random.new(1), current = 0
   for _ in 0..50 {
-    choice = ["switch", "switch", "Undo", "Undo", "Redo", "Add a cut", "Fresh loaf"][rng.below(7)]
+    choice = choices[rng.below(choices.size)]
     if choice == "switch" {
       current = 1 - current
       tab.click(titles[current])
