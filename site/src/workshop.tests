@@ -110,3 +110,13 @@ test "Undo doesn't erase what another tab did to a challenge that was left" {
   tab.click("Picture frame")
   expect sum(tab) == "15 + 20 + 65 = 100 cm" and tab.is_disabled("Undo")
 }
+
+test "a tab that missed another's save doesn't write over it" {
+  tab = open_workshop()
+  tab.click("Cut at 15 cm")
+  tab.store(:local, "drafts", `{"codes": ["frame_15.45.6_35.-45.6_65.45.6"]}`, is_heard: false)
+  tab.click("Cut at 85 cm")
+  expect sum(tab) == "15 + 20 + 30 + 20 + 15 = 100 cm"
+  tab.reload()
+  expect sum(tab) == "15 + 20 + 30 + 20 + 15 = 100 cm"
+}
