@@ -1,6 +1,6 @@
 import random
 import test_tabs { wait }
-import ./playing { cut_on_board, listed, open_workshop, sum }
+import ./playing { cut_on_board, listed, open_workshop, point_at_board, sum }
 
 with test_tabs
 
@@ -119,4 +119,23 @@ test "a tab that missed another's save doesn't write over it" {
   expect sum(tab) == "15 + 20 + 30 + 20 + 15 = 100 cm"
   tab.reload()
   expect sum(tab) == "15 + 20 + 30 + 20 + 15 = 100 cm"
+}
+
+test "no step writes over a save that the tab missed, and what's shown is what's saved" {
+  set_time_limit(120s)
+  step = each("Add a cut", "3 notches", "Undo", "Redo", "the end of a drag")
+  tab = open_workshop()
+  for label in ["Cut at 15 cm", "Cut at 85 cm", "Undo"] { tab.click(label) }
+
+  if step == "the end of a drag" {
+    point_at_board(tab, 15, 100)
+    tab.pointer_down()
+    point_at_board(tab, 20, 100)
+  }
+
+  tab.store(:local, "drafts", `{"codes": ["frame_35.-45.6"]}`, is_heard: false)
+  if step == "the end of a drag" { tab.pointer_up() } else { tab.click(step) }
+  shown = listed(tab)
+  tab.reload()
+  expect listed(tab) == shown and shown[0] == "1, 35 cm, 35 cm, 45° left, 6 notches"
 }
