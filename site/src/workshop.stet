@@ -42,8 +42,15 @@ pub live shows_chalk = @wants_chalk and not @report.is_finished()
 
 pub fn set_chalk(is_wanted: Bool) { @chalk_setting.set(is_wanted) }
 
+// Every step begins here. It takes in any save that this tab has missed, so as not to write over
+// it, and ends any drag.
+fn catch_up() {
+  @drafts.read_again()
+  if @held.take() is some(ended) { record(ended.before) }
+}
+
 pub fn change(tool: fn(edit Bench)) {
-  end_drag()
+  catch_up()
   before = @bench
   tool(edit @bench)
   record(before)
@@ -97,7 +104,7 @@ pub fn start_over() { change(it => it = Bench(it.challenge)) }
 
 pub fn open(chosen: Challenge) {
   if chosen == @challenge { return }
-  end_drag()
+  catch_up()
   @set_aside[@challenge] = SetAside { loaf: @loaf, history: @history }
   @bench = saved_bench(chosen)
   @history.clear()
@@ -113,12 +120,12 @@ pub fn load(other: Bench) {
 }
 
 pub fn undo_step() {
-  end_drag()
+  catch_up()
   if @history.undo(edit @bench) { save() }
 }
 
 pub fn redo_step() {
-  end_drag()
+  catch_up()
   if @history.redo(edit @bench) { save() }
 }
 
@@ -136,15 +143,11 @@ pub fn drag(pointer: Int, tool: fn(edit Bench)) {
 }
 
 pub fn let_go(pointer: Int) {
-  if is_dragged_by(pointer) { end_drag() }
+  if is_dragged_by(pointer) { catch_up() }
 }
 
 pub fn take_back(pointer: Int) {
   if is_dragged_by(pointer) { cancel_drag() }
-}
-
-fn end_drag() {
-  if @held.take() is some(ended) { record(ended.before) }
 }
 
 pub fn cancel_drag() {

@@ -51,10 +51,20 @@ test "a saved loaf that breaks the rules gives way to a fresh one" {
 
 test "the game goes on when nothing can be saved" {
   tab = open_workshop()
+
+  // Storage may hold an older loaf, which mustn't be taken for another tab's work.
+  if each(true, false) {
+    tab.click("Add a cut")
+    tab.click("Remove this cut")
+  }
+
   tab.set_storage_full(true)
   tab.click("Cut at 15 cm")
   tab.click("Cut at 35 cm")
   expect sum(tab) == "15 + 20 + 65 = 100 cm"
+  tab.click("Free play")
+  tab.click("Picture frame")
+  expect sum(tab) == "15 + 20 + 65 = 100 cm" and tab.is_enabled("Undo")
 }
 
 test "a loaf that a recipe replaced can be brought back after a look at another challenge" {
