@@ -35,3 +35,7 @@ test "an older loaf's 30° cut is moved away from a 45° one that's too close" {
 }
 
 expect tidied(["free_40.45.1", "cake", "free_040.+45.1"]) == ["free_40.45.1", "cake"]
+
+test "an older loaf isn't lost for want of room for an untwisted cut" {
+  expect tidied(["free_20.45.6_22.30.0_24.15.3"]) == ["free_20.45.6_24.15.3"]
+}

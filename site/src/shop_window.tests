@@ -121,3 +121,17 @@ test "a link to an unfinished piece says so" {
   expect tab.is_visible("That link doesn't lead to a finished piece.")
   expect tab.count(css(".recipe")) == 0
 }
+
+// It's the baker's knot with one more cut, at 49 cm, as the knife once made it.
+test "an older knot with an untwisted cut too close to a corner is still in the window" {
+  set_time_limit(120s)
+  rest = "_69.-45.6_83.45.8_98.-45.3_111.30.6_129.-45.6_143.45.8_158.-45.3_171.30.6"
+  tab = open_workshop()
+  tab.store(
+    :local,
+    "window",
+    "\{\"codes\": [\"knot_9.-45.6_23.45.8_38.-45.3_49.45.0_51.30.6{rest}\"]}",
+  )
+  tab.click("Shop window")
+  expect titles(tab) == ["Closed knot"]
+}
