@@ -1,3 +1,4 @@
+import random
 import ./helpers { Step, loaf_from, loaf_of }
 
 expect write(:frame, loaf_of(100, [(15, 45, 6), (35, -30, 11)])) == "frame_15.45.6_35.-30.11"
@@ -38,4 +39,39 @@ expect tidied(["free_40.45.1", "cake", "free_040.+45.1"]) == ["free_40.45.1", "c
 
 test "an older loaf isn't lost for want of room for an untwisted cut" {
   expect tidied(["free_20.45.6_22.30.0_24.15.3"]) == ["free_20.45.6_24.15.3"]
+}
+
+// The knife's old rule, with its reaches in whole millimeters.
+fn once_fitted(earlier: Cut, later: Cut) -> Bool {
+  reaches = [-44, -25, -15, -7, 7, 15, 25, 44]
+  (later.at - earlier.at) * 10 - (reaches[Int(later.slant)] - reaches[Int(earlier.slant)]).abs()
+    >= 10
+}
+
+// The cuts are as close as they could be, and half of them are twisted.
+fn older_cuts(edit rng: random.Rng) -> List<Cut> {
+  var cuts: List<Cut> = [Cut { at: 20, slant: :right45, twist: 6 }]
+  for _ in 0..6 {
+    slant = [Slant.right45, :right30, :right15, :left30, :left45][rng.below(5)]
+    var cut = Cut { at: cuts[cuts.size - 1].at, slant, twist: rng.below(2) * (1 + rng.below(11)) }
+    while not once_fitted(cuts[cuts.size - 1], cut) { cut.at += 1 }
+
+    cuts.push(cut)
+  }
+
+  cuts
+}
+
+test "an older loaf keeps its very shape, unless two of its corners are too close" {
+  var rng = random.new(1), crowded = 0
+  for _ in 0..2000 {
+    cuts = older_cuts(edit rng)
+    corners = cuts.filter(cut => cut.twist != 0)
+    if Loaf.with_cuts(150, corners) is none { continue }
+    if Loaf.with_cuts(150, cuts) is none { crowded += 1 }
+    found = read("free_{cuts.map(write_cut).join("_")}")
+    expect found.map(bench => bench.loaf.cuts.filter(cut => cut.twist != 0)) == corners
+  }
+
+  expect crowded >= 500
 }
