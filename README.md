@@ -40,7 +40,7 @@ The proofs are about calls that return. Rounding a measurement would panic if it
 
 - **Ends meet within 5 mm and 3°,** each rounded to a whole number, since bread gives a little. Cuts are placed in whole centimeters, so a frame that's one step out is open. The baker's own loops measure 0 mm and 0°.
 - **The knife comes straight down,** at 15°, 30°, 45° or 60° either way, so every cut can be made on the straight loaf first. A cut leaves at least 1 cm beside the next, and keeps out of the last 5 cm of each end.
-- **An older loaf may have one cut moved.** The knife once let a 30° cut come 2 cm from a 45° one that leans the same way, which leaves only 9.4 mm. A saved loaf or a link like that is read with the 30° cut 1 cm further away. It's refused if there's no room for that, and isn't shown in the window if it then misses a goal.
+- **An older loaf may have one cut moved.** The knife once let a 30° cut come 2 cm from a 45° one that leans the same way, which leaves only 9.4 mm. If either is untwisted, a saved loaf or a link like that keeps its shape, and that cut is moved 1 cm away, or left out if there's no room. If both are twisted, the 30° one moves. Then the loaf is refused if there's no room, and isn't shown in the window if it misses a goal.
 - **A collision doesn't stop a twist.** The pieces turn red, and the piece can't be finished. Only the final shape is checked, and not the path there. The table isn't an obstacle. The ends of a closed loop may press into each other by their 5 mm.
 - **The heel is held still.** The camera does move, to keep the whole loaf in view.
 - **A spiral** makes two turns and climbs 15 cm, with all of its center line within 14 cm of the bottle's axis and no higher or lower than the bottle.

@@ -31,7 +31,7 @@ test "an older loaf's 30° cut is moved away from a 45° one that's too close" {
   expect tidied(["free_20.-30.3_22.-45.6_60.-30.1"]) == ["free_19.-30.3_22.-45.6_60.-30.1"]
 
   // These never fitted, or have no room to move.
-  expect read(each("free_20.45.6_21.30.3", "free_20.45.6_22.-30.3", "free_20.45.0_22.30.0_23.30.0"))
+  expect read(each("free_20.45.6_21.30.3", "free_20.45.6_22.-30.3", "free_20.45.6_22.30.3_23.30.3"))
     is none
 }
 
