@@ -1,4 +1,4 @@
-import test_tabs { BrowserTab, css, open_tab, wait }
+import test_tabs { BrowserTab, css, in_row, open_tab, wait }
 import ./playing { listed, make_frame, open_workshop, sum }
 
 with test_tabs
@@ -134,4 +134,13 @@ test "an older knot with an untwisted cut too close to a corner is still in the 
   )
   tab.click("Shop window")
   expect titles(tab) == ["Closed knot"]
+}
+
+// The first has two corners too close, so it's shown with one of them moved.
+test "taking a piece out leaves another's saved recipe as it was made" {
+  tab = open_workshop()
+  tab.store(:local, "window", `{"codes":["free_40.45.6_42.30.3","free_40.-30.5"]}`)
+  tab.click("Shop window")
+  tab.click(in_row("1 cut in a 150 cm loaf", "Take out Free play"))
+  expect tab.stored(:local, "window") == `{"codes":["free_40.45.6_42.30.3"]}`
 }
