@@ -144,3 +144,20 @@ test "taking a piece out leaves another's saved recipe as it was made" {
   tab.click(in_row("1 cut in a 150 cm loaf", "Take out Free play"))
   expect tab.stored(:local, "window") == `{"codes":["free_40.45.6_42.30.3"]}`
 }
+
+// They're an older piece, an unfinished one, one that's oddly spelled, and one from a later page.
+test "nothing that's done to one piece changes what's saved of the others" {
+  set_time_limit(120s)
+  others = `"free_40.45.6_42.30.3","knot_040.45.6","free_20.+45.6_60.45.1","wreath_40.45.6"]}`
+  tab = open_workshop()
+  tab.store(:local, "window", "\{\"codes\":[{others}")
+  for label in ["Free play", "Heart"] { tab.click(label) }
+
+  take_out = in_row("8 cuts in a 150 cm loaf", "Take out Free play")
+  for step in ["Put it in the window", "Close the recipe", "Shop window", take_out, "Put it back"] {
+    tab.click(step)
+    expect (tab.stored(:local, "window") else "").ends_with(others)
+  }
+
+  expect titles(tab).size == 3
+}
