@@ -39,7 +39,7 @@ fn add(text: Text) {
 pub action take_out(text: Text) {
   overlap if running
 
-  @saved.change(it => it.codes = code.tidied(it.codes).filter(other => other != text))
+  @saved.change(it => it.codes.retain(other => not code.tidied([other]).has(text)))
   if await toasts.show_with_button("It's been taken out of the window.", "Put it back") {
     add(text)
   }
