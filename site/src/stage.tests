@@ -98,3 +98,14 @@ test "the view can be turned to look along the loaf, and put back" {
   wait(2s)
   expect has_bread(tab, 0.2, 0.5) and not has_bread(tab, 0.5, 0.3)
 }
+
+test "the view can be zoomed from the keyboard" {
+  tab = open_without_chalk()
+  tab.click("Closed knot")
+  for (key, is_long) in [("-", false), ("+", true)] {
+    for _ in 0..3 { tab.press(key) }
+
+    wait(2s)
+    expect has_bread(tab, 0.5, 0.5) and has_bread(tab, 0.15, 0.5) == is_long
+  }
+}
