@@ -102,10 +102,56 @@ test "the view can be turned to look along the loaf, and put back" {
 test "the view can be zoomed from the keyboard" {
   tab = open_without_chalk()
   tab.click("Closed knot")
-  for (key, is_long) in [("-", false), ("+", true)] {
+  for (key, is_long) in [("o", false), ("i", true)] {
     for _ in 0..3 { tab.press(key) }
 
     wait(2s)
     expect has_bread(tab, 0.5, 0.5) and has_bread(tab, 0.15, 0.5) == is_long
+  }
+}
+
+// Which of a grid of places have anything painted on them.
+fn outline(tab: BrowserTab) -> List<Bool> {
+  wait(2s)
+  box = tab.bounding_box(css(canvas))
+  List.filled_by(35, i => {
+    (across, down) = (F64(i % 7 + 1) / 8.0, F64(i / 7 + 1) / 6.0)
+    tab.color_at(css(canvas), box.width * across, box.height * down).a == 255
+  })
+}
+
+// A key turns the view as far as a drag of 25 pixels. Eight tilts or zooms reach the limit.
+test "each way that the pointer moves the view has a key that shows the same" {
+  set_time_limit(120s)
+  tab = open_without_chalk()
+  tab.click("Free play")
+  tab.click("Corkscrew")
+  at_first = outline(tab)
+  moves = [
+    ("a", 200.0, 0.0, 0.0),
+    ("d", -200.0, 0.0, 0.0),
+    ("w", 0.0, 200.0, 0.0),
+    ("s", 0.0, -200.0, 0.0),
+    ("i", 0.0, 0.0, -500.0),
+    ("o", 0.0, 0.0, 500.0),
+  ]
+
+  for (key, right, down, roll) in moves {
+    if roll == 0.0 {
+      from = if right < 0.0 { 860.0 } else { 20.0 }
+      tab.point_at(css(canvas), from, 300.0)
+      tab.pointer_down()
+      tab.point_at(css(canvas), from + right, 300.0 + down)
+      tab.pointer_up()
+    } else {
+      for _ in 0..8 { tab.scroll_by(css(canvas), 0.0, roll) }
+    }
+
+    by_pointer = outline(tab)
+    tab.click("Reset the view")
+    for _ in 0..8 { tab.press(key) }
+
+    expect by_pointer != at_first and outline(tab) == by_pointer
+    tab.click("Reset the view")
   }
 }
