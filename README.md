@@ -13,7 +13,7 @@ It's a web page that draws on a 2D canvas, written in Stet. Stet's pages are exp
 
 - **Cut** by clicking the bread, on the stage or on the cutting board. Drag a cut's number along the board to move it.
 - **Twist** by dragging the piece after a cut, or with the dial. Six notches is half a turn, which bends the loaf by twice the slant. Any other twist takes it out of its plane.
-- **Look around** by dragging the air, and zoom with the wheel or a pinch.
+- **Look around** by dragging the air, and zoom with the wheel or a pinch. On a keyboard, W, A, S and D look around, and I and O zoom.
 - **If you're stuck,** the chalk line shows the baker's own shape, and Hint spells out the next cut. Any loaf that meets the goals counts.
 - **A finished piece** goes in the shop window. Its recipe lists every cut and twist, and can be printed or sent as a link.
 

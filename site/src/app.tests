@@ -12,6 +12,14 @@ test "the welcome opens on the first visit, and after that when it's asked for" 
   expect tab.is_visible("Pick up the knife")
 }
 
+test "the keys are listed even in a narrow window" {
+  tab = open_workshop()
+  tab.resize(360, 740)
+  tab.click("How to play")
+  tab.click("Keyboard")
+  expect tab.is_visible("Zoom in") and not tab.overflows_horizontally(css(".welcome"))
+}
+
 test "the page fits a phone, even with the longest recipe" {
   set_time_limit(120s)
   tab = open_workshop()

@@ -1,6 +1,10 @@
 // The keyboard's shortcuts.
 import widgets/shortcuts { Command }
+import ./scene
 import ./workshop
+
+const look_degrees = 10.0
+const zoom_step = 1.25
 
 table Key      | label: Str                     | keys: Str     | needs_cut: Bool {
   add_cut      | "Add a cut"                    | "c"           | false
@@ -16,6 +20,12 @@ table Key      | label: Str                     | keys: Str     | needs_cut: Boo
   put_down     | "Let go of the cut"            | "escape"      | true
   undo         | "Undo"                         | "mod+z"       | false
   redo         | "Redo"                         | "mod+shift+z" | false
+  look_left | "Look from the left" | "a" | false
+  look_right | "Look from the right" | "d" | false
+  look_higher | "Look from higher up" | "w" | false
+  look_lower | "Look from lower down" | "s" | false
+  zoom_in | "Zoom in" | "i" | false
+  zoom_out | "Zoom out" | "o" | false
 }
 
 var listener = shortcuts.Listener()
@@ -45,6 +55,12 @@ fn run(key: Key) {
     :put_down => if workshop.is_dragging { workshop.cancel_drag() } else { workshop.select(none) }
     :undo => workshop.undo_step()
     :redo => workshop.redo_step()
+    :look_left => scene.orbit(-look_degrees, 0.0)
+    :look_right => scene.orbit(look_degrees, 0.0)
+    :look_higher => scene.orbit(0.0, look_degrees)
+    :look_lower => scene.orbit(0.0, -look_degrees)
+    :zoom_in => scene.zoom(zoom_step)
+    :zoom_out => scene.zoom(1.0 / zoom_step)
   }
 }
 

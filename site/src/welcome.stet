@@ -57,7 +57,7 @@ view Welcome(on.close) {
       </ol>
       <p class="muted">"The chalk line shows one way to do each, but any way counts."</p>
       <button class="primary" autofocus on.click={on.close()}>"Pick up the knife"</button>
-      <details class="wide-only">
+      <details>
         <summary>"Keyboard"</summary>
         <KeyList/>
       </details>
