@@ -161,3 +161,11 @@ test "nothing that's done to one piece changes what's saved of the others" {
 
   expect titles(tab).size == 3
 }
+
+// The window is the size of a sheet of paper, inside its margins.
+test "a printed recipe takes one sheet, with no blank one after it" {
+  tab = open_tab("/?piece=frame_15.45.6_35.-45.6_65.45.6_85.-45.6")
+  tab.resize(740, 980)
+  tab.set_printing(true)
+  for box in tab.bounding_boxes(css("html, .recipe")) { expect box.y + box.height <= 980.0 }
+}
