@@ -169,3 +169,17 @@ test "a printed recipe takes one sheet, with no blank one after it" {
   tab.set_printing(true)
   for box in tab.bounding_boxes(css("html, .recipe")) { expect box.y + box.height <= 980.0 }
 }
+
+// The bench has a long list of its own, which mustn't add to the paper.
+test "a printed recipe lists every piece, and uses no more paper than it needs" {
+  set_time_limit(120s)
+  (count, height) = (each(1, 40), each(980, 500))
+  tab = open_tab("/?piece=free{List.filled_by(count, i => "_{i + 6}.15.1").join("")}")
+  cuts = List.filled_by(20, i => "_{i + 6}.15.0").join("")
+  tab.store(:local, "drafts", "\{\"codes\": [\"frame{cuts}\"]}")
+  tab.resize(740, height)
+  tab.set_printing(true)
+  expect listed(tab, ".recipe").size == count + 1
+  recipe = tab.bounding_box(css(".recipe"))
+  expect tab.bounding_box(css("html")).height <= max(recipe.y + recipe.height, F64(height))
+}
