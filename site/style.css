@@ -398,4 +398,8 @@ dialog.welcome {
   .recipe { padding: 1rem 0.75rem }
 }
 
-@media print { .recipe :is(footer, header button) { display: none } }
+/* What's behind a recipe isn't printed, and mustn't take up sheets either. */
+@media print {
+  .recipe :is(footer, header button), .shop:has(.recipe) > main { display: none }
+  .shop:has(.recipe) { height: auto; min-height: 0 }
+}
