@@ -20,12 +20,12 @@ table Key      | label: Str                     | keys: Str     | needs_cut: Boo
   put_down     | "Let go of the cut"            | "escape"      | true
   undo         | "Undo"                         | "mod+z"       | false
   redo         | "Redo"                         | "mod+shift+z" | false
-  look_left | "Look from the left" | "a" | false
-  look_right | "Look from the right" | "d" | false
-  look_higher | "Look from higher up" | "w" | false
-  look_lower | "Look from lower down" | "s" | false
-  zoom_in | "Zoom in" | "i" | false
-  zoom_out | "Zoom out" | "o" | false
+  look_left    | "Look from the left"           | "a"           | false
+  look_right   | "Look from the right"          | "d"           | false
+  look_higher  | "Look from higher up"          | "w"           | false
+  look_lower   | "Look from lower down"         | "s"           | false
+  zoom_in      | "Zoom in"                      | "i"           | false
+  zoom_out     | "Zoom out"                     | "o"           | false
 }
 
 var listener = shortcuts.Listener()
