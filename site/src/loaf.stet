@@ -122,6 +122,9 @@ pub fn Loaf.add(edit self, cut: Cut) -> Size? {
 pub fn Loaf.can_recut(self, index: Size, cut: Cut) -> Bool {
   require index < @cuts.size
 
+  // Nothing is refused that would leave a loaf that keeps the rules.
+  claim result == (cut.spares_the_ends(@length) and are_in_order(@cuts.with_item_at(index, cut)))
+
   cut.spares_the_ends(@length)
     and @cuts[..index].all(earlier => earlier.is_before(cut))
     and @cuts[index + 1..].all(later => cut.is_before(later))
