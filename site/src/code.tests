@@ -75,3 +75,8 @@ test "an older loaf keeps its very shape, unless two of its corners are too clos
 
   expect crowded >= 500
 }
+
+// Stet damages this sample, which has both slants, a corner, and an older pair of cuts.
+test "a link's text is read, and no damage to it panics" {
+  expect read("knot_9.-45.6_23.45.8_49.45.0_51.30.11")?.loaf.cuts.size == 4
+}
