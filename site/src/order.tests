@@ -1,5 +1,5 @@
-import test_tabs { BrowserTab }
-import ./playing { cut_on_board, goals_met, make_frame, open_workshop, readings }
+import test_tabs
+import ./playing { cut_on_board, goals_met, make_frame, open_draft, open_workshop, readings }
 
 with test_tabs
 
@@ -49,19 +49,40 @@ test "a closed ring isn't taken for a knot" {
   expect goals_met(tab) == ["The ends meet", "The ends point the same way", "Nothing collides"]
 }
 
-fn open_draft(code: Str) -> BrowserTab {
-  tab = open_workshop()
-  tab.store(:local, "drafts", "\{\"codes\": [\"{code}\"]}")
-  tab.reload()
-  tab
-}
-
 test "a spiral through the glass says so, and can't go in the window" {
   tab = open_draft("spiral_14.-45.7_28.45.6_42.-45.7_56.45.6_70.-45.7_84.45.6_98.-45.7_112.60.6")
   expect readings(tab) == ["2.4 turns", "21 cm", "0 cm sticks out", "piece 9 hits the bottle"]
   expect goals_met(tab)
     == ["2 turns around the bottle", "Climbs 15 cm on the way", "Stays close to it"]
   expect not tab.is_visible("Put it in the window")
+}
+
+const bakers_coil = "_14.-45.7_28.45.6_42.-45.7_56.45.6_70.-45.7_84.45.6_98.-45.7_112.45.6"
+
+// Its second piece is 13 mm below the bottle's base.
+test "a spiral through the table says so, and can't go in the window or be sent" {
+  sunken = "spiral_10.-60.3_11.-60.9{bakers_coil}"
+  tab = open_draft(sunken)
+  expect readings(tab).last() == "piece 2 hits the table"
+  expect goals_met(tab)
+    == ["2 turns around the bottle", "Climbs 15 cm on the way", "Stays close to it"]
+  expect not tab.is_visible("Put it in the window")
+  tab.visit("/?piece={sunken}")
+  expect tab.is_visible("That link doesn't lead to a finished piece.")
+}
+
+test "a spiral that clears the table by 2 mm is finished" {
+  tab = open_draft("spiral_9.-45.2_11.-45.10{bakers_coil}")
+  expect goals_met(tab).size == 4 and tab.is_visible("Put it in the window")
+}
+
+test "the table doesn't stop a twist, and another slant clears it" {
+  tab = open_draft("spiral_14.45.0")
+  for label in ["Cut 1", "7 notches"] { tab.click(label) }
+
+  expect readings(tab).last() == "piece 2 hits the table"
+  tab.click("45° left")
+  expect goals_met(tab) == ["Nothing collides"]
 }
 
 test "ends that meet at a corner don't close a loop" {

@@ -18,6 +18,13 @@ pub fn open_without_chalk() -> BrowserTab {
   tab
 }
 
+pub fn open_draft(code: Str) -> BrowserTab {
+  tab = open_workshop()
+  tab.store(:local, "drafts", "\{\"codes\": [\"{code}\"]}")
+  tab.reload()
+  tab
+}
+
 pub fn finish_by_hints(tab: BrowserTab, cuts: Int) {
   if not tab.is_visible("Do it for me") { tab.click("Hint") }
   for _ in 0..cuts { tab.click("Do it for me") }
