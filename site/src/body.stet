@@ -1,7 +1,7 @@
 // The bread around the center line: a cylinder with narrowing ends, which the cuts part into
 // convex pieces.
 import math { tau }
-import ./geometry { Point, point }
+import ./geometry { Point, point, y_axis }
 import ./loaf { Cut, Loaf }
 import ./shape { Shape }
 import ./solid { Solid }
@@ -65,4 +65,50 @@ pub fn solids(shape: Shape) -> List<Solid> {
   List.filled_by(shape.poses.size, piece => {
     Solid(corners(shape.loaf, piece).map(corner => shape.poses[piece].transform_point(corner)))
   })
+}
+
+// The height of a piece's lowest crust. A piece is convex, so that's at one of its two ends. It's
+// measured on the round bread, which can reach a little lower than its solid does.
+pub fn lowest(shape: Shape, piece: Size) -> F64 {
+  (cuts, length) = (shape.loaf.cuts, F64(shape.loaf.length))
+  up = shape.poses[piece].inverse().turn.rotate(y_axis)
+  start = if piece == 0 {
+    lowest_of_taper(0.0, taper, length, up)
+  } else {
+    lowest_of_face(cuts[piece - 1], up)
+  }
+
+  end = if piece == cuts.size {
+    lowest_of_taper(length - taper, length, length, up)
+  } else {
+    lowest_of_face(cuts[piece], up)
+  }
+
+  shape.poses[piece].at.y + min(start, end)
+}
+
+// This and the next measure the straight loaf, in the direction `up`. A face is an ellipse.
+fn lowest_of_face(cut: Cut, up: Point) -> F64 {
+  middle = face_point(cut, 0.0, 0.0)
+  (top, side) = (face_point(cut, radius, 0.0) - middle, face_point(cut, 0.0, radius) - middle)
+  middle.dot(up) - top.dot(up).hypot(side.dot(up))
+}
+
+// The underside of an end has just one dip, so each round can rule out a third of what's left.
+fn lowest_of_taper(from: F64, to: F64, length: F64, up: Point) -> F64 {
+  var low = from, high = to
+  for _ in 0..50 {
+    third = (high - low) / 3.0
+    if underside(low + third, length, up) < underside(high - third, length, up) {
+      high -= third
+    } else {
+      low += third
+    }
+  }
+
+  underside(low, length, up)
+}
+
+fn underside(along: F64, length: F64, up: Point) -> F64 {
+  along * up.x - radius_at(along, length) * up.y.hypot(up.z)
 }

@@ -1,5 +1,6 @@
 // A finished piece, fit for the shop window.
 import ./bench { Bench }
+import ./body
 import ./challenge { Challenge }
 import ./code
 import ./collisions
@@ -20,6 +21,7 @@ spec fn is_fit_to_show(challenge: Challenge, made: Shape) -> Bool {
   collisions.is_clear_of_itself(made) and match challenge {
     :frame => is_closed and collisions.is_clear_of(made, Prop.picture.solids())
     :spiral => collisions.is_clear_of(made, Prop.bottle.solids())
+      and every piece in 0..made.poses.size { body.lowest(made, piece) >= 0.0 }
     :knot => is_closed and knot.is_knotted(made.joints())
     :free => true
   }

@@ -56,6 +56,18 @@ test "a spiral that runs through the glass isn't finished" {
   expect Report(:spiral, loaf_of(130, tight)).collisions == [:prop(8)]
 }
 
+// The baker's spiral, with one slice of its first side turned where it lies.
+fn spiral_with_slice(from: Int, to: Int, degrees: Int, twist: Int) -> List<(Int, Int, Int)> {
+  [(from, degrees, twist), (to, degrees, 12 - twist)]
+    + spiral_ending([(70, -45, 7), (84, 45, 6), (98, -45, 7), (112, 45, 6)])
+}
+
+// The first is 0.07 mm under, though its solid of 24 sides is clear. The second is 0.02 mm over.
+test "a spiral with the least crust below the bottle's base isn't finished" {
+  expect unmet(:spiral, spiral_with_slice(7, 11, -30, 2)) == [:no_collisions]
+  expect unmet(:spiral, spiral_with_slice(8, 10, -45, 2)) == []
+}
+
 // They make 1.98 and 2.08 turns.
 test "a spiral needs all of its two turns" {
   short = spiral_ending([(70, -45, 7), (85, 45, 5), (99, -45, 8), (113, 45, 7)])
