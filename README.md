@@ -15,10 +15,9 @@ The spec leaves these open. Each says what the page does today.
 
 1. **Do ends that are 5 mm apart meet?** They do, up to 5 mm and 3°. The baker's knot with two cuts moved, from 69 cm to 68 and from 171 cm to 172, is finished with a 5 mm gap, which the ribbon hides. Asking for 0 mm would refuse such knots, and take any out of the window.
 2. **Should bread be able to pass through bread while it's twisted?** It can, since only the final shape is judged. The baker's own knot needs that: twisted in order, cuts 6, 7, 10 and 11 hit something whichever way they turn, so a real one has to be put together piece by piece. Checking the path would need another knot, or another order.
-3. **Is the table solid?** It isn't. A spiral can be finished with its center line 9 mm above the bottle's base, so that its crust is in the table. The center line could be kept 2.5 cm up.
-4. **Should a loaf that's been replaced outlast a reload?** Put it on the bench, an idea and Fresh loaf replace a loaf without asking, and only Undo brings it back. They could ask first, or Undo could be saved. A browser that's killed can also lose its last minute of saves.
-5. **Was the page ever published with the knife's old rule?** If not, `eased` in code.stet can go. If so, an older piece with two corners too close can drop out of the window without a word, though its text stays saved. An older loaf on the bench that can't be read is written over by the next cut.
-6. **Is it enough to know most knots?** A few of ten or more crossings, such as the one that goes three times around a doughnut and five times through it, are called "only a ring". No loaf is known to tie one. Telling them apart needs a stronger test than the determinant.
+3. **Should a loaf that's been replaced outlast a reload?** Put it on the bench, an idea and Fresh loaf replace a loaf without asking, and only Undo brings it back. They could ask first, or Undo could be saved. A browser that's killed can also lose its last minute of saves.
+4. **Was the page ever published with the knife's old rule?** If not, `eased` in code.stet can go. If so, an older piece with two corners too close can drop out of the window without a word, though its text stays saved. An older loaf on the bench that can't be read is written over by the next cut.
+5. **Is it enough to know most knots?** A few of ten or more crossings, such as the one that goes three times around a doughnut and five times through it, are called "only a ring". No loaf is known to tie one. Telling them apart needs a stronger test than the determinant.
 
 ## How to play
 
@@ -39,7 +38,7 @@ Your loaves and your window are saved in the browser. Each challenge has its own
 | Twisting a joint moves only the bread beyond it. | Setting a twist changes no other cut, and leaves every piece on the heel's side exactly where it was. | That the bread beyond moves as one, and that the two faces stay flat together. |
 | A tool changes only what it's for. | Sliding, slanting or twisting changes that one thing about the selected cut, and nothing else. A slide goes as near to its mark as there's room for, and a slant is refused only if it doesn't fit. Add a cut finds room if there's any. Making or removing a cut leaves the others as they were, and picking one changes none. A hint names one of the baker's cuts that's missing, if any is. After a hint, each cut is the baker's or one of yours unchanged. | Which slant the knife picks, and which place Add a cut does. That a drag changes only the cut that it took hold of. That a hint makes the cut that it names and removes only stray ones, and that the hints finish each challenge. Undo. |
 | A loop is closed only when its ends meet in position and direction. | The gap is from the heel to the tip, and the kink is between their headings, each rounded to the nearest millimeter or degree. It's closed just when they're at most 5 mm and 3°. No frame or knot is finished unless it's closed. | Where the twists put the tip, and the distances and angles themselves, which are compared with a plain walk along the bread. |
-| A finished piece has no collisions. | Every piece is tried against its challenge's picture or bottle, and against every other piece but its neighbors. The heel and the tip count as neighbors only in a closed loop. Nothing is finished, or called a knot, if any of those overlap. | Whether two solids overlap, and the solids of the bread, the picture and the bottle. The first two are compared with slow models. |
+| A finished piece has no collisions. | Every piece is tried against its challenge's picture or bottle, and against every other piece but its neighbors. The heel and the tip count as neighbors only in a closed loop. Nothing is finished, or called a knot, if any of those overlap. No spiral is finished if a piece's lowest crust is below the bottle's base, and no other challenge has a table to hit. | Whether two solids overlap, the solids of the bread, and finding a piece's lowest crust, which are all compared with slow models. The solids of the picture and the bottle. The order in which collisions are named. |
 | A piece is finished just when it meets its goals. | Its figures are measured on its own loaf. Apart from being clear, a frame needs just four corners of 90°, to go around the picture and to be closed. A spiral needs 2 turns, a 15 cm climb and every centimeter of its center line by the bottle. A knot needs to be closed and knotted, and free play needs a corner. | Measuring corners, turns and climb. Finding the points of the center line and its joints. Telling whether a loop goes around the picture, and a knot from a ring. That each challenge can be finished. |
 | A recipe is the piece that was made. | A loaf that's written for saving or for a link reads back as the same challenge and the same cuts. | The browser's storage, the link around the text, and the list that's shown. Moving an older loaf's cut, as below. |
 
@@ -54,7 +53,8 @@ The proofs are about calls that return. Rounding a measurement would panic if it
 - **Ends meet within 5 mm and 3°,** each rounded to a whole number, since bread gives a little. Cuts are placed in whole centimeters, so a frame that's one step out is open. The baker's own loops measure 0 mm and 0°.
 - **The knife comes straight down,** at 15°, 30°, 45° or 60° either way, so every cut can be made on the straight loaf first. A cut leaves at least 1 cm of crust beside the next, and keeps out of the last 5 cm of each end.
 - **An older loaf may have one cut moved.** The knife once let a 30° cut come 2 cm from a 45° one that leans the same way, which leaves only 9.4 mm. If either is untwisted, a saved loaf or a link like that keeps its shape, and that cut is moved 1 cm away, or left out if there's no room. If both are twisted, the 30° one moves. Then the loaf is refused if there's no room, and isn't shown in the window if it misses a goal.
-- **A collision doesn't stop a twist.** The pieces turn red, and the piece can't be finished. Only the final shape is checked, and not the path there. The table isn't an obstacle. The ends of a closed loop may press into each other by their 5 mm.
+- **A collision doesn't stop a twist.** The pieces turn red, and the piece can't be finished. Only the final shape is checked, and not the path there. The ends of a closed loop may press into each other by their 5 mm.
+- **The bottle stands on a solid table** that has no edge. A piece with any crust below the bottle's base collides with it. One that hits the glass too has two collisions, and the bottle is named first. The other three challenges have no table to hit.
 - **The heel is held still.** The camera does move, to keep the whole loaf in view.
 - **A spiral** makes two turns and climbs 15 cm, with all of its center line within 14 cm of the bottle's axis and no higher or lower than the bottle.
 - **A knot** is a closed loop whose determinant isn't 1. That never accepts a plain ring. It would miss a few knots of ten or more crossings.

@@ -42,6 +42,7 @@ test "a closed loop can still collide, where it crosses itself" {
 test "a collision involves its own pieces, and no others" {
   expect [0, 1, 2, 3, 4].filter(piece => Collision.pieces(1, 3).involves(piece)) == [1, 3]
   expect [0, 1, 2, 3, 4].filter(piece => Collision.prop(2).involves(piece)) == [2]
+  expect [0, 1, 2, 3, 4].filter(piece => Collision.table(4).involves(piece)) == [4]
 }
 
 // At 2.5 cm from an end, the bread's radius is 2.1 cm.

@@ -6,6 +6,11 @@ import ./solid { Solid }
 
 pub type Prop = picture | bottle
 
+// The bottle stands on a solid table, which has no edge.
+pub fn has_table(prop: Prop?) -> Bool { prop == Prop.bottle }
+
+pub const table_height = 0.0
+
 pub const picture_width = 24.0
 pub const picture_height = 14.0
 pub const picture_depth = 0.6

@@ -28,10 +28,10 @@ pub fn Report.new(challenge: Challenge, loaf: Loaf) -> Report {
   spec sculpture = Shape(loaf, challenge.start())
   claim result.challenge == challenge and result.ends == sculpture.ends()
 
-  // Every figure is measured on this loaf, with its own challenge's prop in the way.
+  // Every figure is measured on this loaf, with its own challenge's prop and table in the way.
   claim result.collisions == match challenge {
     :frame => collisions.find(sculpture, Prop.picture.solids())
-    :spiral => collisions.find(sculpture, Prop.bottle.solids())
+    :spiral => collisions.find(sculpture, Prop.bottle.solids(), has_table: true)
     :knot | :free => collisions.find(sculpture, [])
   }
 
@@ -50,7 +50,7 @@ pub fn Report.new(challenge: Challenge, loaf: Loaf) -> Report {
 
   made = Shape(loaf, challenge.start())
   ends = made.ends()
-  found = collisions.find(made, challenge.prop?.solids() else [])
+  found = collisions.find(made, challenge.prop?.solids() else [], props.has_table(challenge.prop))
   Report {
     challenge,
     ends,

@@ -1,5 +1,7 @@
+import ./body
 import ./helpers { loaf_of }
 import ./loaf { Cut, Notches, Slant }
+import ./words
 
 fn unmet(challenge: Challenge, cuts: [(Int, Int, Int)]) -> List<Goal> {
   report = Report(challenge, loaf_of(challenge.length, cuts))
@@ -66,6 +68,22 @@ fn spiral_with_slice(from: Int, to: Int, degrees: Int, twist: Int) -> List<(Int,
 test "a spiral with the least crust below the bottle's base isn't finished" {
   expect unmet(:spiral, spiral_with_slice(7, 11, -30, 2)) == [:no_collisions]
   expect unmet(:spiral, spiral_with_slice(8, 10, -45, 2)) == []
+}
+
+test "only the piece that's in the table collides" {
+  expect Report(:spiral, loaf_of(130, spiral_with_slice(10, 11, -60, 3))).collisions == [:table(1)]
+}
+
+test "a piece that hits the bottle and the table has two collisions, and the bottle comes first" {
+  found = Report(:spiral, loaf_of(130, [(8, -45, 5)]))
+  expect found.collisions == [:prop(1), :table(1)]
+  expect words.reading(:no_collisions, found) == "piece 2 hits the bottle, +1"
+}
+
+test "only the spiral has a table to hit" (challenge: Challenge) {
+  hanging = loaf_of(challenge.length, [(30, 45, 8)])
+  expect body.lowest(Shape(hanging, challenge.start()), 1) < -30.0
+  expect Report(challenge, hanging).collisions.has(:table(1)) == (challenge == :spiral)
 }
 
 // They make 1.98 and 2.08 turns.

@@ -69,6 +69,7 @@ fn collisions(found: Report) -> Text {
   first = match found.collisions.first() else return "" {
     :pieces(earlier, later) => "piece {later + 1} hits piece {earlier + 1}"
     :prop(piece) => "piece {piece + 1} hits the {found.challenge.prop?.name else "prop"}"
+    :table(piece) => "piece {piece + 1} hits the table"
   }
 
   if found.collisions.size == 1 { first } else { "{first}, +{found.collisions.size - 1}" }
