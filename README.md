@@ -54,7 +54,7 @@ The proofs are about calls that return. Rounding a measurement would panic if it
 - **The knife comes straight down,** at 15°, 30°, 45° or 60° either way, so every cut can be made on the straight loaf first. A cut leaves at least 1 cm of crust beside the next, and keeps out of the last 5 cm of each end.
 - **An older loaf may have one cut moved.** The knife once let a 30° cut come 2 cm from a 45° one that leans the same way, which leaves only 9.4 mm. If either is untwisted, a saved loaf or a link like that keeps its shape, and that cut is moved 1 cm away, or left out if there's no room. If both are twisted, the 30° one moves. Then the loaf is refused if there's no room, and isn't shown in the window if it misses a goal.
 - **A collision doesn't stop a twist.** The pieces turn red, and the piece can't be finished. Only the final shape is checked, and not the path there. The ends of a closed loop may press into each other by their 5 mm.
-- **The bottle stands on a solid table** that has no edge. A piece with any crust below the bottle's base collides with it. One that hits the glass too has two collisions, and the bottle is named first. The other three challenges have no table to hit.
+- **The bottle stands on a solid table** that has no edge. A piece with any crust below the bottle's base collides with it. One that hits the glass too has two collisions, and the bottle is named first. It's drawn as a sheer cloth with the shadows on it, so bread that's under it shows through and can be dragged. The other three challenges have no table to hit.
 - **The heel is held still.** The camera does move, to keep the whole loaf in view.
 - **A spiral** makes two turns and climbs 15 cm, with all of its center line within 14 cm of the bottle's axis and no higher or lower than the bottle.
 - **A knot** is a closed loop whose determinant isn't 1. That never accepts a plain ring. It would miss a few knots of ten or more crossings.

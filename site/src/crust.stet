@@ -163,17 +163,7 @@ fn Patch.beside(self, cut: Cut, way: F64) -> Patch? {
   distances = @corners.map(corner => (corner - x_axis * F64(cut.at)).dot(normal))
   if distances.all(distance => distance <= 0.0) { return none }
   if distances.all(distance => distance >= 0.0) { return self }
-
-  var kept = List<Point>()
-  for i, corner in @corners {
-    next = (i + 1) % @corners.size
-    if distances[i] >= 0.0 { kept.push(corner) }
-    if distances[i] * distances[next] < 0.0 {
-      kept.push(corner.mix(@corners[next], distances[i] / (distances[i] - distances[next])))
-    }
-  }
-
-  Patch(kept, @normal, @color, @lift)
+  Patch(geometry.clipped(@corners, distances), @normal, @color, @lift)
 }
 
 // The dark edge of the crust on one side of a cut, which shows a cut that hasn't been twisted.

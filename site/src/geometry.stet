@@ -20,6 +20,21 @@ pub fn rotation(axis: Point, degrees: F64) -> space.Quat<F64> {
 
 pub fn degrees_between(a: Point, b: Point) -> F64 { space.angle_between(a, b).to_degrees() }
 
+// The part of a convex polygon that's on one side of a plane, given how far each corner is on that
+// side.
+pub fn clipped(corners: [Point], distances: [F64]) -> List<Point> {
+  var kept = List<Point>()
+  for i, corner in corners {
+    next = (i + 1) % corners.size
+    if distances[i] >= 0.0 { kept.push(corner) }
+    if distances[i] * distances[next] < 0.0 {
+      kept.push(corner.mix(corners[next], distances[i] / (distances[i] - distances[next])))
+    }
+  }
+
+  kept
+}
+
 // Rounds to the nearest whole number.
 pub fn whole(x: F64) -> Int {
   x.round().to_int() else panic("a measurement is out of range")

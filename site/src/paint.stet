@@ -6,7 +6,7 @@ import ./camera { Camera }
 import ./collisions { Collision }
 import ./color { Color, rgb }
 import ./crust { Patch }
-import ./geometry { Point, point }
+import ./geometry { Point, point, y_axis }
 import ./paint_props
 import ./props { Prop }
 import ./shape { Shape }
@@ -21,7 +21,7 @@ pub data Sculpture {
 // The points that a camera has to show.
 pub fn extent(shape: Shape, prop: Prop?) -> List<Point> { shape.center_line() + skeleton(prop) }
 
-// A prop as a line that's as thick as bread, to be framed and to cast a shadow in the same way.
+// A prop as a line that's as thick as bread, so that it can be treated in the same way.
 fn skeleton(prop: Prop?) -> List<Point> {
   match prop {
     some(:picture) => props.picture_face(0.0)
@@ -31,7 +31,48 @@ fn skeleton(prop: Prop?) -> List<Point> {
 }
 
 pub fn sculpture(brush: Brush, made: Sculpture) {
-  paint_shadow(brush, made)
+  if not props.has_table(made.prop) {
+    paint_shadow(brush, made)
+    paint_bread_and_prop(brush, made)
+    return
+  }
+
+  // The viewer is above the table, and sees through it to any bread that's under it.
+  (under, over) = parted_by_table(made)
+  paint_bread_and_prop(brush, Sculpture { ..made, patches: under, prop: none })
+  paint_props.paint_table(brush)
+  paint_shadow_on_table(brush, made)
+  paint_bread_and_prop(brush, Sculpture { ..made, patches: over })
+}
+
+// Each piece's patches that are under the table, and those that are over it.
+fn parted_by_table(made: Sculpture) -> (List<List<Patch>>, List<List<Patch>>) {
+  var under = List.filled(made.patches.size, List<Patch>()), over = under
+  for piece, patches in made.patches {
+    if collisions.is_above_table(made.shape, piece) {
+      over[piece] = patches
+      continue
+    }
+
+    pose = made.shape.poses[piece]
+    up = pose.inverse().turn.rotate(y_axis)
+    for patch in patches {
+      heights = patch.corners.map(at => pose.at.y + at.dot(up) - props.table_height)
+      if heights.any(height => height < 0.0) {
+        depths = heights.map(height => -height)
+        under[piece].push(Patch { ..patch, corners: geometry.clipped(patch.corners, depths) })
+      }
+
+      if heights.any(height => height > 0.0) {
+        over[piece].push(Patch { ..patch, corners: geometry.clipped(patch.corners, heights) })
+      }
+    }
+  }
+
+  (under, over)
+}
+
+fn paint_bread_and_prop(brush: Brush, made: Sculpture) {
   brushes = made.shape.poses.map(pose => Brush { ..brush, camera: brush.camera.relative_to(pose) })
   dabs = dabs_of(made, brush.camera, brushes)
   for dab in dabs {
@@ -91,12 +132,34 @@ fn lit(color: Color, normal: Point, camera: Camera) -> Color {
   color.mix(shade, darkness).mix(glint, 0.22 * max(lamp, 0.0).powi(10))
 }
 
-// The shadow falls straight down, onto a table that's just under the lowest thing.
+// Shadows fall straight down. Where there's no table, they lie just under the lowest thing.
 fn paint_shadow(brush: Brush, made: Sculpture) {
   lowest = extent(made.shape, made.prop).map(at => at.y).min() else 0.0
   for line in [made.shape.center_line(), skeleton(made.prop)] {
     smudge(brush, line.map(at => point(at.x, lowest - body.radius, at.z)))
   }
+}
+
+fn paint_shadow_on_table(brush: Brush, made: Sculpture) {
+  for line in stretches_over_table(made.shape.center_line()) + [props.bottle_outline[0].circle()] {
+    smudge(brush, line.map(at => point(at.x, props.table_height, at.z)))
+  }
+}
+
+// Bread that's under the table casts no shadow on it.
+fn stretches_over_table(line: [Point]) -> List<List<Point>> {
+  var stretches = List<List<Point>>(), stretch = List<Point>()
+  for i, at in line {
+    is_over = at.y >= props.table_height
+    if i > 0 and is_over != (line[i - 1].y >= props.table_height) {
+      stretch.push(at.mix(line[i - 1], (at.y - props.table_height) / (at.y - line[i - 1].y)))
+      if not is_over { stretches.push(replace(edit stretch, [])) }
+    }
+
+    if is_over { stretch.push(at) }
+  }
+
+  stretches + [stretch]
 }
 
 // A round pen is squashed to lie flat on the table.

@@ -1,4 +1,4 @@
-// Paints the picture and the bottle.
+// Paints the picture, the bottle and its table.
 import browser
 import math { tau }
 import ./brush { Brush }
@@ -115,4 +115,40 @@ fn paint_band(brush: Brush, low: Girth, high: Girth, color: Color) {
   pen.ellipse(top.x, top.y, narrow, narrow * squash, 0, tau / 2.0, tau)
   pen.fill_style = shine
   pen.fill()
+}
+
+// The cloth's checks are this wide, in centimeters.
+const check = 8.0
+
+// The table has no edge, so its cloth fades away, farther out than any bread can reach.
+const cloth_reach = 200.0
+
+// It's a sheer, checked cloth, which lets the bread that's under it show through.
+pub fn paint_table(brush: Brush) {
+  pen = brush.pen
+  middle = brush.camera.spot(point(0.0, props.table_height, 0.0))
+  x = brush.camera.spot(point(1.0, props.table_height, 0.0)) - middle
+  z = brush.camera.spot(point(0.0, props.table_height, 1.0)) - middle
+
+  // From here on, the pen counts in centimeters on the table.
+  pen.save()
+  pen.transform(x.x, x.y, z.x, z.y, middle.x, middle.y)
+  cloth = pen.create_radial_gradient(0, 0, 0, 0, 0, cloth_reach)
+  for (share, color) in [
+    (0.0, "rgb(150 200 215 / 0.16)"),
+    (0.3, "rgb(150 200 215 / 0.1)"),
+    (1.0, "rgb(150 200 215 / 0)"),
+  ] {
+    cloth.add_color_stop(share, color)
+  }
+
+  pen.fill_style = cloth
+  pen.fill_rect(-cloth_reach, -cloth_reach, 2.0 * cloth_reach, 2.0 * cloth_reach)
+  for stripe in 0..geometry.whole(cloth_reach / check) {
+    from = (2.0 * F64(stripe) + 0.5) * check - cloth_reach
+    pen.fill_rect(from, -cloth_reach, check, 2.0 * cloth_reach)
+    pen.fill_rect(-cloth_reach, from, 2.0 * cloth_reach, check)
+  }
+
+  pen.restore()
 }
