@@ -30,6 +30,35 @@ test "the chalk marks are the baker's cuts that are left, and can be rubbed out"
   expect tab.count(css(".chalk-mark")) == 0
 }
 
+test "the first chalk mark of a spiral leans left, unless there's no room for that" {
+  tab = open_workshop()
+  tab.click("Bottle spiral")
+  tab.click("Cut at 14 cm")
+  expect listed(tab)[0] == "1, 14 cm, 14 cm, 45° left, 0 notches"
+  tab.click("Fresh loaf")
+  cut_on_board(tab, 16, 130)
+  tab.click("Cut at 14 cm")
+  expect listed(tab)[..2]
+    == ["1, 14 cm, 14 cm, 45° right, 0 notches", "2, 2 cm, 16 cm, 45° right, 0 notches"]
+}
+
+test "the knot's chalk marks need only their twists" {
+  set_time_limit(120s)
+  tab = open_workshop()
+  tab.click("Closed knot")
+  for at in [98, 9, 171, 51, 23, 143, 69, 158, 38, 111, 83, 129] { tab.click("Cut at {at} cm") }
+
+  slants = ["45° left", "45° right", "45° left", "30° right"]
+  for i, row in listed(tab)[..12] { expect row.ends_with("{slants[i % 4]}, 0 notches") }
+
+  for i in 0..12 {
+    tab.click("Cut {i + 1}")
+    tab.click("{[6, 8, 3, 6][i % 4]} notches")
+  }
+
+  expect tab.is_visible("Put it in the window")
+}
+
 test "the hints lead to a spiral" {
   set_time_limit(120s)
   tab = open_workshop()
