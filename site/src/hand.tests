@@ -1,5 +1,12 @@
+import random
 import test_tabs { BrowserTab, css, wait }
-import ./playing { cut_on_board, listed, open_without_chalk, sum }
+import ./challenge { Challenge }
+import ./code
+import ./loaf { Cut, Loaf }
+import ./paint
+import ./portrait { best_side }
+import ./shape { Shape }
+import ./playing { cut_on_board, listed, open_without_chalk, open_workshop, stage_camera, sum }
 
 with test_tabs
 
@@ -60,6 +67,55 @@ test "a tap beside a chalk corner cuts at the corner, but only while the chalk s
   bread = rows.filter(y => tab.color_at(css(canvas), x, y).a == 255)
   click_at(tab, x, bread[bread.size / 2])
   expect sum(tab) == "100 + 71 + 9 = 180 cm"
+}
+
+// Taps a loaf that has no twists, on the stage, and leaves no cut selected.
+fn tap_bread(tab: BrowserTab, challenge: Challenge, along: Int) {
+  straight = Shape(Loaf(challenge.length), challenge.start())
+  chalk = Shape(challenge.bakers_loaf(), challenge.start()).joints()
+  in_view = paint.extent(straight, challenge.prop)
+    + if tab.is_checked("Chalk guide") { chalk } else { [] }
+  spot = stage_camera(tab, in_view, best_side(challenge)).spot(straight.center(0, F64(along)))
+  click_at(tab, spot.x, spot.y)
+  tab.press("escape")
+}
+
+test "each chalk mark makes the baker's cut, untwisted, in any order and by a press or a tap" {
+  set_time_limit(120s)
+  (challenge, is_tapped) = (each(Challenge.frame, :spiral, :knot), each(false, true))
+  tab = open_workshop()
+  tab.click(challenge.title)
+  wait(2s)
+  var rng = random.new(3), marks = challenge.recipe(), made = Loaf(challenge.length)
+  rng.shuffle(edit marks)
+  for mark in marks {
+    if is_tapped {
+      tap_bread(tab, challenge, mark.at + rng.below(5) - 2)
+    } else {
+      tab.click("Cut at {mark.at} cm")
+    }
+
+    _ = made.add(Cut { ..mark, twist: 0 })
+    expect tab.stored(:local, "drafts") == "\{\"codes\":[\"{code.write(challenge, made)}\"]}"
+  }
+}
+
+// The baker's cut at 14 cm leans left.
+test "the knife picks the slant of every cut that isn't a chalk mark's" {
+  set_time_limit(120s)
+  tab = open_workshop()
+  tab.click("Bottle spiral")
+  wait(2s)
+  cut_on_board(tab, 14, 130)
+  expect listed(tab)[0] == "1, 14 cm, 14 cm, 45° right, 0 notches"
+  tab.click("Fresh loaf")
+  tap_bread(tab, :spiral, 17)
+  expect listed(tab)[0] == "1, 17 cm, 17 cm, 45° right, 0 notches"
+  for label in ["Fresh loaf", "Chalk guide"] { tab.click(label) }
+
+  wait(2s)
+  tap_bread(tab, :spiral, 14)
+  expect listed(tab)[0] == "1, 14 cm, 14 cm, 45° right, 0 notches"
 }
 
 // The ring is 96 pixels out. Half a turn heads 47° out of level, as this loaf is held and seen.
