@@ -70,8 +70,23 @@ pub fn Bench.cut_at(self, along: Int) -> Cut? {
   Cut { at, slant: try fitting.min_by(slant => (slant.degrees - wanted).abs()) }
 }
 
+// The cut that's made here when a chalk mark asks for a slant, or when nothing does.
+fn Bench.cut_leaning(self, along: Int, asked: Slant?) -> Cut? {
+  claim if asked is some(slant)
+      and Centimeters.of(along) is some(at)
+      and @loaf.has_room_for(Cut { at, slant }) {
+    result == Cut { at, slant, twist: 0 }
+  } else {
+    result == @cut_at(along)
+  }
+
+  knifes = try @cut_at(along)
+  wanted = Cut { ..knifes, slant: asked else knifes.slant }
+  if @loaf.has_room_for(wanted) { wanted } else { knifes }
+}
+
 // Makes a cut and selects it. Returns false if there's no room.
-pub fn Bench.cut(edit self, along: Int) -> ignorable Bool {
+pub fn Bench.cut(edit self, along: Int, slant: Slant? = none) -> ignorable Bool {
   spec before = old self
   claim result == (before.cut_at(along) is not none)
   claim if not result { self == before }
@@ -80,11 +95,11 @@ pub fn Bench.cut(edit self, along: Int) -> ignorable Bool {
   claim if result {
     @challenge == before.challenge
       and @selected is some(index)
-      and @loaf.cuts[index] == before.cut_at(along)
+      and @loaf.cuts[index] == before.cut_leaning(along, slant)
       and @loaf.cuts.without(index) == before.loaf.cuts
   }
 
-  cut = @cut_at(along) else return false
+  cut = @cut_leaning(along, slant) else return false
   @selected = @loaf.add(cut)
   true
 }
@@ -238,10 +253,10 @@ pub fn Bench.hint(self) -> Cut? {
   @challenge.recipe().first_where(cut => not @loaf.cuts.has(cut))
 }
 
-// The place of a baker's cut that's still to be made, if there's one within 2 cm.
-pub fn Bench.chalk_mark_near(self, along: Int) -> Int? {
+// A baker's cut that's still to be made, if there's one within 2 cm.
+pub fn Bench.chalk_mark_near(self, along: Int) -> Cut? {
   near = try @challenge.recipe().first_where(bakers => (bakers.at - along).abs() <= 2)
-  if @loaf.cuts.any(cut => cut.at == near.at) { none } else { near.at }
+  if @loaf.cuts.any(cut => cut.at == near.at) { none } else { near }
 }
 
 // The cuts that are in places where the baker makes none.

@@ -19,6 +19,13 @@ test "the knife takes another slant where the usual one doesn't fit" {
   expect cut_at([20, 23]).loaf.cuts.map(cut => cut.slant) == [:right45, :right15]
 }
 
+// At 23 cm, 15° right would fit too, and is nearer to what's asked for.
+test "the knife picks its own slant where the one that's asked for doesn't fit" {
+  var bench = Bench.with_cuts(:frame, [Cut { at: 26, slant: :right45 }]) else panic("it fits")
+  bench.cut(23, :left45)
+  expect bench.selected_cut() == Cut { at: 23, slant: :right45 }
+}
+
 test "there's no cutting an end, another cut or the air" {
   expect cut_at([20, each(-3, 5, 20, 95, 104, 5000)]) == cut_at([20])
 }
@@ -33,7 +40,7 @@ test "the tools do nothing when no cut is selected" {
   expect bench.loaf == cut_at([20]).loaf
 }
 
-expect [12, 13, 17, 18, 36].map(at => cut_at([35]).chalk_mark_near(at))
+expect [12, 13, 17, 18, 36].map(at => cut_at([35]).chalk_mark_near(at)?.at)
   == [none, 15, 15, none, none]
 
 expect cut_at([20, 80]).roomiest_place() == 50 and cut_at([20]).roomiest_place() == 60

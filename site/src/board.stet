@@ -78,7 +78,7 @@ view ChalkMarks() {
       class="plain chalk-mark"
       aria-label="Cut at {bakers.at} cm"
       style.left="{drawing.percent_across(workshop.loaf, bakers.at)}%"
-      on.click={workshop.cut(bakers.at)}
+      on.click={workshop.cut(bakers.at, bakers.slant)}
     >
       <span>"+"</span>
     </button>

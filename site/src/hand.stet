@@ -71,14 +71,18 @@ fn tap(target: Target) {
   match target {
     :notch(_, twist) => workshop.change(it => it.set_twist(twist))
     :joint(joint) => workshop.select(joint)
-    :bread(_, along) => workshop.cut(steadied(along))
+    :bread(_, along) => cut_near(along)
     :nothing => workshop.select(none)
   }
 }
 
 // The stage has no ruler, so a tap beside a corner of the chalk line is taken to mean that corner.
-fn steadied(along: Int) -> Int {
-  if workshop.shows_chalk { workshop.bench.chalk_mark_near(along) else along } else { along }
+fn cut_near(along: Int) {
+  if workshop.shows_chalk and workshop.bench.chalk_mark_near(along) is some(mark) {
+    workshop.cut(mark.at, mark.slant)
+  } else {
+    workshop.cut(along)
+  }
 }
 
 pub fn roll(event: PointerEvent) { scene.zoom(gestures.wheel(event, always_zooms: true).scale) }

@@ -6,7 +6,7 @@ import widgets/toasts
 import ./bench { Bench }
 import ./challenge { Challenge }
 import ./code
-import ./loaf { Loaf }
+import ./loaf { Loaf, Slant }
 import ./report { Report }
 import ./shape { Shape }
 
@@ -85,12 +85,13 @@ fn take_other_tabs_work() {
 
 pub fn select(index: Size?) { change(it => it.select(index)) }
 
-pub fn cut(along: Int) {
+// Without a slant, or without room for it, the knife picks one.
+pub fn cut(along: Int, slant: Slant? = none) {
   if @bench.cut_at(along) is none {
     toasts.show("There's no room for a cut at {along} cm. It's too near an end or another cut.")
   }
 
-  change(it => it.cut(along))
+  change(it => it.cut(along, slant))
 }
 
 pub fn add_cut() {
