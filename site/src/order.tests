@@ -1,4 +1,4 @@
-import test_tabs
+import test_tabs { css }
 import ./playing { cut_on_board, goals_met, make_frame, open_draft, open_workshop, readings }
 
 with test_tabs
@@ -34,6 +34,21 @@ test "a collision names the pieces" {
 
   expect readings(tab) == ["3 corners", "piece 4 hits piece 1"]
   expect goals_met(tab) == ["Turns a corner"]
+}
+
+test "a frame goes around the picture only once it's closed" {
+  set_time_limit(120s)
+  (cuts, is_ticked, is_open) = each(
+    ("15.45.6_35.-45.6", false, true),
+    ("15.45.6_35.-45.6_65.45.6_85.-45.6", true, false),
+    ("15.-45.6_35.45.6_65.-45.6_85.45.6", false, false),
+  )
+
+  tab = open_draft("frame_{cuts}")
+  expect goals_met(tab).has("Goes around the picture") == is_ticked
+  expect tab.texts(css(".goals li:nth-child(2) small:not(:empty)"))
+    == if is_open { ["close the loop first"] } else { [] }
+  expect tab.is_visible("Put it in the window") == is_ticked
 }
 
 test "a closed ring isn't taken for a knot" {
