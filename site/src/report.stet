@@ -23,6 +23,8 @@ pub type Report {
 }
   // Only a closed loop that doesn't pass through itself is ever called a knot.
   claim if @is_knotted { @ends.are_closed() and @collisions.is_empty() }
+  // Bread with a gap in it doesn't go around anything.
+  claim if @is_around_picture { @ends.are_closed() }
 
 pub fn Report.new(challenge: Challenge, loaf: Loaf) -> Report {
   spec sculpture = Shape(loaf, challenge.start())
