@@ -37,7 +37,7 @@ Your loaves and your window are saved in the browser. Each challenge has its own
 | Twists use whole notches. | A twist is a whole number from 0 to 11, by its type. The shape that's judged asks each joint for a turn of that many times 30°. | That the joint then turns so far, clockwise, about the cut's face. The drawing swings between notches, and comes to rest on the shape that's judged. |
 | Twisting a joint moves only the bread beyond it. | Setting a twist changes no other cut, and leaves every piece on the heel's side exactly where it was. | That the bread beyond moves as one, and that the two faces stay flat together. |
 | A tool changes only what it's for. | Sliding, slanting or twisting changes that one thing about the selected cut, and nothing else. A slide goes as near to its mark as there's room for, and a slant is refused only if it doesn't fit. Add a cut finds room if there's any. A cut that's asked for at a slant gets it, untwisted, if it fits, and otherwise gets the knife's own. Making or removing a cut leaves the others as they were, and picking one changes none. A hint names one of the baker's cuts that's missing, if any is. After a hint, each cut is the baker's or one of yours unchanged. | Which slant the knife picks, and which place Add a cut does. That a chalk mark asks for the baker's slant. That a drag changes only the cut that it took hold of. That a hint makes the cut that it names and removes only stray ones, and that the hints finish each challenge. Undo. |
-| A loop is closed only when its ends meet in position and direction. | The gap is from the heel to the tip, and the kink is between their headings, each rounded to the nearest millimeter or degree. It's closed just when they're at most 5 mm and 3°. No frame or knot is finished unless it's closed. | Where the twists put the tip, and the distances and angles themselves, which are compared with a plain walk along the bread. |
+| A loop is closed only when its ends meet in position and direction. | The gap is from the heel to the tip, and the kink is between their headings, each rounded to the nearest millimeter or degree. It's closed just when they're at most 5 mm and 3°. No frame or knot is finished, and nothing goes around the picture, unless it's closed. | Where the twists put the tip, and the distances and angles themselves, which are compared with a plain walk along the bread. |
 | A finished piece has no collisions. | Every piece is tried against its challenge's picture or bottle, and against every other piece but its neighbors. The heel and the tip count as neighbors only in a closed loop. Nothing is finished, or called a knot, if any of those overlap. No spiral is finished if a piece's lowest crust is below the bottle's base, and no other challenge has a table to hit. | Whether two solids overlap, the solids of the bread, and finding a piece's lowest crust, which are all compared with slow models. The solids of the picture and the bottle. The order in which collisions are named. |
 | A piece is finished just when it meets its goals. | Its figures are measured on its own loaf. Apart from being clear, a frame needs just four corners of 90°, to go around the picture and to be closed. A spiral needs 2 turns, a 15 cm climb and every centimeter of its center line by the bottle. A knot needs to be closed and knotted, and free play needs a corner. | Measuring corners, turns and climb. Finding the points of the center line and its joints. Telling whether a loop goes around the picture, and a knot from a ring. That each challenge can be finished. |
 | A recipe is the piece that was made. | A loaf that's written for saving or for a link reads back as the same challenge and the same cuts. | The browser's storage, the link around the text, and the list that's shown. Moving an older loaf's cut, as below. |

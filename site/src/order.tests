@@ -6,15 +6,15 @@ with test_tabs
 test "the goals follow a frame from its first corner to its last" {
   set_time_limit(120s)
   tab = open_workshop()
-  expect readings(tab) == ["0 square", "100.0 cm apart", "0° off"]
+  expect readings(tab) == ["0 square", "close the loop first", "100.0 cm apart", "0° off"]
   cut_on_board(tab, 28)
   tab.click("6 notches")
 
   // The legs are 28 cm and 72 cm.
-  expect readings(tab) == ["1 square", "77.3 cm apart", "90° off"]
+  expect readings(tab) == ["1 square", "close the loop first", "77.3 cm apart", "90° off"]
   expect goals_met(tab) == ["Nothing collides"]
   tab.click("30° right")
-  expect readings(tab) == ["0 square, 1 not", "89.4 cm apart", "60° off"]
+  expect readings(tab) == ["0 square, 1 not", "close the loop first", "89.4 cm apart", "60° off"]
   tab.click("Fresh loaf")
   make_frame(tab)
   expect readings(tab) == ["4 square", "0.0 cm apart", "0° off"] and goals_met(tab).size == 5

@@ -43,7 +43,7 @@ pub fn Report.new(challenge: Challenge, loaf: Loaf) -> Report {
       and knot.is_knotted(sculpture.joints()))
   claim result.corners == loaf.cuts.map(shape.corner_degrees).filter(degrees => degrees > 0)
   claim if challenge == :frame {
-    result.is_around_picture == winding.is_around_picture(sculpture)
+    result.is_around_picture == (result.ends.are_closed() and winding.is_around_picture(sculpture))
   }
 
   claim if challenge == :spiral {
@@ -60,7 +60,9 @@ pub fn Report.new(challenge: Challenge, loaf: Loaf) -> Report {
     is_knotted: ends.are_closed() and found.is_empty() and knot.is_knotted(made.joints()),
     collisions: found,
     corners: loaf.cuts.map(shape.corner_degrees).filter(degrees => degrees > 0),
-    is_around_picture: challenge == :frame and winding.is_around_picture(made),
+    is_around_picture: challenge == :frame
+      and ends.are_closed()
+      and winding.is_around_picture(made),
     coil: if challenge == :spiral { winding.coil(made) } else { Coil {} },
     loose_cm: if challenge == :spiral { winding.loose_cm(made) } else { 0 },
   }

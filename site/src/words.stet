@@ -32,11 +32,13 @@ pub fn goal(of: Goal) -> Text {
   }
 }
 
+const open_loop = "close the loop first"
+
 // What was measured for a goal.
 pub fn reading(of: Goal, found: Report) -> Text {
   match of {
     :four_corners => corners(found.corners)
-    :around_picture => ""
+    :around_picture => if found.ends.are_closed() { "" } else { open_loop }
     :two_turns => "{tenths(found.coil.tenths_of_a_turn)} turns"
     :climbs => "{found.coil.climb_cm} cm"
     :hugs_bottle => "{found.loose_cm} cm sticks out"
@@ -60,7 +62,7 @@ fn corners(degrees: [Int]) -> Text {
 }
 
 fn knot(found: Report) -> Text {
-  if not found.ends.are_closed() { return "close the loop first" }
+  if not found.ends.are_closed() { return open_loop }
   if not found.collisions.is_empty() { return "clear the collisions first" }
   if found.is_knotted { "a true knot" } else { "only a ring" }
 }
