@@ -122,6 +122,17 @@ test "a link to an unfinished piece says so" {
   expect tab.count(css(".recipe")) == 0
 }
 
+test "a link whose cuts don't fit is refused" {
+  tab = open_tab("/?piece=free_20.45.6_22.30.{each(3, 0)}")
+  expect tab.is_visible("That link doesn't lead to a finished piece.")
+  expect tab.count(css(".recipe")) == 0
+}
+
+test "a link whose cuts only just fit opens with those cuts" {
+  tab = open_tab("/?piece=free_20.45.6_23.30.3")
+  expect tab.texts(css(".recipe .sum")) == ["20 + 3 + 127 = 150 cm"]
+}
+
 // It's the baker's knot with one more cut, at 49 cm, as the knife once made it.
 test "an older knot with an untwisted cut too close to a corner is still in the window" {
   set_time_limit(120s)

@@ -1,6 +1,6 @@
 import random
 import test_tabs { wait }
-import ./playing { cut_on_board, listed, open_workshop, point_at_board, sum }
+import ./playing { cut_on_board, listed, open_draft, open_workshop, point_at_board, sum }
 
 with test_tabs
 
@@ -47,6 +47,12 @@ test "a saved loaf that breaks the rules gives way to a fresh one" {
   expect sum(tab) == "14 + 116 = 130 cm"
   tab.click("Picture frame")
   expect sum(tab) == "One whole loaf, 100 cm"
+}
+
+test "a saved loaf whose cuts are too close gives way to a fresh one" {
+  tab = open_draft("free_20.45.6_22.30.{each(3, 0)}")
+  tab.click("Free play")
+  expect sum(tab) == "One whole loaf, 150 cm"
 }
 
 test "the game goes on when nothing can be saved" {
