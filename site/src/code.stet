@@ -19,6 +19,15 @@ spec fn spells(text: Str, challenge: Challenge, cuts: [Cut]) -> Bool {
     and every i, cut in cuts { parts[i + 1] == spelling(cut) }
 }
 
+// Whether a part of a text gives this cut's three numbers, however they're spelled.
+spec fn names(part: Str, cut: Cut) -> Bool {
+  fields = part.split('.').list()
+  fields.size == 3
+    and fields[0].to_int() == cut.at
+    and fields[1].to_int() == cut.slant.degrees
+    and fields[2].to_int() == cut.twist
+}
+
 pub fn write(challenge: Challenge, loaf: Loaf) -> Text {
   claim spells(result, challenge, loaf.cuts)
 
@@ -47,6 +56,18 @@ pub fn read(text: Str) -> Bench? {
     if spells(text, saved.challenge, saved.loaf.cuts) {
       result is some(bench) and bench.challenge == saved.challenge and bench.loaf == saved.loaf
     }
+  }
+
+  // Whoever wrote the text, no cut is moved, added or left out.
+  spec given = text.split('_').list()
+  claim if result is some(bench) {
+    bench.loaf.cuts.size == given.size - 1
+      and (every i in 1..given.size {
+        any cut in bench.loaf.cuts { names(given[i], cut) }
+      })
+      and (every cut in bench.loaf.cuts {
+        any i in 1..given.size { names(given[i], cut) }
+      })
   }
 
   parts = text.split('_').list()
@@ -113,6 +134,8 @@ fn read_cut(text: Str) -> Cut? {
   claim every cut: Cut {
     if text.bytes == spelling(cut) { result == cut }
   }
+
+  claim if result is some(cut) { names(text, cut) }
 
   [at, slant, twist] = text.split('.').list() else return none
   degrees = try slant.to_int()
