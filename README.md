@@ -16,8 +16,7 @@ The spec leaves these open. Each says what the page does today.
 1. **Do ends that are 5 mm apart meet?** They do, up to 5 mm and 3°. The baker's knot with two cuts moved, from 69 cm to 68 and from 171 cm to 172, is finished with a 5 mm gap, which the ribbon hides. Asking for 0 mm would refuse such knots, and take any out of the window.
 2. **Should bread be able to pass through bread while it's twisted?** It can, since only the final shape is judged. The baker's own knot needs that: twisted in order, cuts 6, 7, 10 and 11 hit something whichever way they turn, so a real one has to be put together piece by piece. Checking the path would need another knot, or another order.
 3. **Should a loaf that's been replaced outlast a reload?** Put it on the bench, an idea and Fresh loaf replace a loaf without asking, and only Undo brings it back. They could ask first, or Undo could be saved. A browser that's killed can also lose its last minute of saves.
-4. **Was the page ever published with the knife's old rule?** If not, `eased` in code.stet can go. If so, an older piece with two corners too close can drop out of the window without a word, though its text stays saved. An older loaf on the bench that can't be read is written over by the next cut.
-5. **Is it enough to know most knots?** A few of ten or more crossings, such as the one that goes three times around a doughnut and five times through it, are called "only a ring". No loaf is known to tie one. Telling them apart needs a stronger test than the determinant.
+4. **Is it enough to know most knots?** A few of ten or more crossings, such as the one that goes three times around a doughnut and five times through it, are called "only a ring". No loaf is known to tie one. Telling them apart needs a stronger test than the determinant.
 
 ## How to play
 
@@ -40,7 +39,7 @@ Your loaves and your window are saved in the browser. Each challenge has its own
 | A loop is closed only when its ends meet in position and direction. | The gap is from the heel to the tip, and the kink is between their headings, each rounded to the nearest millimeter or degree. It's closed just when they're at most 5 mm and 3°. No frame or knot is finished, and nothing goes around the picture, unless it's closed. | Where the twists put the tip, and the distances and angles themselves, which are compared with a plain walk along the bread. |
 | A finished piece has no collisions. | Every piece is tried against its challenge's picture or bottle, and against every other piece but its neighbors. The heel and the tip count as neighbors only in a closed loop. Nothing is finished, or called a knot, if any of those overlap. No spiral is finished if a piece's lowest crust is below the bottle's base, and no other challenge has a table to hit. | Whether two solids overlap, the solids of the bread, and finding a piece's lowest crust, which are all compared with slow models. The solids of the picture and the bottle. The order in which collisions are named. |
 | A piece is finished just when it meets its goals. | Its figures are measured on its own loaf. Apart from being clear, a frame needs just four corners of 90°, to go around the picture and to be closed. A spiral needs 2 turns, a 15 cm climb and every centimeter of its center line by the bottle. A knot needs to be closed and knotted, and free play needs a corner. | Measuring corners, turns and climb. Finding the points of the center line and its joints. Telling whether a loop goes around the picture, and a knot from a ring. That each challenge can be finished. |
-| A recipe is the piece that was made. | A loaf that's written for saving or for a link reads back as the same challenge and the same cuts. | The browser's storage, the link around the text, and the list that's shown. Moving an older loaf's cut, as below. |
+| A recipe is the piece that was made. | A loaf that's written for saving or for a link reads back as the same challenge and the same cuts. Any text, whoever wrote it, opens with exactly the cuts that it names or not at all. | The browser's storage, the link around the text, and the list that's shown. |
 
 Saved loaves and links are checked each time that they're read, and so are the goals of each piece in the window. It's proved that nothing gets past those checks: every loaf keeps the rules for cuts, and every piece in the window is finished.
 
@@ -53,7 +52,7 @@ The proofs are about calls that return. Rounding a measurement would panic if it
 - **One finger drags at a time.** A second one that takes hold of a cut ends the first one's drag.
 - **Ends meet within 5 mm and 3°,** each rounded to a whole number, since bread gives a little. Cuts are placed in whole centimeters, so a frame that's one step out is open. The baker's own loops measure 0 mm and 0°.
 - **The knife comes straight down,** at 15°, 30°, 45° or 60° either way, so every cut can be made on the straight loaf first. A cut leaves at least 1 cm of crust beside the next, and keeps out of the last 5 cm of each end.
-- **An older loaf may have one cut moved.** The knife once let a 30° cut come 2 cm from a 45° one that leans the same way, which leaves only 9.4 mm. If either is untwisted, a saved loaf or a link like that keeps its shape, and that cut is moved 1 cm away, or left out if there's no room. If both are twisted, the 30° one moves. Then the loaf is refused if there's no room, and isn't shown in the window if it misses a goal.
+- **A link or a saved loaf whose cuts don't fit is refused,** like any other bad one. A fresh loaf takes its place on the bench, and the window doesn't show it.
 - **A collision doesn't stop a twist.** The pieces turn red, and the piece can't be finished. Only the final shape is checked, and not the path there. The ends of a closed loop may press into each other by their 5 mm.
 - **The bottle stands on a solid table** that has no edge. A piece with any crust below the bottle's base collides with it. One that hits the glass too has two collisions, and the bottle is named first. It's drawn as a sheer cloth with the shadows on it, so bread that's under it shows through and can be dragged. The other three challenges have no table to hit.
 - **The heel is held still.** The camera does move, to keep the whole loaf in view.

@@ -75,56 +75,20 @@ pub fn read(text: Str) -> Bench? {
   var cuts = List<Cut>()
   for part in parts[1..] { cuts.push(try read_cut(part)) }
 
-  // A loaf that was written by the rules has the same cuts again, so none of them is eased.
-  prove every saved: Bench {
-    if spells(text, saved.challenge, saved.loaf.cuts) {
-      challenge == saved.challenge and cuts == saved.loaf.cuts
-    }
-  }
-
-  if Bench.with_cuts(challenge, cuts) is some(bench) { return bench }
-  Bench.with_cuts(challenge, (try eased(challenge.length, cuts)).cuts)
+  Bench.with_cuts(challenge, cuts)
 }
 
-// The knife once let a 30° cut come 2 cm from a 45° one that leans the same way, which is too
-// close. So that a loaf from then isn't lost, one of the two gives way. An untwisted cut goes
-// first, since it shapes nothing, and is left out if it can't move. Of two corners, the 30° one
-// moves.
-fn eased(length: Centimeters, cuts: [Cut]) -> Loaf? {
-  spare = cuts.filter(cut => cut.twist == 0 and moved_away(cut, cuts) != cut)
-  rest = cuts.filter(cut => not spare.has(cut))
-  moved = rest.map(cut => if cut.slant is :left30 | :right30 { moved_away(cut, rest) } else { cut })
-  var loaf = try Loaf.with_cuts(length, moved)
-  for cut in spare {
-    if loaf.add(cut) is none { _ = loaf.add(moved_away(cut, cuts)) }
-  }
-
-  loaf
-}
-
-// If this cut is one of such a pair, it's moved 1 cm further from the other.
-fn moved_away(cut: Cut, cuts: [Cut]) -> Cut {
-  partner = match cut.slant {
-    :left30 => Slant.left45
-    :left45 => Slant.left30
-    :right30 => Slant.right45
-    :right45 => Slant.right30
-    else => return cut
-  }
-
-  near = cuts.first_where(other => other.slant == partner and (other.at - cut.at).abs() == 2)
-    else return cut
-  at = Centimeters.of(if cut.at > near.at { cut.at + 1 } else { cut.at - 1 }) else return cut
-  Cut { ..cut, at }
-}
-
-// Writes each loaf as it would be written today, and only once. What can't be read is left as it
-// is.
+// Writes each loaf as this page would, and only once. What can't be read is left as it is.
 pub fn tidied(texts: [Text]) -> List<Text> {
   var tidy = List<Text>()
   for text in texts {
-    today: Text = if read(text) is some(bench) { write(bench.challenge, bench.loaf) } else { text }
-    if not tidy.has(today) { tidy.push(today) }
+    spelled: Text = if read(text) is some(bench) {
+      write(bench.challenge, bench.loaf)
+    } else {
+      text
+    }
+
+    if not tidy.has(spelled) { tidy.push(spelled) }
   }
 
   tidy

@@ -72,9 +72,9 @@ test "two tabs fill one window, and neither loses the other's piece" {
   }
 }
 
-test "an older piece with two cuts too close is still shown, once, and can be taken out" {
+test "a piece that's saved in two spellings is shown once, and can be taken out" {
   tab = open_workshop()
-  tab.store(:local, "window", `{"codes": ["free_40.45.6_42.30.0", "free_40.45.6_43.30.0"]}`)
+  tab.store(:local, "window", `{"codes": ["free_43.30.0_040.+45.6", "free_40.45.6_43.30.0"]}`)
   tab.click("Shop window")
   expect titles(tab) == ["Free play"]
   tab.click("Recipe for Free play")
@@ -133,30 +133,17 @@ test "a link whose cuts only just fit opens with those cuts" {
   expect tab.texts(css(".recipe .sum")) == ["20 + 3 + 127 = 150 cm"]
 }
 
-// It's the baker's knot with one more cut, at 49 cm, as the knife once made it.
-test "an older knot with an untwisted cut too close to a corner is still in the window" {
-  set_time_limit(120s)
-  rest = "_69.-45.6_83.45.8_98.-45.3_111.30.6_129.-45.6_143.45.8_158.-45.3_171.30.6"
-  tab = open_workshop()
-  tab.store(
-    :local,
-    "window",
-    "\{\"codes\": [\"knot_9.-45.6_23.45.8_38.-45.3_49.45.0_51.30.6{rest}\"]}",
-  )
-  tab.click("Shop window")
-  expect titles(tab) == ["Closed knot"]
-}
-
-// The first has two corners too close, so it's shown with one of them moved.
+// The first has its cuts out of order, which isn't how this page would save it.
 test "taking a piece out leaves another's saved recipe as it was made" {
   tab = open_workshop()
-  tab.store(:local, "window", `{"codes":["free_40.45.6_42.30.3","free_40.-30.5"]}`)
+  tab.store(:local, "window", `{"codes":["free_43.30.3_40.45.6","free_40.-30.5"]}`)
   tab.click("Shop window")
   tab.click(in_row("1 cut in a 150 cm loaf", "Take out Free play"))
-  expect tab.stored(:local, "window") == `{"codes":["free_40.45.6_42.30.3"]}`
+  expect tab.stored(:local, "window") == `{"codes":["free_43.30.3_40.45.6"]}`
 }
 
-// They're an older piece, an unfinished one, one that's oddly spelled, and one from a later page.
+// They're a piece whose cuts don't fit, an unfinished one, one that's oddly spelled, and one from a
+// later page.
 test "nothing that's done to one piece changes what's saved of the others" {
   set_time_limit(120s)
   others = `"free_40.45.6_42.30.3","knot_040.45.6","free_20.+45.6_60.45.1","wreath_40.45.6"]}`
@@ -170,7 +157,7 @@ test "nothing that's done to one piece changes what's saved of the others" {
     expect (tab.stored(:local, "window") else "").ends_with(others)
   }
 
-  expect titles(tab).size == 3
+  expect titles(tab).size == 2
 }
 
 // The window is the size of a sheet of paper, inside its margins.
