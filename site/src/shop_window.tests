@@ -1,5 +1,5 @@
 import test_tabs { BrowserTab, css, in_row, open_tab, wait }
-import ./playing { listed, make_frame, open_workshop, sum }
+import ./playing { listed, make_frame, open_draft, open_workshop, readings, sum }
 
 with test_tabs
 
@@ -158,6 +158,19 @@ test "nothing that's done to one piece changes what's saved of the others" {
   }
 
   expect titles(tab).size == 2
+}
+
+const joining =
+  "Take the pieces apart, and join them again one at a time from the heel, each at its twist."
+
+// It's the baker's knot, with its cuts at 69 cm and 171 cm moved outward by 1 cm.
+test "a knot with a 5 mm gap is finished, and its recipe joins the pieces one at a time" {
+  tab = open_draft(
+    "knot_9.-45.6_23.45.8_38.-45.3_51.30.6_68.-45.6_83.45.8_98.-45.3_111.30.6_129.-45.6_143.45.8_158.-45.3_172.30.6"
+  )
+  expect readings(tab) == ["0.5 cm apart", "0° off", "a true knot"]
+  tab.click("Put it in the window")
+  expect tab.has_text(css(".recipe .method"), joining)
 }
 
 // The window is the size of a sheet of paper, inside its margins.
