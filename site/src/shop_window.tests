@@ -1,4 +1,6 @@
 import test_tabs { BrowserTab, css, in_row, open_tab, wait }
+import ./challenge { Challenge }
+import ./code
 import ./playing { listed, make_frame, open_draft, open_workshop, readings, sum }
 
 with test_tabs
@@ -171,6 +173,24 @@ test "a knot with a 5 mm gap is finished, and its recipe joins the pieces one at
   expect readings(tab) == ["0.5 cm apart", "0° off", "a true knot"]
   tab.click("Put it in the window")
   expect tab.has_text(css(".recipe .method"), joining)
+}
+
+// Nothing checks that any piece can be twisted into place, so no recipe may ask for that.
+test "every challenge's recipe cuts first and then joins the pieces, on the screen and on paper" {
+  set_time_limit(120s)
+  challenge = each(Challenge.frame, :spiral, :knot, :free)
+  piece: Text = if challenge == :free {
+    "free_40.-30.5"
+  } else {
+    code.write(challenge, challenge.bakers_loaf())
+  }
+
+  tab = open_tab("/?piece={piece}")
+  for is_printing in [false, true] {
+    tab.set_printing(is_printing)
+    (before, after) = tab.texts(css(".recipe .method")).join("").cut_text(joining)
+    expect after is not none and before.contains("make every cut") and not before.contains("twist")
+  }
 }
 
 // The window is the size of a sheet of paper, inside its margins.
