@@ -35,7 +35,8 @@ pub view Recipe(exhibit: Exhibit, on.leave) {
     </Drawing>
     <p class="sum">{words.sum(exhibit.loaf().piece_lengths())}</p>
     <p class="method">
-      "Lay the loaf with its heel on your left, and make every cut straight down before you twist any. "
+      "Lay the loaf with its heel on your left, and make every cut straight down. "
+      "Take the pieces apart, and join them again one at a time from the heel, each at its twist. "
       "Lengths follow the center line, and slants are measured from square across. "
       "A notch is 30°, clockwise as you look along the loaf from the heel."
     </p>
