@@ -31,6 +31,10 @@ test "the page fits a phone, even with the longest recipe" {
   expect not tab.overflows_horizontally(css(".recipe"))
 }
 
+test "the list beside the stage doesn't scroll sideways" {
+  expect not open_workshop().overflows_horizontally(css(".side"))
+}
+
 test "no run of clicks and reloads breaks the page" {
   set_time_limit(120s)
   open_workshop().run_random_steps(80)
