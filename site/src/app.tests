@@ -1,5 +1,5 @@
 import test_tabs { css, open_tab, wait }
-import ./playing { finish_by_hints, open_workshop }
+import ./playing { finish_by_hints, open_draft, open_workshop }
 
 with test_tabs
 
@@ -33,6 +33,24 @@ test "the page fits a phone, even with the longest recipe" {
 
 test "the list beside the stage doesn't scroll sideways" {
   expect not open_workshop().overflows_horizontally(css(".side"))
+}
+
+// The columns need 336 pixels. The test's browser hides its scrollbars, so a list that scrolls up
+// and down has to leave 15 more for one.
+test "no list of cuts scrolls sideways where its columns fit, in any window and at any length" {
+  set_time_limit(120s)
+  tab = open_draft("free{List.filled_by(each(1, 139), i => "_{i + 6}.15.11").join("")}")
+  for has_recipe in [false, true] {
+    if has_recipe { tab.click("Put it in the window") }
+    for (width, height) in [(1920, 1080), (1280, 800), (900, 500), (700, 900), (390, 800)] {
+      tab.resize(width, height)
+      expect not tab.overflows_horizontally(css("html, .cut-list, .recipe"))
+      if width >= 896 {
+        expect not tab.overflows_horizontally(css(".side"))
+        expect tab.bounding_box(css(".side .cut-list table")).width >= 336.0 + 15.0
+      }
+    }
+  }
 }
 
 test "no run of clicks and reloads breaks the page" {
