@@ -291,7 +291,8 @@ h1, h2, h3 { font-family: var(--font-heading) }
 .cut-list { font-size: 0.8125rem; font-variant-numeric: tabular-nums }
 .cut-list :is(th, td) { height: auto; padding: 0.3rem 0.5rem; white-space: nowrap }
 .cut-list tr:has(.current) { --row-background: light-dark(#ffedb8, #4a3a14) }
-.side .cut-list { flex: 0 1 auto; min-height: 4.5rem }
+/* A data table reaches out past its sides, which would make the panel scroll sideways. */
+.side .cut-list { flex: 0 1 auto; min-height: 4.5rem; margin-inline: 0; padding-inline: 0 }
 
 /* Finished pieces */
 
