@@ -6,7 +6,7 @@ import ./camera { Camera }
 import ./collisions { Collision }
 import ./color { Color, rgb }
 import ./crust { Patch }
-import ./geometry { Point, point, y_axis }
+import ./geometry { Point, Pose, point }
 import ./paint_props
 import ./props { Prop }
 import ./shape { Shape }
@@ -31,74 +31,40 @@ fn skeleton(prop: Prop?) -> List<Point> {
 }
 
 pub fn sculpture(brush: Brush, made: Sculpture) {
-  if not props.has_table(made.prop) {
-    paint_shadow(brush, made)
-    paint_bread_and_prop(brush, made)
-    return
-  }
-
-  // The viewer is above the table, and sees through it to any bread that's under it.
-  (under, over) = parted_by_table(made)
-  paint_bread_and_prop(brush, Sculpture { ..made, patches: under, prop: none })
-  paint_props.paint_table(brush)
-  paint_shadow_on_table(brush, made)
-  paint_bread_and_prop(brush, Sculpture { ..made, patches: over })
-}
-
-// Each piece's patches that are under the table, and those that are over it.
-fn parted_by_table(made: Sculpture) -> (List<List<Patch>>, List<List<Patch>>) {
-  var under = List.filled(made.patches.size, List<Patch>()), over = under
-  for piece, patches in made.patches {
-    if collisions.is_above_table(made.shape, piece) {
-      over[piece] = patches
-      continue
-    }
-
-    pose = made.shape.poses[piece]
-    up = pose.inverse().turn.rotate(y_axis)
-    for patch in patches {
-      heights = patch.corners.map(at => pose.at.y + at.dot(up) - props.table_height)
-      if heights.any(height => height < 0.0) {
-        depths = heights.map(height => -height)
-        under[piece].push(Patch { ..patch, corners: geometry.clipped(patch.corners, depths) })
-      }
-
-      if heights.any(height => height > 0.0) {
-        over[piece].push(Patch { ..patch, corners: geometry.clipped(patch.corners, heights) })
-      }
-    }
-  }
-
-  (under, over)
-}
-
-fn paint_bread_and_prop(brush: Brush, made: Sculpture) {
   brushes = made.shape.poses.map(pose => Brush { ..brush, camera: brush.camera.relative_to(pose) })
   dabs = dabs_of(made, brush.camera, brushes)
-  for dab in dabs {
-    if not dab.is_over_prop { paint_dab(brushes[dab.piece], made, dab) }
+  if props.has_table(made.prop) {
+    paint_layer(:under_table, brushes, made, dabs)
+    paint_props.paint_table(brush)
+    paint_shadow_on_table(brush, made)
+  } else {
+    paint_shadow(brush, made)
   }
 
+  paint_layer(:behind_prop, brushes, made, dabs)
   if made.prop is some(prop) { paint_props.paint(brush, prop) }
-  for dab in dabs {
-    if dab.is_over_prop { paint_dab(brushes[dab.piece], made, dab) }
-  }
+  paint_layer(:before_prop, brushes, made, dabs)
 }
 
-// A patch that faces the viewer.
-data Dab { piece: Size, patch: Size, nearness: F64, is_over_prop: Bool }
+// The viewer is above the table, and sees through it to any bread that's under it.
+type Layer = under_table | behind_prop | before_prop
+
+// A patch that faces the viewer, or the `part` of one that's on one side of the table.
+data Dab { piece: Size, patch: Size, nearness: F64, layer: Layer, part: List<Point>? = none }
 
 // They're in order from the back to the front.
 fn dabs_of(made: Sculpture, camera: Camera, brushes: [Brush]) -> List<Dab> {
   var dabs = List<Dab>()
   for piece, patches in made.patches {
-    local = brushes[piece].camera
+    (local, pose) = (brushes[piece].camera, made.shape.poses[piece])
+    is_sunk = props.has_table(made.prop) and not collisions.is_above_table(made.shape, piece)
     for i, patch in patches {
       if patch.normal.dot(local.back) <= 0.0 { continue }
-      at = made.shape.poses[piece].transform_point(patch.anchor)
+      at = pose.transform_point(patch.anchor)
       is_over_prop = made.prop is some(prop) and paint_props.is_in_front(at, prop, camera)
-      nearness = camera.nearness(at) + patch.lift
-      dabs.push(Dab { piece, patch: i, nearness, is_over_prop })
+      layer: Layer = if is_over_prop { :before_prop } else { :behind_prop }
+      dab = Dab { piece, patch: i, nearness: camera.nearness(at) + patch.lift, layer }
+      if is_sunk { dabs.append(dab.parted_by_table(patch.corners, pose)) } else { dabs.push(dab) }
     }
   }
 
@@ -106,18 +72,40 @@ fn dabs_of(made: Sculpture, camera: Camera, brushes: [Brush]) -> List<Dab> {
   dabs
 }
 
+fn Dab.parted_by_table(self, corners: [Point], pose: Pose) -> List<Dab> {
+  heights = corners.map(corner => pose.transform_point(corner).y - props.table_height)
+  if heights.all(height => height >= 0.0) { return [self] }
+  under = Dab { ..self, layer: :under_table }
+  if heights.all(height => height <= 0.0) { return [under] }
+  [
+    Dab { ..under, part: geometry.clipped(corners, heights.map(height => -height)) },
+    Dab { ..self, part: geometry.clipped(corners, heights) },
+  ]
+}
+
+fn paint_layer(layer: Layer, brushes: [Brush], made: Sculpture, dabs: [Dab]) {
+  is_bruised = List.filled_by(
+    brushes.size,
+    piece => made.collisions.any(collision => collision.involves(piece)),
+  )
+  for dab in dabs {
+    if dab.layer == layer {
+      paint_dab(brushes[dab.piece], made, dab, is_bruised[dab.piece])
+    }
+  }
+}
+
 const bruise = rgb(235.0, 50.0, 60.0)
 const shade = rgb(88.0, 38.0, 10.0)
 const gloom = rgb(56.0, 28.0, 8.0)
 const glint = rgb(255.0, 240.0, 205.0)
 
-fn paint_dab(brush: Brush, made: Sculpture, dab: Dab) {
+fn paint_dab(brush: Brush, made: Sculpture, dab: Dab, is_bruised: Bool) {
   patch = made.patches[dab.piece][dab.patch]
-  is_bruised = made.collisions.any(collision => collision.involves(dab.piece))
   color = if is_bruised { patch.color.mix(bruise, 0.6) } else { patch.color }
   seen =
     lit(color, patch.normal, brush.camera).mix(gloom, dimming(brush.camera.nearness(patch.anchor)))
-  brush.tile(patch.corners, seen.css())
+  brush.tile(dab.part else patch.corners, seen.css())
 }
 
 // Without perspective, it's the dimness of far bread that shows which strand of a knot is behind.

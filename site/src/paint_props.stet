@@ -120,12 +120,15 @@ fn paint_band(brush: Brush, low: Girth, high: Girth, color: Color) {
 // The cloth's checks are this wide, in centimeters.
 const check = 8.0
 
-// The table has no edge, so its cloth fades away, farther out than any bread can reach.
+// The table has no edge, so it fills the view. Its checks fade away, farther out than any bread can
+// reach.
 const cloth_reach = 200.0
 
 // It's a sheer, checked cloth, which lets the bread that's under it show through.
 pub fn paint_table(brush: Brush) {
   pen = brush.pen
+  pen.fill_style = "rgb(150 200 215 / 0.1)"
+  pen.fill_rect(0, 0, brush.camera.size.x, brush.camera.size.y)
   middle = brush.camera.spot(point(0.0, props.table_height, 0.0))
   x = brush.camera.spot(point(1.0, props.table_height, 0.0)) - middle
   z = brush.camera.spot(point(0.0, props.table_height, 1.0)) - middle
@@ -143,7 +146,6 @@ pub fn paint_table(brush: Brush) {
   }
 
   pen.fill_style = cloth
-  pen.fill_rect(-cloth_reach, -cloth_reach, 2.0 * cloth_reach, 2.0 * cloth_reach)
   for stripe in 0..geometry.whole(cloth_reach / check) {
     from = (2.0 * F64(stripe) + 0.5) * check - cloth_reach
     pen.fill_rect(from, -cloth_reach, check, 2.0 * cloth_reach)
