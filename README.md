@@ -9,14 +9,6 @@ It's a web page that draws on a 2D canvas, written in Stet. Stet's pages are exp
     stet prove
     stet release        # writes the site to site/dist
 
-## Questions for the owner
-
-The spec leaves these open. Each says what the page does today.
-
-1. **Do ends that are 5 mm apart meet?** They do, up to 5 mm and 3°. The baker's knot with two cuts moved, from 69 cm to 68 and from 171 cm to 172, is finished with a 5 mm gap, which the ribbon hides. Asking for 0 mm would refuse such knots, and take any out of the window.
-2. **Should a loaf that's been replaced outlast a reload?** Put it on the bench, an idea and Fresh loaf replace a loaf without asking, and only Undo brings it back. They could ask first, or Undo could be saved. A browser that's killed can also lose its last minute of saves.
-3. **Is it enough to know most knots?** A few of ten or more crossings, such as the one that goes three times around a doughnut and five times through it, are called "only a ring". No loaf is known to tie one. Telling them apart needs a stronger test than the determinant.
-
 ## How to play
 
 - **Cut** by clicking the bread, on the stage or on the cutting board. Drag a cut's number along the board to move it.
@@ -25,7 +17,7 @@ The spec leaves these open. Each says what the page does today.
 - **If you're stuck,** the chalk line shows the baker's own shape, and Hint spells out the next cut. Any loaf that meets the goals counts.
 - **A finished piece** goes in the shop window. Its recipe lists every cut and twist, and can be printed or sent as a link.
 
-Your loaves and your window are saved in the browser. Each challenge has its own Undo, which lasts until you reload or another tab changes that loaf. The ? button lists the keys.
+Your loaves and your window are saved in the browser, which can lose its last minute of saves if it's killed. Each challenge has its own Undo, which lasts until you reload or another tab changes that loaf. The ? button lists the keys.
 
 ## The rules that it keeps
 
@@ -49,14 +41,15 @@ The proofs are about calls that return. Rounding a measurement would panic if it
 - **Add a cut** goes to the place that's farthest from any cut or end, of those where a cut fits.
 - **A chalk mark** makes its cut with the baker's slant, untwisted. So does a tap on the stage within 2 cm of a mark, while the chalk shows. If that slant doesn't fit, and for every other cut, the knife leans against the cut before as nearly as it can.
 - **One finger drags at a time.** A second one that takes hold of a cut ends the first one's drag.
-- **Ends meet within 5 mm and 3°,** each rounded to a whole number, since bread gives a little. Cuts are placed in whole centimeters, so a frame that's one step out is open. The baker's own loops measure 0 mm and 0°.
+- **Ends meet within 5 mm and 3°,** each rounded to a whole number, since bread gives a little. Cuts are placed in whole centimeters, so a frame that's one step out is open. The baker's own loops measure 0 mm and 0°, and a knot with a 5 mm gap is still finished.
 - **The knife comes straight down,** at 15°, 30°, 45° or 60° either way, so every cut can be made on the straight loaf first. A cut leaves at least 1 cm of crust beside the next, and keeps out of the last 5 cm of each end.
 - **A link or a saved loaf whose cuts don't fit is refused,** like any other bad one. A fresh loaf takes its place on the bench, and the window doesn't show it.
+- **A replaced loaf comes back by Undo alone,** and doesn't outlast a reload. Put it on the bench, an idea and Fresh loaf replace one without asking.
 - **A collision doesn't stop a twist.** The pieces turn red, and the piece can't be finished. Only the final shape is judged, and not the path there. The baker's own knot can't be twisted into place, so a recipe says to take the pieces apart and join them one at a time from the heel. The ends of a closed loop may press into each other by their 5 mm.
-- **The bottle stands on a solid table** that has no edge. A piece with any crust below the bottle's base collides with it. One that hits the glass too has two collisions, and the bottle is named first. It's drawn as a sheer cloth with the shadows on it, so bread that's under it shows through and can be dragged. The other three challenges have no table to hit.
+- **The bottle stands on a solid table** that has no edge. A piece with any crust below the bottle's base collides with it. One that hits the glass too has two collisions, and the bottle is named first. The table is drawn as a sheer cloth with the shadows on it, so bread that's under it shows through and can be dragged. The other three challenges have no table to hit.
 - **The heel is held still.** The camera does move, to keep the whole loaf in view.
 - **A spiral** makes two turns and climbs 15 cm, with all of its center line within 14 cm of the bottle's axis and no higher or lower than the bottle.
-- **A knot** is a closed loop whose determinant isn't 1. That never accepts a plain ring. It would miss a few knots of ten or more crossings.
+- **A knot** is a closed loop whose determinant isn't 1. That never accepts a plain ring. A few knots of ten or more crossings are called "only a ring", such as the one that goes three times around a doughnut and five times through it. No loaf is known to tie one.
 
 ## The code
 
