@@ -75,6 +75,13 @@ pub fn read(text: Str) -> Bench? {
   var cuts = List<Cut>()
   for part in parts[1..] { cuts.push(try read_cut(part)) }
 
+  // A loaf that this page wrote has the same cuts again, so they fit.
+  prove every saved: Bench {
+    if spells(text, saved.challenge, saved.loaf.cuts) {
+      challenge == saved.challenge and cuts == saved.loaf.cuts
+    }
+  }
+
   Bench.with_cuts(challenge, cuts)
 }
 
