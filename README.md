@@ -15,6 +15,7 @@ It's a web page that draws on a 2D canvas, written in Stet. Stet's pages are exp
 - **Twist** by dragging the piece after a cut, or with the dial. Six notches is half a turn, which bends the loaf by twice the slant. Any other twist takes it out of its plane.
 - **Look around** by dragging the air, and zoom with the wheel or a pinch. On a keyboard, W, A, S and D look around, and I and O zoom.
 - **If you're stuck,** the chalk line shows the baker's own shape, and Hint spells out the next cut. Any loaf that meets the goals counts.
+- **Close the loop,** or L, looks for up to four more cuts that bring the tail home, and leaves yours as they are. Step through the ways that it offers, and make the one that you like. The spiral has no loop to close.
 - **A finished piece** goes in the shop window. Its recipe lists every cut and twist, and can be printed or sent as a link.
 
 Your loaves and your window are saved in the browser, which can lose its last minute of saves if it's killed. Each challenge has its own Undo, which lasts until you reload or another tab changes that loaf. The ? button lists the keys.
@@ -36,6 +37,15 @@ Saved loaves and links are checked each time that they're read, and so are the g
 
 The proofs are about calls that return. Rounding a measurement would panic if it weren't a number, and only tests show that this doesn't happen. Everything on the page itself is only tested, by tests that play it in a browser and read back its lists, figures and pixels.
 
+## Closing a loop
+
+The tail is the piece beyond the last cut, or the whole of an uncut loaf. A way is one to four new cuts in the tail, each twisted 1 to 11 notches, that keep the rules for cuts and leave the loop closed with nothing colliding.
+
+- **Which ways count.** If any way finishes the order, only such ways do, and of those only the ones with the fewest cuts. Ways with the same slants and twists are one way. Five are offered, or all if there are fewer, and the same loaf always gets the same ones in the same order.
+- **If there's none,** the page says so. A collision that doesn't involve the tail has to be mended first.
+- **Nothing changes until Make these cuts,** which makes the way that's shown as one step to undo. Until then the stage shows the way as see-through bread in place of the tail, with no chalk, and the board marks its cuts.
+- **A search or an offer ends** with Cancel or Escape, with any change to the loaf, and on leaving the challenge. One that has ended never shows an answer.
+
 ## What the brief left open
 
 - **Add a cut** goes to the place that's farthest from any cut or end, of those where a cut fits.
@@ -47,7 +57,8 @@ The proofs are about calls that return. Rounding a measurement would panic if it
 - **A replaced loaf comes back by Undo alone,** and doesn't outlast a reload. Put it on the bench, an idea and Fresh loaf replace one without asking.
 - **A collision doesn't stop a twist.** The pieces turn red, and the piece can't be finished. Only the final shape is judged, and not the path there. The baker's own knot can't be twisted into place, so a recipe says to take the pieces apart and join them one at a time from the heel. The ends of a closed loop may press into each other by their 5 mm.
 - **The bottle stands on a solid table** that has no edge. A piece with any crust below the bottle's base collides with it. One that hits the glass too has two collisions, and the bottle is named first. The table is drawn as a sheer cloth with the shadows on it, so bread that's under it shows through and can be dragged. The other three challenges have no table to hit.
-- **The heel is held still.** The camera does move, to keep the whole loaf in view.
+- **The heel is held still.** The camera does move, to keep the whole loaf in view. While the chalk shows on the knot or the spiral, it frames the chalk, the prop, the bread up to 20 cm past the last cut and the selected cut's ring of notches, and the rest of the tail may run off the stage.
+- **Where chalk lines cross,** the nearer one is drawn solid, and the farther one breaks off on each side of it.
 - **A spiral** makes two turns and climbs 15 cm, with all of its center line within 14 cm of the bottle's axis and no higher or lower than the bottle.
 - **A knot** is a closed loop whose determinant isn't 1. That never accepts a plain ring. A few knots of ten or more crossings are called "only a ring", such as the one that goes three times around a doughnut and five times through it. No loaf is known to tie one.
 
