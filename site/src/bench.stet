@@ -2,6 +2,7 @@
 import ./challenge { Challenge }
 import ./loaf { Centimeters, Cut, Loaf, Notches, Slant }
 import ./shape
+import ./way { Way }
 
 pub type Bench {
   pub readonly challenge: Challenge,
@@ -227,6 +228,19 @@ pub fn Bench.remove_cut(edit self) {
   index = @selected else return
   @loaf.remove(index)
   @selected = none
+}
+
+// Makes a way's cuts. It does nothing to any loaf but the one that the way was found for.
+pub fn Bench.close_by(edit self, way: Way) {
+  spec is_its_loaf = way.challenge == old @challenge and way.before == old @loaf
+  claim @challenge == old @challenge and @selected == old @selected
+  claim if is_its_loaf {
+    @loaf == way.after and @loaf.cuts == old @loaf.cuts + way.cuts
+  } else {
+    @loaf == old @loaf
+  }
+
+  if way.challenge == @challenge and way.before == @loaf { @loaf = way.after }
 }
 
 // How many cuts, from the heel on, are just as the baker would make them.

@@ -1,3 +1,5 @@
+import ./bench { Bench }
+import ./code
 import ./geometry { Point, Pose }
 import ./loaf { Cut, Loaf, Notches, Slant }
 import ./shape { Shape }
@@ -31,3 +33,10 @@ pub fn shape_of(length: Int, cuts: [(Int, Int, Int)]) -> Shape {
 }
 
 pub fn is_near(a: Point, b: Point) -> Bool { (a - b).length() < 1e-6 }
+
+pub fn bench_of(text: Str) -> Bench { code.read(text) else panic("the cuts don't fit") }
+
+// Cuts that are written as they are in a link, but with no challenge, and that needn't fit.
+pub fn cuts_of(text: Str) -> List<Cut> {
+  text.split('_').list().flat_map(part => bench_of("knot_{part}").loaf.cuts)
+}

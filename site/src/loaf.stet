@@ -118,6 +118,16 @@ pub fn Loaf.add(edit self, cut: Cut) -> Size? {
   index
 }
 
+// This loaf with more cuts after its last. Returns none unless they fit there, in this order.
+pub fn Loaf.extended(self, more: [Cut]) -> Loaf? {
+  claim (result is not none)
+    == (are_in_order(@cuts + more) and every cut in more { cut.spares_the_ends(@length) })
+  claim if result is some(made) { made.length == @length and made.cuts == @cuts + more }
+
+  made = try Loaf.with_cuts(@length, @cuts + more)
+  if made.cuts == @cuts + more { made } else { none }
+}
+
 // Whether `cut` can take the place of the one at `index`, without meeting or passing another.
 pub fn Loaf.can_recut(self, index: Size, cut: Cut) -> Bool {
   require index < @cuts.size
