@@ -53,6 +53,32 @@ pub fn Cut.spares_the_ends(self, length: Centimeters) -> Bool {
     and max(@far_edge(), @near_edge()) <= length * 100 - taper_mm * 10
 }
 
+// How far after a cut of this slant the next one has to be, in centimeters.
+pub fn Slant.least_spacing(self, next: Slant) -> Int {
+  claim every earlier: Cut {
+    every later: Cut {
+      if earlier.slant == self and later.slant == next {
+        earlier.is_before(later) == (later.at - earlier.at >= result)
+      }
+    }
+  }
+
+  (thinnest_mm * 10 + (next.reach - @reach).abs()).ceil_div(100)
+}
+
+// How far from each end a cut of this slant has to be, in centimeters.
+pub fn Slant.least_margin(self) -> Int {
+  claim every cut: Cut {
+    every length: Centimeters {
+      if cut.slant == self {
+        cut.spares_the_ends(length) == (result <= cut.at <= length - result)
+      }
+    }
+  }
+
+  (taper_mm * 10 + @reach.abs()).ceil_div(100)
+}
+
 pub type Loaf { pub readonly length: Centimeters, pub readonly cuts: List<Cut> }
   claim every cut in @cuts { cut.spares_the_ends(@length) }
   // The cuts are in order, and no two of them cross inside the bread.
