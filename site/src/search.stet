@@ -1,0 +1,112 @@
+// Looks for the ways to close a loaf, and picks the few that are offered.
+import ./challenge { Challenge }
+import ./geometry { Point }
+import ./homing
+import ./loaf { Cut, Loaf }
+import ./report { Report }
+import ./shape { Shape }
+import ./way { Way }
+
+const most_offered = 5
+
+// The ways that are offered are picked for variety from this many.
+const shortlist_size = 30
+
+pub type Answer = ways(List<Way>) | mend_first | no_way
+
+pub fn answer(challenge: Challenge, loaf: Loaf) -> Answer {
+  // No cut in the tail could mend such a collision.
+  if Report(challenge, loaf).collisions.any(one => not one.involves(loaf.cuts.size)) {
+    return :mend_first
+  }
+
+  made = Shape(loaf, challenge.start())
+  var unfinished = List<Way>()
+  for count in 1..=way.most_cuts {
+    routes = placed_routes(made, count)
+    finished = shortlist(challenge, loaf, routes, must_fill_order: true)
+    if not finished.is_empty() { return :ways(varied(finished)) }
+    if unfinished.is_empty() { unfinished = shortlist(challenge, loaf, routes) }
+  }
+
+  if unfinished.is_empty() { :no_way } else { :ways(varied(unfinished)) }
+}
+
+// The places at which one run of slants and twists brings the tip home.
+data Route { placings: List<List<Cut>> }
+
+// Routes, and each one's placings, are in order of their shortest piece, with the slivers last.
+fn placed_routes(made: Shape, count: Size) -> List<Route> {
+  turns = homing.all_turns()
+  var routes = List<Route>()
+  for route in homing.routes(made, turns, count) {
+    placings = homing.placings(made, route.map(i => turns[i]))
+    if placings.is_empty() { continue }
+    routes.push(Route { placings: placings.sorted_by(cuts => -shortest_piece(made.loaf, cuts)) })
+  }
+
+  routes.sorted_by(route => -shortest_piece(made.loaf, route.placings[0]))
+}
+
+// Of the pieces that these cuts would make of the tail.
+fn shortest_piece(loaf: Loaf, cuts: [Cut]) -> Int {
+  var shortest: Int = loaf.length, from: Int = loaf.piece_start(loaf.cuts.size)
+  for cut in cuts {
+    shortest = min(shortest, cut.at - from)
+    from = cut.at
+  }
+
+  min(shortest, loaf.length - from)
+}
+
+// One way from each of the first routes that have any.
+fn shortlist(
+  challenge: Challenge,
+  loaf: Loaf,
+  routes: [Route],
+  must_fill_order: Bool = false,
+) -> List<Way> {
+  var ways = List<Way>()
+  for route in routes {
+    if ways.size == shortlist_size { break }
+    for cuts in route.placings {
+      found = Way.of(challenge, loaf, cuts) else continue
+      if must_fill_order and not found.fills_order { continue }
+      ways.push(found)
+      break
+    }
+  }
+
+  ways
+}
+
+// Each way that's picked is the one that's least like those before it, and least of a sliver.
+fn varied(take ways: List<Way>) -> List<Way> {
+  var rest = ways, picked = List<Way>()
+  while picked.size < most_offered and not rest.is_empty() {
+    merits = rest.map(one => merit(one, picked))
+    var best = 0
+    for i in 0..rest.size {
+      if merits[i] > merits[best] { best = i }
+    }
+
+    picked.push(rest.remove(best))
+  }
+
+  picked
+}
+
+fn merit(one: Way, picked: [Way]) -> F64 {
+  unlikeness = picked.map(other => distance(one, other)).min() else 1.0
+  unlikeness * F64(shortest_piece(one.before, one.cuts))
+}
+
+// How far apart two ways put their new corners.
+fn distance(one: Way, other: Way) -> F64 {
+  (these, those) = (new_corners(one), new_corners(other))
+  List.filled_by(these.size, i => (these[i] - those[i]).length()).sum()
+}
+
+fn new_corners(of: Way) -> List<Point> {
+  Shape(of.after, of.challenge.start()).joints()[of.before.cuts.size..]
+}
