@@ -41,8 +41,8 @@ h1, h2, h3 { font-family: var(--font-heading) }
 
 .workshop {
   display: grid;
-  grid-template: "stage side" minmax(0, 1fr) "counter side" auto / minmax(0, 1fr) 22rem;
-  gap: 0.75rem 1rem;
+  grid-template: "stage side" minmax(0, 1fr) "offer side" auto "counter side" auto / minmax(0, 1fr) 22rem;
+  gap: 0 1rem;
   height: 100%;
   padding: 0;
   margin: 0;
@@ -104,9 +104,36 @@ h1, h2, h3 { font-family: var(--font-heading) }
 .stage button.ghost { color: var(--chalk) }
 .stage button.ghost:hover { background: #ffffff1f }
 
+/* The offer of a way to close the loop */
+
+.offer { grid-area: offer; font-size: 0.875rem; outline: 0 }
+.offer .card {
+  display: grid;
+  grid-template: "news make cancel" / 1fr auto auto;
+  align-items: center;
+  margin: 0.5rem 0 0;
+  padding: 0.5rem 0.75rem;
+}
+.offer .card > * { margin: 0 }
+.offer .spinner { margin-right: 0.5rem; vertical-align: middle }
+.offer .cancel { grid-area: cancel }
+.offer .card > .primary { grid-area: make; margin-right: 0.25rem }
+.stepper { display: flex; align-items: center; gap: 0.5rem }
+.stepper h2 { margin: 0; font-size: 1.1rem; white-space: nowrap }
+.offer .card > :is(ol, .shortfall) { grid-column: 1 / -1; margin-top: 0.4rem }
+.offer ol {
+  display: grid;
+  grid-template-columns: repeat(auto-fit, minmax(15rem, 1fr));
+  padding: 0;
+  list-style: none;
+  font-variant-numeric: tabular-nums;
+}
+.offer li { margin: 0 }
+.shortfall { color: light-dark(#8a4b00, #ffc870); font-weight: 600 }
+
 /* The cutting board */
 
-.counter { grid-area: counter; min-width: 0 }
+.counter { grid-area: counter; min-width: 0; margin-top: 0.75rem }
 .tools { display: flex; align-items: center; gap: 0.25rem; margin-bottom: 0.5rem }
 .tools button { flex: none }
 .sum {
@@ -379,7 +406,10 @@ dialog.welcome {
   .shop [role="tablist"] { order: 1; width: 100%; gap: 0; justify-content: space-between }
   .shop [role="tab"] { gap: 0.1rem; font-size: 0.8125rem }
   .shop > main { padding: 0 0.75rem 1rem }
-  .workshop { display: flex; flex-direction: column; gap: 0.5rem }
+  .workshop { display: flex; flex-direction: column }
+  .counter, .side { margin-top: 0.5rem }
+  .offer .card:has(.stepper) { grid-template: "news cancel" / 1fr auto }
+  .offer .card > .primary { grid-area: auto / 1 / auto / -1; margin: 0.4rem 0 0 }
   .stage { height: min(42svh, 28rem); min-height: 17rem }
   .side { overflow: visible }
   .inspector { order: -1; min-height: 0 }
@@ -388,7 +418,7 @@ dialog.welcome {
   .recipe .drawing .length { font-size: 22px }
   .recipe .drawing { overflow: visible }
   .tools { flex-wrap: wrap }
-  .tools > :first-child { margin-right: auto }
+  .tools > [aria-label="Undo"] { margin-left: auto }
   .tools .sum { order: 1; flex-basis: 100%; font-size: 0.8125rem }
   .how { font-size: 0.6875rem }
   .applause { top: auto; bottom: 0.5rem; left: 0.5rem }

@@ -6,6 +6,7 @@ import ./challenge { Challenge }
 import ./cut_list { CutList }
 import ./inspector { Inspector }
 import ./keys
+import ./offer { Offer }
 import ./order { Order }
 import ./shelf
 import ./shop_window { ShopWindow }
@@ -38,6 +39,7 @@ view Page() {
     <main>
       <tabs.Panel id="challenges" class="workshop">
         <Stage/>
+        <Offer/>
         <section class="counter" aria-label="Cutting board">
           <Tools/>
           <Board/>

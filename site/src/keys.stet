@@ -1,5 +1,6 @@
 // The keyboard's shortcuts.
 import widgets/shortcuts { Command }
+import ./closing
 import ./scene
 import ./workshop
 
@@ -8,6 +9,7 @@ const zoom_step = 1.25
 
 table Key      | label: Str                     | keys: Str     | needs_cut: Bool {
   add_cut      | "Add a cut"                    | "c"           | false
+  close_loop   | "Close the loop"               | "l"           | false
   previous_cut | "Pick the cut before"          | "["           | false
   next_cut     | "Pick the next cut"            | "]"           | false
   twist_on     | "Twist one notch on"           | "up"          | true
@@ -17,6 +19,7 @@ table Key      | label: Str                     | keys: Str     | needs_cut: Boo
   lean_left    | "Lean the cut to the left"     | "shift+left"  | true
   lean_right   | "Lean the cut to the right"    | "shift+right" | true
   remove       | "Remove the cut"               | "delete"      | true
+  cancel       | "Cancel closing the loop"      | "escape"      | false
   put_down     | "Let go of the cut"            | "escape"      | true
   undo         | "Undo"                         | "mod+z"       | false
   redo         | "Redo"                         | "mod+shift+z" | false
@@ -34,15 +37,24 @@ fn commands(keys: [Key]) -> List<Command<Key>> {
   keys.map(key => Command { id: key, label: key.label, keys: key.keys })
 }
 
-// While no cut is selected, the arrows are left to scroll the page.
+live listed = Key.all.filter(key => closing.is_for_loop or key is not :close_loop | :cancel)
+
+// While no cut is selected, the arrows are left to scroll the page. Of the two uses of Escape, the
+// first that applies is the only one that's made.
+fn is_usable(key: Key) -> Bool {
+  if key == :cancel { return closing.progress is not none }
+  not key.needs_cut or workshop.bench.selected is not none
+}
+
 pub fn press(event: KeyEvent) {
-  usable = Key.all.filter(key => not key.needs_cut or workshop.bench.selected is not none)
+  usable = @listed.filter(key => is_usable(key))
   if @listener.press(event, commands(usable)) is some(key) { run(key) }
 }
 
 fn run(key: Key) {
   match key {
     :add_cut => workshop.add_cut()
+    :close_loop => closing.begin()
     :previous_cut => workshop.change(it => it.select_next(-1))
     :next_cut => workshop.change(it => it.select_next(1))
     :twist_on => workshop.change(it => it.twist_by(1))
@@ -52,6 +64,7 @@ fn run(key: Key) {
     :lean_left => workshop.change(it => it.lean_by(-1))
     :lean_right => workshop.change(it => it.lean_by(1))
     :remove => workshop.change(it => it.remove_cut())
+    :cancel => closing.end()
     :put_down => if workshop.is_dragging { workshop.cancel_drag() } else { workshop.select(none) }
     :undo => workshop.undo_step()
     :redo => workshop.redo_step()
@@ -64,4 +77,4 @@ fn run(key: Key) {
   }
 }
 
-pub view KeyList() { <shortcuts.Sheet commands={commands(Key.all)}/> }
+pub view KeyList() { <shortcuts.Sheet commands={commands(@listed)}/> }

@@ -1,5 +1,5 @@
 // Steps that the page tests share.
-import test_tabs { BrowserTab, css, open_blank_tab }
+import test_tabs { BrowserTab, css, open_blank_tab, wait }
 import vectors
 import ./camera { Camera, Viewpoint }
 import ./geometry { Point }
@@ -71,3 +71,14 @@ pub fn make_frame(tab: BrowserTab) {
 
 pub fn goals_met(tab: BrowserTab) -> List<Text> { tab.texts(css(".goals .met .goal")) }
 pub fn readings(tab: BrowserTab) -> List<Text> { tab.texts(css(".goals small:not(:empty)")) }
+
+// In a test, a search takes 10 ms.
+pub fn open_offer(code: Str) -> BrowserTab {
+  tab = open_draft(code)
+  tab.click("Close the loop")
+  wait(1s)
+  tab
+}
+
+// What the strip under the stage says, apart from its buttons.
+pub fn offer(tab: BrowserTab) -> List<Text> { tab.texts(css(".offer :is(h2, li, p)")) }

@@ -1,5 +1,6 @@
 // The row of buttons over the cutting board.
 import icons { Icon }
+import ./closing
 import ./words
 import ./workshop
 
@@ -9,6 +10,12 @@ pub view Tools() {
       <Icon name={icons.slice}/>
       "Add a cut"
     </button>
+    if closing.is_for_loop {
+      <button class="small" disabled={not closing.can_look} on.click={closing.begin()}>
+        <Icon name={icons.lasso}/>
+        "Close the loop"
+      </button>
+    }
     <p class="sum">{words.sum(workshop.loaf.piece_lengths())}</p>
     <button
       class="ghost small icon"

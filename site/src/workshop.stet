@@ -44,7 +44,7 @@ pub fn set_chalk(is_wanted: Bool) { @chalk_setting.set(is_wanted) }
 
 // Every step begins here. It takes in any save that this tab has missed, so as not to write over
 // it, and ends any drag.
-fn catch_up() {
+pub fn catch_up() {
   @drafts.read_again()
   if @held.take() is some(ended) { record(ended.before) }
 }
