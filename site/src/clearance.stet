@@ -10,8 +10,9 @@ import ./shape { Shape }
 // A rod with rounded ends, which is wholly inside one piece's solid.
 data Rod { from: Point, to: Point, radius: F64 }
 
-// A solid's flat sides are 2.478 cm from its center line. Thinner rods reach nearer to its ends.
-const radii = [2.47, 1.5, 0.4]
+// A solid's flat sides are 2.478 cm from its center line. Thinner rods reach nearer to its ends,
+// and the thinnest fits in any slice.
+const radii = [2.47, 1.5, 0.2]
 
 // The cone from an end of the loaf to where it's full width holds a ball whose radius is this share
 // of its distance from that end.

@@ -17,15 +17,10 @@ const shortlist_size = 30
 pub type Answer = ways(List<Way>) | mend_first | no_way
 
 pub fn answer(challenge: Challenge, loaf: Loaf) -> Answer {
-  // No cut in the tail could mend such a collision.
-  if Report(challenge, loaf).collisions.any(one => not one.involves(loaf.cuts.size)) {
-    return :mend_first
-  }
-
-  made = Shape(loaf, challenge.start())
+  if needs_mending(challenge, loaf) { return :mend_first }
   var unfinished = List<Way>()
   for count in 1..=way.most_cuts {
-    routes = placed_routes(made, count)
+    routes = placed_routes(challenge, loaf, count)
     finished = shortlist(challenge, loaf, routes, must_fill_order: true)
     if not finished.is_empty() { return :ways(varied(finished)) }
     if unfinished.is_empty() { unfinished = shortlist(challenge, loaf, routes) }
@@ -34,20 +29,45 @@ pub fn answer(challenge: Challenge, loaf: Loaf) -> Answer {
   if unfinished.is_empty() { :no_way } else { :ways(varied(unfinished)) }
 }
 
+// Whether there's a collision that no cut in the tail could mend.
+fn needs_mending(challenge: Challenge, loaf: Loaf) -> Bool {
+  Report(challenge, loaf).collisions.any(one => not one.involves(loaf.cuts.size))
+}
+
 // The places at which one run of slants and twists brings the tip home.
 data Route { placings: List<List<Cut>> }
 
 // Routes, and each one's placings, are in order of their shortest piece, with the slivers last.
-fn placed_routes(made: Shape, count: Size) -> List<Route> {
-  turns = homing.all_turns()
-  var routes = List<Route>()
+fn placed_routes(challenge: Challenge, loaf: Loaf, count: Size) -> List<Route> {
+  (made, turns) = (Shape(loaf, challenge.start()), homing.all_turns())
+  var routes = List<Route>(), verdicts = Map<Cut, Bool>()
   for route in homing.routes(made, turns, count) {
-    placings = homing.placings(made, route.map(i => turns[i]))
+    var placings = homing.placings(made, route.map(i => turns[i]))
+    placings.retain(cuts => not is_too_late(challenge, loaf, cuts[0], edit verdicts))
     if placings.is_empty() { continue }
     routes.push(Route { placings: placings.sorted_by(cuts => -shortest_piece(made.loaf, cuts)) })
   }
 
   routes.sorted_by(route => -shortest_piece(made.loaf, route.placings[0]))
+}
+
+// Whether the tail has hit something before it gets to this first cut. Thousands of placings can
+// begin with the same cut, so each verdict is kept.
+fn is_too_late(
+  challenge: Challenge,
+  loaf: Loaf,
+  first: Cut,
+  edit verdicts: Map<Cut, Bool>,
+) -> Bool {
+  untwisted = Cut { ..first, twist: 0 }
+  if verdicts.get(untwisted) is some(verdict) { return verdict }
+  verdict = needs_mending(challenge, with_placing(loaf, [untwisted]))
+  verdicts[untwisted] = verdict
+  verdict
+}
+
+fn with_placing(loaf: Loaf, cuts: [Cut]) -> Loaf {
+  loaf.extended(cuts) else panic("a placing fits")
 }
 
 // Of the pieces that these cuts would make of the tail.
@@ -72,7 +92,7 @@ fn shortlist(
   for route in routes {
     if ways.size == shortlist_size { break }
     for cuts in route.placings {
-      after = Shape(loaf.extended(cuts) else panic("a placing fits"), challenge.start())
+      after = Shape(with_placing(loaf, cuts), challenge.start())
       if must_fill_order and not may_fill_order(challenge, after) { continue }
       if clearance.surely_collides(after, challenge.prop, loaf.cuts.size) { continue }
       found = Way.of(challenge, loaf, cuts) else continue

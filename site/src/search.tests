@@ -1,4 +1,8 @@
+import random
+import ./bench { Bench }
+import ./code
 import ./helpers { bench_of, cuts_of }
+import ./loaf { twisted_by }
 
 fn answer_for(text: Str) -> Answer {
   bench = bench_of(text)
@@ -65,4 +69,48 @@ test "a collision has to be mended first, unless it involves the tail" {
   expect answer_for("frame_10.45.6_35.-45.6") == :mend_first
   expect answer_for("free_30.45.6_40.-45.6_50.45.6_80.45.6") == :mend_first
   expect are_five_different(ways_for("free_40.60.6_70.-60.6"), 3)
+}
+
+// The slow model follows the ticket's words, and judges every placing in full.
+fn plain_ways(bench: Bench) -> List<Way> {
+  (made, turns) = (Shape(bench.loaf, bench.challenge.start()), homing.all_turns())
+  var ways = List<Way>()
+  for count in 1..=4 {
+    for route in homing.routes(made, turns, count) {
+      for cuts in homing.placings(made, route.map(i => turns[i])) {
+        if Way.of(bench.challenge, bench.loaf, cuts) is some(found) { ways.push(found) }
+      }
+    }
+  }
+
+  if ways.any(one => one.fills_order) { ways.retain(one => one.fills_order) }
+  fewest = ways.map(one => one.cuts.size).min()
+  ways.filter(one => one.cuts.size == fewest)
+}
+
+fn agrees_with_plain_ways(text: Str) -> Bool {
+  (all, ways) = (plain_ways(bench_of(text)), ways_for(text))
+  different = Set.of(all.map(one => turns_of(one.cuts))).size
+  ways.size == min(different, 5)
+    and Set.of(ways.map(one => turns_of(one.cuts))).size == ways.size
+    and ways.all(one => all.has(one))
+}
+
+// Some of these are knots, some only rings, some can't be closed, and some have a tail that
+// collides.
+test "the search offers what judging every placing would, near each of the baker's loops" {
+  set_time_limit(120s)
+  (challenge, kept) = each((Challenge.frame, 2), (:knot, 7), (:knot, 8), (:knot, 9))
+  var rng = random.new(each(1..=3)), made = challenge.bakers_loaf()
+  while made.cuts.size > kept { made.remove(kept) }
+
+  for i in 0..kept { made.slide(i, made.cuts[i].at + rng.below(3) - 1) }
+
+  made.set_twist(kept - 1, twisted_by(made.cuts[kept - 1].twist, rng.below(3) - 1))
+  expect agrees_with_plain_ways(code.write(challenge, made))
+}
+
+test "and where the tail collides so soon that only an early cut can save it" {
+  set_time_limit(120s)
+  expect agrees_with_plain_ways(each("free_20.45.6_35.60.6_44.-45.6", "frame_15.45.6_30.-45.6"))
 }
