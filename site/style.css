@@ -123,7 +123,7 @@ h1, h2, h3 { font-family: var(--font-heading) }
 .offer .card > :is(ol, .shortfall) { grid-column: 1 / -1; margin-top: 0.4rem }
 .offer ol {
   display: grid;
-  grid-template-columns: repeat(auto-fit, minmax(15rem, 1fr));
+  grid-template-columns: repeat(auto-fit, minmax(14.5rem, 1fr));
   padding: 0;
   list-style: none;
   font-variant-numeric: tabular-nums;
@@ -199,6 +199,7 @@ h1, h2, h3 { font-family: var(--font-heading) }
 .drawing line { stroke-linecap: round }
 .drawing .cut { stroke: #3a2213; stroke-width: 3.5 }
 .drawing line.selected { stroke: white; stroke-width: 3.5 }
+.drawing .offered { stroke: #7fe7ff; stroke-width: 4.5; filter: drop-shadow(0 0 1px #10292d) }
 .drawing .knife { stroke: white; stroke-width: 2.5; stroke-dasharray: 4 5 }
 .drawing .dimension { fill: none; stroke: var(--ink); opacity: 0.55 }
 .drawing .length { fill: var(--ink); font-size: 13px; text-anchor: middle }
@@ -398,6 +399,14 @@ dialog.welcome {
 .welcome p { margin: 0 }
 .welcome .primary { min-height: 2.75rem; font-size: 1rem }
 
+/* Where the tools leave the sum too little room, it has a line of its own. */
+@media (width < 68rem) {
+  .tools { flex-wrap: wrap }
+  .tools > [aria-label="Undo"] { margin-left: auto }
+  .tools .sum { order: 1; flex-basis: 100%; font-size: 0.8125rem }
+}
+@media (width < 27rem) { .tools > :not(.icon) svg { display: none } }
+
 /* On a narrow screen everything is in one column, with the tools nearest to the stage. */
 @media (width < 56rem) {
   .shop { height: auto }
@@ -417,9 +426,6 @@ dialog.welcome {
   .inspector .prompt svg { width: 1.25rem }
   .recipe .drawing .length { font-size: 22px }
   .recipe .drawing { overflow: visible }
-  .tools { flex-wrap: wrap }
-  .tools > [aria-label="Undo"] { margin-left: auto }
-  .tools .sum { order: 1; flex-basis: 100%; font-size: 0.8125rem }
   .how { font-size: 0.6875rem }
   .applause { top: auto; bottom: 0.5rem; left: 0.5rem }
   .applause strong { position: absolute; bottom: 2.4rem; font-size: 1.1rem; white-space: nowrap }

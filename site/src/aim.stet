@@ -18,13 +18,20 @@ pub type Target =
   | bread(piece: Size, along: Int)
   | nothing
 
-pub fn target(shape: Shape, camera: Camera, selected: Size?, spot: Spot) -> Target {
+// A tail that isn't drawn can't be pointed at.
+pub fn target(
+  shape: Shape,
+  camera: Camera,
+  selected: Size?,
+  spot: Spot,
+  has_tail: Bool = true,
+) -> Target {
   if nearest(shape.joints(), camera, spot) is some(joint) { return :joint(joint) }
   if selected is some(joint) and nearest(ring(shape, camera, joint), camera, spot) is some(twist) {
     return :notch(joint, twist)
   }
 
-  bread_under(shape, camera, spot)
+  bread_under(shape, camera, spot, if has_tail { shape.poses.size } else { shape.loaf.cuts.size })
 }
 
 // The joint that dragging a target would twist. The piece with the heel has none.
@@ -43,9 +50,9 @@ fn nearest(points: [Point], camera: Camera, spot: Spot) -> Size? {
 }
 
 // Where pieces overlap on the canvas, this is the one in front.
-fn bread_under(shape: Shape, camera: Camera, spot: Spot) -> Target {
+fn bread_under(shape: Shape, camera: Camera, spot: Spot, pieces: Size) -> Target {
   var found = Target.nothing, foremost = -F64.infinity()
-  for piece in 0..shape.poses.size {
+  for piece in 0..pieces {
     along = nearest_along(shape, camera, piece, spot)
     center = shape.center(piece, along)
     is_hit = (camera.spot(center) - spot).length() <= max(body.radius * camera.framing.scale, slack)

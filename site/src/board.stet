@@ -1,5 +1,8 @@
 // The cutting board, where the loaf is shown straight, to be cut.
+import page
+import ./closing
 import ./drawing { CutLine, Drawing }
+import ./geometry
 import ./workshop
 
 pub view Board() {
@@ -16,7 +19,17 @@ pub view Board() {
     workshop.drag(event.id, it => it.slide_to(along))
   }
 
-  <div class="board-scroller">
+  // A narrow window shows only part of the board, and the tail is at its far end.
+  task show_offered_cuts {
+    restart on closing.shown
+
+    first = closing.shown?.cuts.first() else return
+    board = page.rect(".board") else return
+    left = drawing.percent_across(workshop.loaf, first.at) / 100.0 * board.width - 40.0
+    Window.scroll("board-scroller", geometry.whole(left), 0)
+  }
+
+  <div id="board-scroller" class="board-scroller">
     <div
       class="board"
       on.pointerdown={
@@ -32,6 +45,9 @@ pub view Board() {
         if workshop.bench.selected_cut() is some(cut) {
           <CutLine loaf={workshop.loaf} cut={cut} class="selected"/>
         }
+        for cut in closing.shown?.cuts else [] key cut.at {
+          <CutLine loaf={workshop.loaf} cut={cut} class="offered"/>
+        }
         if @knife is some(along) and workshop.bench.cut_at(along) is some(cut) {
           <CutLine loaf={workshop.loaf} cut={cut} class="knife"/>
         }
@@ -43,7 +59,7 @@ pub view Board() {
         on.pointerleave={@knife = none}
         on.click={workshop.cut(place(event))}
       ></div>
-      if workshop.shows_chalk { <ChalkMarks/> }
+      if closing.shows_chalk { <ChalkMarks/> }
       <Handles/>
       if @knife is some(along) and workshop.bench.cut_at(along) is not none {
         <span class="knife-label" style.left="{drawing.percent_across(workshop.loaf, along)}%">

@@ -8,4 +8,8 @@ pub fn Color.mix(self, other: Color, share: F64) -> Color { self + (other - self
 
 pub fn Color.css(self) -> Text { "rgb({level(@red)} {level(@green)} {level(@blue)})" }
 
+pub fn Color.sheer_css(self, opacity: F64) -> Text {
+  "rgb({level(@red)} {level(@green)} {level(@blue)} / {opacity})"
+}
+
 fn level(value: F64) -> Int { value.to_int_clamped(0, 255) }

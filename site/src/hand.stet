@@ -4,6 +4,7 @@ import vectors
 import extra/gestures
 import ./aim { Target }
 import ./camera { Spot }
+import ./closing
 import ./scene
 import ./workshop
 
@@ -21,7 +22,13 @@ pub var hovered = Target.nothing
 fn spot_of(event: PointerEvent) -> Spot { vectors.vec2(event.x, event.y) }
 
 fn target_of(event: PointerEvent) -> Target {
-  aim.target(workshop.shape, scene.lens, workshop.bench.selected, spot_of(event))
+  aim.target(
+    workshop.shape,
+    scene.lens,
+    workshop.bench.selected,
+    spot_of(event),
+    has_tail: not closing.is_offering,
+  )
 }
 
 pub fn press(event: PointerEvent) {
@@ -78,7 +85,7 @@ fn tap(target: Target) {
 
 // The stage has no ruler, so a tap beside a corner of the chalk line is taken to mean that corner.
 fn cut_near(along: Int) {
-  if workshop.shows_chalk and workshop.bench.chalk_mark_near(along) is some(mark) {
+  if closing.shows_chalk and workshop.bench.chalk_mark_near(along) is some(mark) {
     workshop.cut(mark.at, mark.slant)
   } else {
     workshop.cut(along)

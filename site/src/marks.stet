@@ -2,18 +2,19 @@
 import browser
 import ./aim
 import ./brush { Brush }
+import ./geometry { Point }
 import ./shape { Shape }
 
 const badge_radius = 10.0
 const butter = "#ffd766"
 
 // Numbers the cuts as the cutting board does.
-pub fn badges(brush: Brush, shape: Shape, selected: Size?) {
+pub fn badges(brush: Brush, joints: [Point], selected: Size?) {
   pen = brush.pen
   pen.font = "700 12px system-ui, sans-serif"
   pen.text_align = :center
   pen.text_baseline = :middle
-  for i, joint in shape.joints() {
+  for i, joint in joints {
     spot = brush.camera.spot(joint)
     brush.dot(spot, badge_radius, if selected == i { butter } else { "rgb(40 22 12 / 0.72)" })
     pen.fill_style = if selected == i { "#3a2213" } else { "#f5e6cb" }

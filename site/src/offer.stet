@@ -5,7 +5,17 @@ import ./words
 
 // The element is always there, so that a screen reader tells of what appears in it.
 pub view Offer() {
-  <section class="offer" aria-label="Closing the loop" aria-live="polite" tabindex="-1">
+  // On a phone, the page may have been scrolled past the stage.
+  task keep_in_sight {
+    run while closing.progress is not none
+    restart on closing.progress
+
+    await next_draw()
+    Window.scroll_into_view("offer")
+    Window.scroll_into_view("stage")
+  }
+
+  <section id="offer" class="offer" aria-label="Closing the loop" aria-live="polite" tabindex="-1">
     if closing.progress is some(progress) {
       <div class="card">
         match progress {

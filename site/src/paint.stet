@@ -16,6 +16,8 @@ pub data Sculpture {
   patches: [List<Patch>],
   prop: Prop?,
   collisions: List<Collision> = [],
+  // The pieces from this one on are only offered, and can be seen through.
+  sheer_from: Size? = none,
 }
 
 // The points that a camera has to show.
@@ -105,7 +107,12 @@ fn paint_dab(brush: Brush, made: Sculpture, dab: Dab, is_bruised: Bool) {
   color = if is_bruised { patch.color.mix(bruise, 0.6) } else { patch.color }
   seen =
     lit(color, patch.normal, brush.camera).mix(gloom, dimming(brush.camera.nearness(patch.anchor)))
-  brush.tile(dab.part else patch.corners, seen.css())
+  if made.sheer_from is some(first) and dab.piece >= first {
+    // Tiles overlap, which would show as a grid.
+    brush.polygon(dab.part else patch.corners, seen.mix(glint, 0.3).sheer_css(0.5))
+  } else {
+    brush.tile(dab.part else patch.corners, seen.css())
+  }
 }
 
 // Without perspective, it's the dimness of far bread that shows which strand of a knot is behind.

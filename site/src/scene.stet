@@ -1,8 +1,10 @@
-// What the stage shows: the workshop's loaf, as it and the camera catch up with each change.
+// What the stage shows: the workshop's loaf, or the way to close it that's on offer, as that and
+// the camera catch up with each change.
 import browser
 import vectors
 import ./brush { Brush }
 import ./camera { Camera, Framing, Spot, Viewpoint }
+import ./closing
 import ./crust
 import ./marks
 import ./paint { Sculpture }
@@ -26,15 +28,16 @@ var framing: Framing? = none
 // Counts the changes that call for painting.
 var changes = 0
 
+live staged = closing.shown?.after else workshop.loaf
 live baked = crust.bake(workshop.challenge.length)
-live sliced = crust.slice(@baked, workshop.loaf)
+live sliced = crust.slice(@baked, @staged)
 live has_ribbon = workshop.report.ends.are_closed() and @swing.is_at_rest()
 live patches = if @has_ribbon { ribbon.tied_on(@sliced) } else { @sliced }
 
 live bakers = Shape(workshop.challenge.bakers_loaf(), workshop.challenge.start())
-live has_chalk = workshop.shows_chalk and not @bakers.loaf.cuts.is_empty()
+live has_chalk = closing.shows_chalk and not @bakers.loaf.cuts.is_empty()
 
-live in_view = paint.extent(workshop.shape, workshop.challenge.prop)
+live in_view = paint.extent(Shape(@staged, workshop.challenge.start()), workshop.challenge.prop)
   + if @has_chalk { @bakers.joints() } else { [] }
 
 // The stage has buttons along its top and bottom, which the bread keeps clear of.
@@ -52,8 +55,14 @@ task begin_challenge {
   @framing = none
 }
 
+task show_all_of_offer {
+  run while closing.is_offering
+
+  @viewpoint.zoom = min(@viewpoint.zoom, 1.0)
+}
+
 task notice_changes {
-  restart on workshop.bench, workshop.is_dragging, @has_chalk, @viewpoint, @size
+  restart on workshop.bench, @staged, workshop.is_dragging, @has_chalk, @viewpoint, @size
 
   @changes += 1
 }
@@ -83,13 +92,21 @@ pub fn show_on(canvas: HTMLCanvasElement) {
   }
 }
 
+// The stage grows downward when an offer goes, as it may in the middle of a drag. The picture stays
+// where it was, so that the bread doesn't jump.
 fn measure(canvas: HTMLCanvasElement) {
-  @size = vectors.vec2(F64(max(canvas.client_width, 1)), F64(max(canvas.client_height, 1)))
+  measured = vectors.vec2(F64(max(canvas.client_width, 1)), F64(max(canvas.client_height, 1)))
+  if @framing is some(was) {
+    lower = @lens.up * ((@size.y - measured.y) / 2.0 / was.scale)
+    @framing = Framing { ..was, focus: was.focus + lower }
+  }
+
+  @size = measured
 }
 
 // The camera holds still during a drag, so that the bread stays under the hand.
 fn advance(elapsed_ms: F64) {
-  @swing = @swing.toward(workshop.loaf, share(elapsed_ms, twist_ms))
+  @swing = @swing.toward(@staged, share(elapsed_ms, twist_ms))
   if workshop.is_dragging { return }
   next = @lens.framing.toward(@best_framing, share(elapsed_ms, camera_ms))
   @framing = if next.is_near(@best_framing) { @best_framing } else { next }
@@ -111,7 +128,8 @@ fn draw(canvas: HTMLCanvasElement) {
     shape: @drawn,
     patches: @patches,
     prop: workshop.challenge.prop,
-    collisions: workshop.report.collisions,
+    collisions: if closing.is_offering { [] } else { workshop.report.collisions },
+    sheer_from: if closing.is_offering { workshop.loaf.cuts.size } else { none },
   })
 
   if @has_chalk {
@@ -123,6 +141,6 @@ fn draw(canvas: HTMLCanvasElement) {
 
   // A finished piece is left bare, to be admired.
   if selected is not none or not workshop.report.is_finished() {
-    marks.badges(painter, @drawn, selected)
+    marks.badges(painter, @drawn.joints()[..workshop.loaf.cuts.size], selected)
   }
 }

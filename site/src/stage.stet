@@ -9,7 +9,7 @@ import ./shop_window { Applause }
 import ./workshop
 
 pub view Stage() {
-  <section class="stage dark">
+  <section id="stage" class="stage dark">
     <canvas
       role="img"
       class.over-bread={hand.hovered is :bread(_, _)}

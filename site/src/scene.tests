@@ -1,0 +1,147 @@
+import test_tabs { BrowserTab, TestColor, css, wait }
+import ./drawing
+import ./geometry { Point }
+import ./helpers { bench_of }
+import ./playing { listed, offer, open_draft, open_offer, stage_camera }
+
+with test_tabs
+
+const canvas = ".stage canvas"
+
+// Only its tail collides, with its first piece. These are the first two of its five ways.
+const hook = "free_40.60.6_70.-60.6"
+const first_way = "free_40.60.6_70.-60.6_85.-30.6_115.-30.6_130.60.6"
+const second_way = "free_40.60.6_70.-60.6_80.-60.6_100.-60.6_140.60.6"
+
+// A loaf, and the camera that has come to rest with all of it in view.
+data Sight { tab: BrowserTab, shape: Shape, lens: Camera }
+
+fn sight_of(tab: BrowserTab, text: Str) -> Sight {
+  wait(3s)
+  bench = bench_of(text)
+  shape = Shape(bench.loaf, bench.challenge.start())
+  points = paint.extent(shape, bench.challenge.prop)
+  Sight { tab, shape, lens: stage_camera(tab, points, best_side(bench.challenge)) }
+}
+
+fn Sight.color_at(self, at: Point) -> TestColor {
+  spot = @lens.spot(at)
+  @tab.color_at(css(canvas), spot.x, spot.y)
+}
+
+fn Sight.point_at(self, at: Point) {
+  spot = @lens.spot(at)
+  @tab.point_at(css(canvas), spot.x, spot.y)
+}
+
+type Bread = solid | red | sheer | absent
+
+fn Sight.bread_at(self, at: Point) -> Bread {
+  seen = @color_at(at)
+  if seen.a < 100 or seen.r <= seen.b { return :absent }
+  if seen.a < 255 { return :sheer }
+  if 2 * seen.r > 3 * seen.g and 2 * seen.b > seen.g and seen.g < 110 { :red } else { :solid }
+}
+
+// What's drawn in the middle of each piece.
+fn Sight.pieces(self) -> List<Bread> {
+  List.filled_by(@shape.poses.size, piece => {
+    along = F64(@shape.loaf.piece_start(piece) + @shape.loaf.piece_end(piece)) / 2.0
+    @bread_at(@shape.center(piece, along + 0.7))
+  })
+}
+
+// It's where the hook's own tail is, and no way is.
+fn hooks_tail() -> Point {
+  Shape(bench_of(hook).loaf, geometry.Pose.identity()).center(2, 107.0)
+}
+
+test "each way is drawn see-through in place of the tail, until it's canceled or made" {
+  set_time_limit(120s)
+  tab = open_offer(hook)
+  offered: List<Bread> = [:solid, :solid, :sheer, :sheer, :sheer, :sheer]
+  first = sight_of(tab, first_way)
+  expect first.pieces() == offered and first.bread_at(hooks_tail()) == :absent
+  tab.click("Next")
+  expect sight_of(tab, second_way).pieces() == offered
+  if each(true, false) {
+    tab.click("Cancel")
+    expect sight_of(tab, hook).pieces() == [:red, :solid, :red]
+  } else {
+    tab.click("Make these cuts")
+    expect sight_of(tab, second_way).pieces() == List.filled(6, Bread.solid)
+  }
+}
+
+test "a way is all in view, even if the view was zoomed in" {
+  tab = open_draft(hook)
+  for key in ["i", "i", "i", "l"] { tab.press(key) }
+
+  expect sight_of(tab, first_way).pieces() == [:solid, :solid, :sheer, :sheer, :sheer, :sheer]
+}
+
+test "the chalk is hidden while a way is offered, and comes back" {
+  tab = open_offer("frame_15.45.6")
+  frame = sight_of(tab, "frame_15.45.6_35.-45.6_65.45.6_85.-45.6")
+
+  // The chalk would be boldest here, and pure white.
+  side = List.filled_by(10, i => frame.color_at(frame.shape.center(1, 24.0 + F64(i) / 5.0)))
+  expect side.all(seen => seen.a < 255) and tab.count(css(".chalk-mark")) == 0
+  tab.click("Cancel")
+  expect tab.count(css(".chalk-mark")) == 3 and tab.is_checked("Chalk guide")
+}
+
+test "the board marks the cuts of the way that's shown" {
+  tab = open_offer(hook)
+  for way in [first_way, second_way] {
+    (board, loaf) = (tab.bounding_box(css(".board")), bench_of(way).loaf)
+    places = tab.bounding_boxes(css(".board .offered"))
+      .map(mark => drawing.place_at(loaf, (mark.x + mark.width / 2.0 - board.x) / board.width))
+    expect places == loaf.cuts[2..].map(cut => Int(cut.at)) and tab.count(css(".handle")) == 2
+    tab.click("Next")
+  }
+
+  tab.click("Cancel")
+  expect tab.count(css(".board .offered")) == 0
+}
+
+test "the tail that a way hides can't be cut or twisted, and nor can the way" {
+  tab = open_offer(hook)
+  sight = sight_of(tab, first_way)
+  before = (listed(tab), offer(tab))
+  sight.point_at(each(hooks_tail(), sight.shape.center(3, 100.0)))
+  tab.pointer_down()
+  if each(true, false) { tab.point_at(css(canvas), 50.0, 300.0) }
+  tab.pointer_up()
+  expect (listed(tab), offer(tab)) == before
+}
+
+test "a drag on the stage ends an offer, and the bread stays under the hand as the stage grows" {
+  tab = open_offer(hook)
+  sight = sight_of(tab, first_way)
+  sight.point_at(sight.shape.center(1, 55.0))
+  tab.pointer_down()
+  sight.point_at(sight.shape.center(1, 55.0) + geometry.y_axis * 30.0)
+  wait(2s)
+  expect offer(tab) == [] and tab.bounding_box(css(canvas)).height > sight.lens.size.y + 60.0
+  expect [5.0, 15.0].all(along => sight.bread_at(sight.shape.center(0, along)) != :absent)
+  expect sight.bread_at(sight.shape.center(0, 15.0) + sight.lens.up * -3.5) == :absent
+}
+
+test "on a phone, the stage and the offer are both in sight, wherever the page was scrolled" {
+  set_time_limit(120s)
+  tab = open_draft("frame_16.45.6_35.-45.5")
+  (width, height) = each((390, 800), (360, 560))
+  tab.resize(width, height)
+  tab.scroll_by(css(".order"), 0.0, 2000.0)
+  expect tab.bounding_box(css(".stage")).y < 0.0
+  tab.press("l")
+  wait(1s)
+  for _ in 0..2 {
+    (stage, strip) = (tab.bounding_box(css(".stage")), tab.bounding_box(css(".offer")))
+    expect stage.y > -1.0 and not stage.overlaps(strip) and strip.y + strip.height < F64(height + 1)
+    expect 0.0 < tab.bounding_boxes(css(".board .offered"))[0].x < F64(width)
+    expect offer(tab).size == 6 and not tab.overflows_horizontally(css("html"))
+    tab.click("Next")
+  }
+}
