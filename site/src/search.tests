@@ -39,6 +39,13 @@ test "a way that doesn't fill the order is offered if no way does" {
   expect offered("frame_15.-45.6_35.45.6_65.-45.6") == [(cuts_of("85.45.6"), false)]
 }
 
+test "four cuts that tie a knot are offered in place of fewer that only make a ring" {
+  own = bench_of("knot_8.-45.6_23.45.8_37.-45.3_50.30.6_67.-45.6_80.45.8_96.-45.3_109.30.8")
+  expect not shortlist(:knot, own.loaf, placed_routes(:knot, own.loaf, 3)).is_empty()
+  [(cuts, fills_order)] = offered(code.write(:knot, own.loaf)) else panic("there's one way")
+  expect cuts.size == 4 and fills_order
+}
+
 test "a fresh loaf in free play makes two triangles" {
   expect offered("free")
     == [(cuts_of("25.-60.6_75.60.6_125.-60.6"), true), (cuts_of("25.60.6_75.-60.6_125.60.6"), true)]
