@@ -85,6 +85,9 @@ h1, h2, h3 { font-family: var(--font-heading) }
   font-size: 0.875rem;
   pointer-events: none;
 }
+/* A long tail may run behind these. */
+.how, .hints, .hints .ghost { text-shadow: 0 0 3px #10292d, 0 0 6px #10292d }
+.hints .hint { text-shadow: none }
 .hints > * { pointer-events: auto }
 .hints label { color: inherit; font-weight: inherit }
 .ideas { --gap: 0 }

@@ -1,7 +1,7 @@
 // What a pointer on the stage is pointing at.
 import extra/space
 import ./body
-import ./camera { Camera, Spot }
+import ./camera { Camera, Framing, Halo, Spot, Viewpoint }
 import ./geometry { Point, x_axis }
 import ./loaf { Notches }
 import ./shape { Shape }
@@ -82,6 +82,14 @@ pub fn ring(made: Shape, camera: Camera, joint: Size) -> List<Point> {
     degrees = F64(notch * loaf.degrees_per_notch)
     shape.pose_beyond(made.poses[joint], cut, degrees).transform_point(ahead)
   })
+}
+
+// That ring, for a camera to make room for on a canvas of this size.
+pub fn halo(made: Shape, size: Spot, joint: Size) -> Halo {
+  middle = made.joints()[joint]
+  life_size =
+    Camera(Viewpoint { turn: 0.0, tilt: 0.0 }, Framing { focus: middle, scale: 1.0 }, size)
+  Halo { middle, reaches: ring(made, life_size, joint).map(at => at - middle) }
 }
 
 // The notch that points the next piece at the spot. Direction counts most, so that a piece can be

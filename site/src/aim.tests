@@ -1,5 +1,4 @@
 import vectors { vec2 }
-import ./camera { Framing, Viewpoint }
 import ./geometry { point }
 import ./helpers { shape_of }
 

@@ -62,14 +62,44 @@ pub fn Camera.relative_to(self, pose: geometry.Pose) -> Camera {
 // The room that's left around the points, in centimeters, for the bread's thickness and labels.
 const margin = 8.0
 
-// The framing that shows all of `points`, before any zoom.
-pub fn fit(points: [Point], viewpoint: Viewpoint, size: Spot) -> Framing {
+// Dots around a point, which keep their distance from it on the canvas at any scale. Each of
+// `reaches` is in pixels.
+pub data Halo { middle: Point, reaches: List<Point> }
+
+// The room that's left around each of a halo's dots, in pixels.
+const dot_margin = 10.0
+
+// The framing that shows all of `points`, and a halo around one of them, before any zoom.
+pub fn fit(points: [Point], viewpoint: Viewpoint, size: Spot, halo: Halo? = none) -> Framing {
   axes = Camera(viewpoint, Framing { focus: point(0.0, 0.0, 0.0), scale: 1.0 }, size)
-  seen = points.map(at => point(at.dot(axes.right), at.dot(axes.up), at.dot(axes.back)))
-  bounds = space.Bounds.from_points(seen).expand(margin)
+  var bounds = axes.bounds_of(points).expand(margin)
+  var scale = min(size.x / bounds.size().x, size.y / bounds.size().y)
+  if halo is some(dots) {
+    (at, reach) = (axes.seen(dots.middle), axes.bounds_of(dots.reaches).expand(dot_margin))
+
+    // Dots that stick out on one side share the canvas with the points on the other. They get at
+    // most half of it.
+    for axis in 0..2 {
+      room = size.component(axis)
+      for (pixels, centimeters) in [(reach.high, at - bounds.low), (-reach.low, bounds.high - at)] {
+        left = max(room - pixels.component(axis), room / 2.0)
+        scale = min(scale, left / centimeters.component(axis))
+      }
+    }
+
+    bounds = bounds.expand_to_point(at + reach.low / scale).expand_to_point(at + reach.high / scale)
+  }
+
   middle = bounds.center()
   Framing {
     focus: axes.right * middle.x + axes.up * middle.y + axes.back * middle.z,
-    scale: min(size.x / bounds.size().x, size.y / bounds.size().y) * viewpoint.zoom,
+    scale: scale * viewpoint.zoom,
   }
+}
+
+// How far right, up and back a point is.
+fn Camera.seen(self, at: Point) -> Point { point(at.dot(@right), at.dot(@up), at.dot(@back)) }
+
+fn Camera.bounds_of(self, points: [Point]) -> space.Bounds<F64> {
+  space.Bounds.from_points(points.map(at => @seen(at)))
 }

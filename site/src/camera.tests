@@ -31,3 +31,24 @@ test "a fitted camera shows every point" (turn: u8, tilt: u8, places: [(i8, i8, 
     expect 0.0 < camera.spot(at).x < 800.0 and 0.0 < camera.spot(at).y < 600.0
   }
 }
+
+test "a fitted camera shows a halo too, and is no farther off than it has to be" (
+  turn: u8,
+  places: [(i8, i8, i8); 4],
+  dots: [(i8, i8, i8); 3],
+) {
+  viewpoint = Viewpoint { turn: F64(turn), tilt: 30.0 }
+  points = places.map(((x, y, z)) => point(F64(x), F64(y), F64(z)))
+  halo = Halo { middle: points[0], reaches: dots.map(((x, y, z)) => point(F64(x), F64(y), F64(z))) }
+  camera = Camera(viewpoint, fit(points, viewpoint, size, halo), size)
+  scale = camera.framing.scale
+
+  // This is how many pixels each has to spare, beyond its margin.
+  spare = points.map(at => to_edge(camera.spot(at)) - 8.0 * scale)
+    + halo.reaches.map(reach => to_edge(camera.spot(halo.middle + reach / scale)) - 10.0)
+  expect spare.all(pixels => pixels > -1e-6) and spare.any(pixels => pixels < 1e-6)
+}
+
+fn to_edge(spot: Spot) -> F64 {
+  min(min(spot.x, 800.0 - spot.x), min(spot.y, 600.0 - spot.y))
+}

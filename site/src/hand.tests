@@ -6,7 +6,9 @@ import ./loaf { Cut, Loaf }
 import ./paint
 import ./portrait { best_side }
 import ./shape { Shape }
-import ./playing { cut_on_board, listed, open_without_chalk, open_workshop, stage_camera, sum }
+import ./playing {
+  cut_on_board, listed, open_draft, open_without_chalk, open_workshop, stage_camera, sum,
+}
 
 with test_tabs
 
@@ -58,23 +60,20 @@ test "a tap beside a chalk corner cuts at the corner, but only while the chalk s
   wait(1s)
   click_at(tab, x_of(tab, 100.0), middle(tab))
   tab.click("Chalk guide")
-  wait(2s)
-
-  // The chalk knot rises from the loaf, which now lies lower, and starts farther to the right.
-  box = tab.bounding_box(css(canvas))
-  x = box.width * 0.93
-  rows = List.filled_by(60, i => middle(tab) + F64(i * 3))
-  bread = rows.filter(y => tab.color_at(css(canvas), x, y).a == 255)
-  click_at(tab, x, bread[bread.size / 2])
-  expect sum(tab) == "100 + 71 + 9 = 180 cm"
+  tap_bread(tab, :knot, 113, last_cut: 100)
+  expect sum(tab) == "100 + 11 + 69 = 180 cm"
 }
 
 // Taps a loaf that has no twists, on the stage, and leaves no cut selected.
-fn tap_bread(tab: BrowserTab, challenge: Challenge, along: Int) {
-  straight = Shape(Loaf(challenge.length), challenge.start())
-  chalk = Shape(challenge.bakers_loaf(), challenge.start()).joints()
-  in_view = paint.extent(straight, challenge.prop)
-    + if tab.is_checked("Chalk guide") { chalk } else { [] }
+fn tap_bread(tab: BrowserTab, challenge: Challenge, along: Int, last_cut: Int = 0) {
+  tab.press("escape")
+  wait(2s)
+  has_chalk = tab.is_checked("Chalk guide")
+  is_close_up = has_chalk and challenge != :frame
+  length = if is_close_up { min(last_cut + 20, challenge.length) } else { challenge.length }
+  straight = Shape(Loaf(length), challenge.start())
+  chalk = Shape(challenge.bakers_loaf(), challenge.start()).center_line()
+  in_view = paint.extent(straight, challenge.prop) + if has_chalk { chalk } else { [] }
   spot = stage_camera(tab, in_view, best_side(challenge)).spot(straight.center(0, F64(along)))
   click_at(tab, spot.x, spot.y)
   tab.press("escape")
@@ -83,14 +82,24 @@ fn tap_bread(tab: BrowserTab, challenge: Challenge, along: Int) {
 test "each chalk mark makes the baker's cut, untwisted, in any order and by a press or a tap" {
   set_time_limit(120s)
   (challenge, is_tapped) = (each(Challenge.frame, :spiral, :knot), each(false, true))
-  tab = open_workshop()
-  tab.click(challenge.title)
-  wait(2s)
   var rng = random.new(3), marks = challenge.recipe(), made = Loaf(challenge.length)
+
+  // A cut between the last two marks brings all of them onto the stage.
+  _ = made.add(Cut {
+    at: (marks[marks.size - 2].at + marks[marks.size - 1].at) / 2,
+    slant: :right15,
+  })
+
+  tab = open_draft(code.write(challenge, made))
   rng.shuffle(edit marks)
   for mark in marks {
     if is_tapped {
-      tap_bread(tab, challenge, mark.at + rng.below(5) - 2)
+      tap_bread(
+        tab,
+        challenge,
+        mark.at + rng.below(5) - 2,
+        last_cut: made.piece_start(made.cuts.size),
+      )
     } else {
       tab.click("Cut at {mark.at} cm")
     }

@@ -23,6 +23,13 @@ pub data Sculpture {
 // The points that a camera has to show.
 pub fn extent(shape: Shape, prop: Prop?) -> List<Point> { shape.center_line() + skeleton(prop) }
 
+// The same, without the part of the tail that's more than `reach` centimeters past the last cut.
+pub fn extent_near_cuts(shape: Shape, prop: Prop?, reach: Int) -> List<Point> {
+  tail = shape.loaf.cuts.size
+  end = min(shape.loaf.piece_start(tail) + reach, shape.loaf.length)
+  [shape.heel()] + shape.joints() + [shape.center(tail, F64(end))] + skeleton(prop)
+}
+
 // A prop as a line that's as thick as bread, so that it can be treated in the same way.
 fn skeleton(prop: Prop?) -> List<Point> {
   match prop {

@@ -1,7 +1,7 @@
 // Steps that the page tests share.
 import test_tabs { BrowserTab, css, open_blank_tab, wait }
 import vectors
-import ./camera { Camera, Viewpoint }
+import ./camera { Camera, Halo, Viewpoint }
 import ./geometry { Point }
 
 // Twists still swing, but over few frames, which keeps the tests quick.
@@ -47,9 +47,9 @@ pub fn cut_on_board(tab: BrowserTab, along: Int, length: Int = 100) {
 }
 
 // The stage's camera, once it has come to rest with `points` in view.
-pub fn stage_camera(tab: BrowserTab, points: [Point], viewpoint: Viewpoint) -> Camera {
+pub fn stage_camera(tab: BrowserTab, points: [Point], viewpoint: Viewpoint, halo: Halo? = none) -> Camera {
   box = tab.bounding_box(css(".stage canvas"))
-  framing = camera.fit(points, viewpoint, vectors.vec2(box.width, box.height - 56.0))
+  framing = camera.fit(points, viewpoint, vectors.vec2(box.width, box.height - 56.0), halo)
   Camera(viewpoint, framing, vectors.vec2(box.width, box.height))
 }
 

@@ -2,8 +2,9 @@
 // the camera catch up with each change.
 import browser
 import vectors
+import ./aim
 import ./brush { Brush }
-import ./camera { Camera, Framing, Spot, Viewpoint }
+import ./camera { Camera, Framing, Halo, Spot, Viewpoint }
 import ./closing
 import ./crust
 import ./marks
@@ -17,6 +18,9 @@ import ./workshop
 // A swing covers about two thirds of what's left in this many milliseconds.
 const twist_ms = 70.0
 const camera_ms = 150.0
+
+// How much of the tail a close-up has to show.
+const close_up_tail_cm = 20
 
 var size = vectors.vec2(800.0, 500.0)
 var viewpoint = best_side(workshop.challenge)
@@ -37,12 +41,26 @@ live patches = if @has_ribbon { ribbon.tied_on(@sliced) } else { @sliced }
 live bakers = Shape(workshop.challenge.bakers_loaf(), workshop.challenge.start())
 live has_chalk = closing.shows_chalk and not @bakers.loaf.cuts.is_empty()
 
-live in_view = paint.extent(Shape(@staged, workshop.challenge.start()), workshop.challenge.prop)
-  + if @has_chalk { @bakers.joints() } else { [] }
+// The knot's chalk and the spiral's would be tiny beside the whole of a long tail.
+live is_close_up = @has_chalk and workshop.challenge is :knot | :spiral
+
+live in_view = if @is_close_up {
+  paint.extent_near_cuts(workshop.shape, workshop.challenge.prop, close_up_tail_cm)
+    + @bakers.center_line()
+} else {
+  paint.extent(Shape(@staged, workshop.challenge.start()), workshop.challenge.prop)
+    + if @has_chalk { @bakers.joints() } else { [] }
+}
+
+live halo: Halo? = if @is_close_up and workshop.bench.selected is some(joint) {
+  aim.halo(workshop.shape, @size, joint)
+} else {
+  none
+}
 
 // The stage has buttons along its top and bottom, which the bread keeps clear of.
 live best_framing =
-  camera.fit(@in_view, @viewpoint, vectors.vec2(@size.x, max(@size.y - 56.0, 1.0)))
+  camera.fit(@in_view, @viewpoint, vectors.vec2(@size.x, max(@size.y - 56.0, 1.0)), @halo)
 
 pub live lens = Camera(@viewpoint, @framing else @best_framing, @size)
 live drawn = @swing.shape(workshop.challenge.start())

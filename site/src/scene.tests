@@ -1,4 +1,5 @@
 import test_tabs { BrowserTab, TestColor, css, wait }
+import ./challenge { Challenge }
 import ./drawing
 import ./geometry { Point }
 import ./helpers { bench_of }
@@ -144,4 +145,57 @@ test "on a phone, the stage and the offer are both in sight, wherever the page w
     expect offer(tab).size == 6 and not tab.overflows_horizontally(css("html"))
     tab.click("Next")
   }
+}
+
+// The camera that frames the chalk, the prop, 20 cm of the tail and the ring at `joint`.
+fn close_up(tab: BrowserTab, text: Str, joint: Size) -> Sight {
+  whole = sight_of(tab, text)
+  (challenge, shape) = (bench_of(text).challenge, whole.shape)
+  last = shape.loaf.cuts.size
+  points = paint.extent(Shape(challenge.bakers_loaf(), challenge.start()), challenge.prop)
+    + shape.joints()
+    + [shape.center(last, F64(shape.loaf.cuts[last - 1].at + 20))]
+  dots = aim.halo(shape, whole.lens.size, joint)
+  Sight { ..whole, lens: stage_camera(tab, points, best_side(challenge), dots) }
+}
+
+fn Sight.has_on_stage(self, at: Point, spare: F64) -> Bool {
+  spot = @lens.spot(at)
+  spare <= spot.x <= @lens.size.x - spare and spare <= spot.y <= @lens.size.y - spare
+}
+
+fn Sight.shows_ring(self, joint: Size) -> Bool {
+  aim.ring(@shape, @lens, joint).all(at => @has_on_stage(at, 9.0) and @color_at(at).a == 255)
+}
+
+fn is_chalk(seen: TestColor) -> Bool { seen.a > 150 and seen.b > 200 }
+
+test "the chalk knot fills a third of the stage, and the whole loaf does once it's rubbed out" {
+  set_time_limit(120s)
+  tab = open_draft("knot_9.-45.6")
+  tab.resize(each(390, 1280), 800)
+  tab.click("Cut 1")
+  near = close_up(tab, "knot_9.-45.6", 0)
+  corners = Shape(Challenge.knot.bakers_loaf(), Challenge.knot.start()).joints()[1..]
+  rows = corners.filter(at => is_chalk(near.color_at(at))).map(at => near.lens.spot(at).y)
+  expect rows.size >= 8
+    and ((rows.max() else 0.0) - (rows.min() else 0.0)) * 3.0 >= near.lens.size.y
+  expect near.shows_ring(0) and near.bread_at(near.shape.center(1, 29.0)) == :solid
+  expect not near.has_on_stage(near.shape.tip(), 0.0)
+  tab.click("Chalk guide")
+  whole = sight_of(tab, "knot_9.-45.6")
+  expect whole.bread_at(whole.shape.center(1, 176.0)) == :solid
+}
+
+test "a close-up takes in a cut that's far from the chalk, its ring and 20 cm more" {
+  set_time_limit(120s)
+  text = each("knot_120.45.6", "spiral_14.-45.7_90.-60.5")
+  tab = open_draft(text)
+  tab.resize(each(390, 1280), 800)
+  tab.press("[")
+  last = bench_of(text).loaf.cuts.size
+  near = close_up(tab, text, last - 1)
+  beyond = near.shape.center(last, F64(near.shape.loaf.cuts[last - 1].at + 20))
+  expect near.shows_ring(last - 1) and near.has_on_stage(beyond, 9.0)
+  expect near.color_at(beyond).a == 255 and near.color_at(near.shape.center(0, 5.0)).a == 255
 }
