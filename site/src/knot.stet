@@ -1,6 +1,7 @@
 // Tells a knotted loop from one that could be shaken out into a ring.
 import vectors
 import ./geometry { Point }
+import ./side { Side }
 
 // `corners` go once around a loop that doesn't touch itself.
 //
@@ -75,22 +76,4 @@ fn passages_of(corners: [Point]) -> List<Passage> {
 // corner falls just behind another side.
 fn seen_askew(corner: Point) -> Point {
   vectors.vec3(corner.x + 0.318_274_9 * corner.z, corner.y + 0.577_903_1 * corner.z, corner.z)
-}
-
-data Side { from: Point, span: Point }
-
-fn Side.of(corners: [Point], index: Size) -> Side {
-  Side { from: corners[index], span: corners[(index + 1) % corners.size] - corners[index] }
-}
-
-fn Side.height(self, share: F64) -> F64 { @from.z + share * @span.z }
-
-// How far along each side their pictures cross, from 0 to 1.
-fn Side.crossing(self, other: Side) -> (F64, F64)? {
-  spread = @span.xy().cross(other.span.xy())
-  if spread.abs() < 1e-9 { return none }
-  between = (other.from - @from).xy()
-  on_self = between.cross(other.span.xy()) / spread
-  on_other = between.cross(@span.xy()) / spread
-  if 0.0 <= on_self < 1.0 and 0.0 <= on_other < 1.0 { (on_self, on_other) } else { none }
 }

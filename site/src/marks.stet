@@ -2,6 +2,7 @@
 import browser
 import ./aim
 import ./brush { Brush }
+import ./chalk_line { ChalkLine }
 import ./geometry { Point }
 import ./shape { Shape }
 
@@ -39,16 +40,26 @@ pub fn ring(brush: Brush, shape: Shape, joint: Size) {
 }
 
 // The part of the baker's shape that's still to be made, after the first `done` cuts. The side that
-// the next cut should send the loaf along is drawn boldest.
+// the next cut should send the loaf along is drawn boldest. Where the line crosses itself, the
+// nearer strand is solid and the farther one breaks off.
 pub fn chalk(brush: Brush, bakers: Shape, done: Size) {
-  line = bakers.center_line()
-  if done + 2 >= line.size { return }
+  corners = bakers.center_line()
+  if done + 2 >= corners.size { return }
+  line = ChalkLine(corners[done + 1..], brush.camera)
   brush.pen.set_line_dash([1.0, 7.0])
-  brush.line(line[done + 2..], "rgb(233 241 236 / 0.6)", 2.5)
+  for stretch in line.unbroken(1, line.corners.size - 1) {
+    brush.line(stretch, "rgb(233 241 236 / 0.6)", 2.5)
+  }
+
   brush.pen.set_line_dash([9.0, 8.0])
-  brush.line(line[done + 1..done + 3], "white", 3.5)
+  for stretch in line.unbroken(0, 1) { brush.line(stretch, "white", 3.5) }
+
   brush.pen.set_line_dash(List<F64>())
-  for corner in line[done + 1..line.size - 1] {
-    brush.dot(brush.camera.spot(corner), 3.5, "rgb(233 241 236 / 0.8)")
+  for bridge in line.bridges() { brush.line(bridge, "rgb(233 241 236)", 3.0) }
+
+  for i, corner in line.corners[..line.corners.size - 1] {
+    if not line.hides(i) {
+      brush.dot(brush.camera.spot(corner), 3.5, "rgb(233 241 236 / 0.8)")
+    }
   }
 }

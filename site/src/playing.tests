@@ -47,7 +47,12 @@ pub fn cut_on_board(tab: BrowserTab, along: Int, length: Int = 100) {
 }
 
 // The stage's camera, once it has come to rest with `points` in view.
-pub fn stage_camera(tab: BrowserTab, points: [Point], viewpoint: Viewpoint, halo: Halo? = none) -> Camera {
+pub fn stage_camera(
+  tab: BrowserTab,
+  points: [Point],
+  viewpoint: Viewpoint,
+  halo: Halo? = none,
+) -> Camera {
   box = tab.bounding_box(css(".stage canvas"))
   framing = camera.fit(points, viewpoint, vectors.vec2(box.width, box.height - 56.0), halo)
   Camera(viewpoint, framing, vectors.vec2(box.width, box.height))

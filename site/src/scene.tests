@@ -4,6 +4,7 @@ import ./drawing
 import ./geometry { Point }
 import ./helpers { bench_of }
 import ./playing { listed, offer, open_draft, open_offer, stage_camera }
+import ./side { Side }
 
 with test_tabs
 
@@ -198,4 +199,27 @@ test "a close-up takes in a cut that's far from the chalk, its ring and 20 cm mo
   beyond = near.shape.center(last, F64(near.shape.loaf.cuts[last - 1].at + 20))
   expect near.shows_ring(last - 1) and near.has_on_stage(beyond, 9.0)
   expect near.color_at(beyond).a == 255 and near.color_at(near.shape.center(0, 5.0)).a == 255
+}
+
+// The chalk spiral ends in front of the bottle, and crosses its own seventh side, which is behind
+// it.
+test "where the chalk crosses itself, the nearer line is solid and the farther one is broken" {
+  tab = open_draft("spiral_14.-45.7")
+  tab.press("]")
+  near = close_up(tab, "spiral_14.-45.7", 0)
+  corners = Shape(Challenge.spiral.bakers_loaf(), Challenge.spiral.start()).center_line()
+  seen = corners.map(at => {
+    spot = near.lens.spot(at)
+    geometry.point(spot.x, spot.y, near.lens.nearness(at))
+  })
+
+  (front, back) = (Side.of(seen, 8), Side.of(seen, 6))
+  (on_front, on_back) = front.crossing(back) else panic("they cross")
+  expect front.height(on_front) > back.height(on_back)
+  for pixels in [-20, -18, -16, -14, -12, 12, 14, 16, 18, 20] {
+    for (side, share, is_drawn) in [(front, on_front, true), (back, on_back, false)] {
+      at = side.from + side.span * (share + F64(pixels) / side.span.xy().length())
+      expect is_chalk(tab.color_at(css(canvas), at.x, at.y)) == is_drawn
+    }
+  }
 }
