@@ -17,6 +17,13 @@ const shortlist_size = 30
 pub type Answer = ways(List<Way>) | mend_first | no_way
 
 pub fn answer(challenge: Challenge, loaf: Loaf) -> Answer {
+  claim (result is :mend_first)
+    == any one in Report(challenge, loaf).collisions { not one.involves(loaf.cuts.size) }
+
+  claim if result is :ways(ways) {
+    1 <= ways.size <= 5 and every one in ways { one.challenge == challenge and one.before == loaf }
+  }
+
   if needs_mending(challenge, loaf) { return :mend_first }
   var unfinished = List<Way>()
   for count in 1..=way.most_cuts {
@@ -88,6 +95,8 @@ fn shortlist(
   routes: [Route],
   must_fill_order: Bool = false,
 ) -> List<Way> {
+  claim every one in result { one.challenge == challenge and one.before == loaf }
+
   var ways = List<Way>()
   for route in routes {
     if ways.size == shortlist_size { break }
@@ -117,6 +126,8 @@ fn may_fill_order(challenge: Challenge, made: Shape) -> Bool {
 
 // Each way that's picked is the one that's least like those before it, and least of a sliver.
 fn varied(take ways: List<Way>) -> List<Way> {
+  claim result.size == min(ways.size, 5) and every one in result { ways.has(one) }
+
   var rest = ways, picked = List<Way>()
   while picked.size < most_offered and not rest.is_empty() {
     merits = rest.map(one => merit(one, picked))
