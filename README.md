@@ -31,6 +31,8 @@ Your loaves and your window are saved in the browser, which can lose its last mi
 | A loop is closed only when its ends meet in position and direction. | The gap is from the heel to the tip, and the kink is between their headings, each rounded to the nearest millimeter or degree. It's closed just when they're at most 5 mm and 3°. No frame or knot is finished, and nothing goes around the picture, unless it's closed. | Where the twists put the tip, and the distances and angles themselves, which are compared with a plain walk along the bread. |
 | A finished piece has no collisions. | Every piece is tried against its challenge's picture or bottle, and against every other piece but its neighbors. The heel and the tip count as neighbors only in a closed loop. Nothing is finished, or called a knot, if any of those overlap. No spiral is finished if a piece's lowest crust is below the bottle's base, and no other challenge has a table to hit. | Whether two solids overlap, the solids of the bread, and finding a piece's lowest crust, which are all compared with slow models. The solids of the picture and the bottle. The order in which collisions are named. |
 | A piece is finished just when it meets its goals. | Its figures are measured on its own loaf. Apart from being clear, a frame needs just four corners of 90°, to go around the picture and to be closed. A spiral needs 2 turns, a 15 cm climb and every centimeter of its center line by the bottle. A knot needs to be closed and knotted, and free play needs a corner. | Measuring corners, turns and climb. Finding the points of the center line and its joints. Telling whether a loop goes around the picture, and a knot from a ring. That each challenge can be finished. |
+| Closing a loop changes none of your cuts. | A way is your loaf with one to four twisted cuts added beyond your last, and every piece on the heel's side of the first new cut stays exactly where it was. Making a way gives just that loaf, and does nothing to any other loaf. | That nothing changes until you accept, that the way that's made is the one that's shown, and that it's one step to undo. |
+| A way that's offered closes the loop. | Each leaves the ends within 5 mm and 3°, with no collisions, and is marked as filling the order just when it's finished. An offer has one to five ways, all for the loaf that was asked about. The answer is "mend the collision" just when one doesn't involve the tail. | That the search misses no way, so that "won't close this" is true. Its slants and twists, its places and its shortcuts are each compared with a slow model. That the ways are different, have the fewest cuts, and fill the order if any does. |
 | A recipe is the piece that was made. | A loaf that's written for saving or for a link reads back as the same challenge and the same cuts. Any text, whoever wrote it, opens with exactly the cuts that it names or not at all. | The browser's storage, the link around the text, and the list that's shown. |
 
 Saved loaves and links are checked each time that they're read, and so are the goals of each piece in the window. It's proved that nothing gets past those checks: every loaf keeps the rules for cuts, and every piece in the window is finished.
@@ -46,10 +48,15 @@ The tail is the piece beyond the last cut, or the whole of an uncut loaf. A way 
 - **Nothing changes until Make these cuts,** which makes the way that's shown as one step to undo. Until then the stage shows the way as see-through bread in place of the tail, with no chalk, and the board marks its cuts.
 - **A search or an offer ends** with Cancel or Escape, with any change to the loaf, and on leaving the challenge. One that has ended never shows an answer.
 
+**The wait.** The search runs in a worker, so the page goes on working. In headless Chromium on a four-core machine, ordinary loaves took from 0.3 to 2.5 seconds, and the slowest were knots with long tails. The longest wait measured was 19 seconds, for a knot of 56 cuts, nearly all of them thin slices, that was picked to be slow. No phone has been timed.
+
 ## What the brief left open
 
 - **Add a cut** goes to the place that's farthest from any cut or end, of those where a cut fits.
 - **A chalk mark** makes its cut with the baker's slant, untwisted. So does a tap on the stage within 2 cm of a mark, while the chalk shows. If that slant doesn't fit, and for every other cut, the knife leans against the cut before as nearly as it can.
+- **Of the ways to close a loop,** each is cut where its shortest piece is longest. The first that's offered is the least of a sliver, and each one after it is picked for being unlike those before.
+- **While a way is offered,** its see-through bread and the tail that it hides count as air, and the board's chalk marks are hidden too. An offer undoes any zooming in, and scrolls the stage and the board's marks into sight.
+- **A reason that there's no way** stays until it's dismissed, by its button or Escape, or until the loaf changes. If the search can't be loaded, as when you're offline, the page says that instead.
 - **One finger drags at a time.** A second one that takes hold of a cut ends the first one's drag.
 - **Ends meet within 5 mm and 3°,** each rounded to a whole number, since bread gives a little. Cuts are placed in whole centimeters, so a frame that's one step out is open. The baker's own loops measure 0 mm and 0°, and a knot with a 5 mm gap is still finished.
 - **The knife comes straight down,** at 15°, 30°, 45° or 60° either way, so every cut can be made on the straight loaf first. A cut leaves at least 1 cm of crust beside the next, and keeps out of the last 5 cm of each end.
@@ -68,9 +75,10 @@ It's all in site/src.
 
 | | |
 |-|-|
-| The rules, with no vars or views | loaf, shape, body, solid, collisions, knot, winding, props, challenge, report, bench, exhibit, code |
-| The state | workshop (the loaf and Undo), shelf (the window), scene (the camera and the frame loop), hand and keys (input) |
-| The picture | crust and ribbon make flat patches, which paint sorts and lights through camera and brush. paint_props and marks add the rest, swing and tying move it, and aim finds what's under a pointer |
-| The views | app, stage, board, drawing, tools, inspector, order, cut_list, hints, ideas, portrait, recipe, shop_window, welcome |
+| The rules, with no vars or views | loaf, shape, body, solid, collisions, knot, winding, props, challenge, report, bench, exhibit, code, side |
+| Closing a loop | homing finds the cuts that bring the tip home, clearance drops the loops that plainly collide, way judges the rest, and search picks among them |
+| The state | workshop (the loaf and Undo), shelf (the window), closing (the search and its offer), scene (the camera and the frame loop), hand and keys (input) |
+| The picture | crust and ribbon make flat patches, which paint sorts and lights through camera and brush. paint_props, marks and chalk_line add the rest, swing and tying move it, and aim finds what's under a pointer |
+| The views | app, stage, offer, board, drawing, tools, inspector, order, cut_list, hints, ideas, portrait, recipe, shop_window, welcome |
 
-It uses Stet's look, icons, tabs, dialogs, toasts, shortcuts, data_table, undo, gestures and space. It leaves two parts that might have fitted. extra/zoomable pans a flat picture, and the stage has to turn a solid one, so that uses extra/gestures. Tooltips are left out because they need a resting pointer or a keyboard, so the words that matter are on the page, where a phone shows them too.
+It uses Stet's look, icons, tabs, dialogs, toasts, shortcuts, data_table, undo, gestures, space and worker. It leaves two parts that might have fitted. extra/zoomable pans a flat picture, and the stage has to turn a solid one, so that uses extra/gestures. Tooltips are left out because they need a resting pointer or a keyboard, so the words that matter are on the page, where a phone shows them too.
