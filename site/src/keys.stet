@@ -19,8 +19,7 @@ table Key      | label: Str                     | keys: Str     | needs_cut: Boo
   lean_left    | "Lean the cut to the left"     | "shift+left"  | true
   lean_right   | "Lean the cut to the right"    | "shift+right" | true
   remove       | "Remove the cut"               | "delete"      | true
-  cancel       | "Cancel closing the loop"      | "escape"      | false
-  put_down     | "Let go of the cut"            | "escape"      | true
+  put_down     | "Cancel, or let go of the cut" | "escape"      | true
   undo         | "Undo"                         | "mod+z"       | false
   redo         | "Redo"                         | "mod+shift+z" | false
   look_left    | "Look from the left"           | "a"           | false
@@ -37,12 +36,11 @@ fn commands(keys: [Key]) -> List<Command<Key>> {
   keys.map(key => Command { id: key, label: key.label, keys: key.keys })
 }
 
-live listed = Key.all.filter(key => closing.is_for_loop or key is not :close_loop | :cancel)
+live listed = Key.all.filter(key => closing.is_for_loop or key != :close_loop)
 
-// While no cut is selected, the arrows are left to scroll the page. Of the two uses of Escape, the
-// first that applies is the only one that's made.
+// While no cut is selected, the arrows are left to scroll the page.
 fn is_usable(key: Key) -> Bool {
-  if key == :cancel { return closing.progress is not none }
+  if key == :put_down and closing.progress is not none { return true }
   not key.needs_cut or workshop.bench.selected is not none
 }
 
@@ -64,7 +62,7 @@ fn run(key: Key) {
     :lean_left => workshop.change(it => it.lean_by(-1))
     :lean_right => workshop.change(it => it.lean_by(1))
     :remove => workshop.change(it => it.remove_cut())
-    :cancel => closing.end()
+    :put_down if closing.progress is not none => closing.end()
     :put_down => if workshop.is_dragging { workshop.cancel_drag() } else { workshop.select(none) }
     :undo => workshop.undo_step()
     :redo => workshop.redo_step()

@@ -54,3 +54,11 @@ test "Add a cut says so when the loaf is full" {
   tab.press("c")
   expect tab.is_visible("There's no room for another cut.") and tab.count(css(".handle")) == 89
 }
+
+// Of two commands with the same key, the list would show only the first.
+test "every key is listed" {
+  tab = open_workshop()
+  for label in ["How to play", "Keyboard"] { tab.click(label) }
+
+  expect tab.texts(css(".shortcuts dt")) == Key.all.map(key => "{key.label}")
+}
