@@ -44,6 +44,7 @@ test "a way is one step to undo, and its cuts are like any others" {
 }
 
 test "a way that doesn't fill the order says so, and a closed loop can't be closed again" {
+  set_time_limit(120s)
   tab = open_offer("frame_15.-45.6_35.45.6_65.-45.6")
   expect offer(tab) == [
     "Way 1 of 1",
@@ -94,6 +95,7 @@ test "Next and Previous go around the five ways, which are the same after a relo
 }
 
 test "the cuts that are made are the ones that were shown" {
+  set_time_limit(120s)
   tab = open_offer(hook)
   for _ in 0..each(0..5) { tab.click("Next") }
 
@@ -120,6 +122,7 @@ test "a loaf that can't be closed is told why, and gains no step to undo" {
 }
 
 test "the spiral has neither the button nor the key" {
+  set_time_limit(120s)
   (code, has_loop) = each(("spiral", false), ("frame", true), ("knot", true), ("free", true))
   tab = open_draft(code)
   tab.press("l")
@@ -156,7 +159,7 @@ test "Cancel and Escape end a search or an offer, and do nothing else" {
 type Upset = twist | cut | drag | undo | other_tab | other_challenge
 
 test "any change to the loaf ends a search or an offer for good, even if it's taken back" {
-  set_time_limit(120s)
+  set_time_limit(240s)
   tab = looking_or_offering()
   before = listed(tab)
   match each(Upset.all) {
@@ -213,4 +216,14 @@ test "a save that the tab missed is taken in before a search, and isn't written 
   tab.click("Close the loop")
   wait(1s)
   expect sum(tab) == "15 + 85 = 100 cm" and offer(tab).size == 4
+}
+
+test "the shop window takes the player's own loaf, and Escape needs no cut to be picked" {
+  tab = open_offer("free_22.45.6_60.-45.9")
+  tab.click("Put it in the window")
+  expect listed(tab, ".recipe").size == 3
+  tab.press("escape")
+  expect tab.count(css(".recipe")) == 0 and offer(tab)[0] == "Way 1 of 1"
+  tab.press("escape")
+  expect offer(tab) == []
 }

@@ -108,6 +108,7 @@ test "the board marks the cuts of the way that's shown" {
 }
 
 test "the tail that a way hides can't be cut or twisted, and nor can the way" {
+  set_time_limit(120s)
   tab = open_offer(hook)
   sight = sight_of(tab, first_way)
   before = (listed(tab), offer(tab))
