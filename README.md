@@ -13,6 +13,7 @@ It's a web page that draws on a 2D canvas, written in Stet. Stet's pages are exp
 
 - **Cut** by clicking the bread, on the stage or on the cutting board. Drag a cut's number along the board to move it.
 - **Twist** by dragging the piece after a cut, or with the dial. Six notches is half a turn, which bends the loaf by twice the slant. Any other twist takes it out of its plane.
+- **Repeat from here,** or R, saves making a pattern by hand. Shape it once, pick the cut that ends its first piece, and the tail is cut into copies of it. To try another, Undo, change the pattern and repeat it again.
 - **Look around** by dragging the air, and zoom with the wheel or a pinch. On a keyboard, W, A, S and D look around, and I and O zoom.
 - **If you're stuck,** the chalk line shows the baker's own shape, and Hint spells out the next cut. Any loaf that meets the goals counts.
 - **Close the loop,** or L, looks for up to four more cuts that bring the tail home, and leaves yours as they are. Step through the ways that it offers, and make the one that you like. The spiral has no loop to close.
@@ -39,6 +40,15 @@ Saved loaves and links are checked each time that they're read, and so are the g
 
 The proofs are about calls that return. Rounding a measurement would panic if it weren't a number, and only tests show that this doesn't happen. Everything on the page itself is only tested, by tests that play it in a browser and read back its lists, figures and pixels.
 
+## Repeating pieces
+
+The run is the piece that ends at the selected cut, and every piece after it but the tail. Repeat cuts the tail into copies of those pieces, in order and run after run, in any challenge. Each copy is as long as its original, and ends in a cut of the same slant and twist, even a twist of 0.
+
+- **It stops at the first copy whose cut doesn't fit,** so the last run may be only part of one. What's left is the new tail.
+- **None of your cuts changes,** and no bread moves on the heel's side of the first new cut. The same cut stays selected.
+- **It's one step to undo,** and the page says how many cuts it made. They're like any others, so changing one changes no other. Copies that collide are still made, and turn red.
+- **If it would make no cut,** the button is disabled and R does nothing, as it does while no cut is selected.
+
 ## Closing a loop
 
 The tail is the piece beyond the last cut, or the whole of an uncut loaf. A way is one to four new cuts in the tail, each twisted 1 to 11 notches, that keep the rules for cuts and leave the loop closed with nothing colliding.
@@ -54,6 +64,7 @@ The tail is the piece beyond the last cut, or the whole of an uncut loaf. A way 
 
 - **Add a cut** goes to the place that's farthest from any cut or end, of those where a cut fits.
 - **A chalk mark** makes its cut with the baker's slant, untwisted. So does a tap on the stage within 2 cm of a mark, while the chalk shows. If that slant doesn't fit, and for every other cut, the knife leans against the cut before as nearly as it can.
+- **A copy keeps the rules for cuts,** and is never moved, slanted anew or skipped to make it fit. So if the run begins with a thin piece whose copy would leave under 1 cm of crust beside your last cut, Repeat is disabled, however long the tail is.
 - **Of the ways to close a loop,** each is cut where its shortest piece is longest. The first that's offered is the least of a sliver, and each one after it is picked for being unlike those before.
 - **While a way is offered,** its see-through bread and the tail that it hides count as air, and the board's chalk marks are hidden too. An offer undoes any zooming in, and scrolls the stage and the board's marks into sight.
 - **A reason that there's no way** stays until it's dismissed, by its button or Escape, or until the loaf changes. If the search can't be loaded, as when you're offline, the page says that instead.
