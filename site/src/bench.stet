@@ -230,6 +230,15 @@ pub fn Bench.remove_cut(edit self) {
   @selected = none
 }
 
+pub fn Bench.can_repeat(self) -> Bool {
+  @selected is some(index) and @loaf.cut_to_copy(index) is not none
+}
+
+// The run begins with the piece that ends at the selected cut.
+pub fn Bench.repeat(edit self) {
+  if @selected is some(index) { @loaf.repeat_from(index) }
+}
+
 // Makes a way's cuts. It does nothing to any loaf but the one that the way was found for.
 pub fn Bench.close_by(edit self, way: Way) {
   spec is_its_loaf = way.challenge == old @challenge and way.before == old @loaf

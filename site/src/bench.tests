@@ -1,4 +1,4 @@
-import ./helpers { Step, loaf_from }
+import ./helpers { Step, bench_of, cuts_of, loaf_from }
 
 fn cut_at(places: [Int]) -> Bench {
   var bench = Bench(:frame)
@@ -36,6 +36,7 @@ test "the tools do nothing when no cut is selected" {
   bench.slide_by(1)
   bench.twist_by(1)
   bench.set_slant(:left15)
+  bench.repeat()
   bench.remove_cut()
   expect bench.loaf == cut_at([20]).loaf
 }
@@ -88,4 +89,67 @@ test "a hint keeps the later cuts that are in the baker's places" {
   expect bench.selected == 0
   expect bench.loaf.cuts
     == [Cut { at: 15, slant: :right45, twist: 6 }, Cut { at: 65, slant: :right45 }]
+}
+
+// The cuts that a loaf gains from Repeat. `number` counts from 1, as the page does.
+fn gains(text: Str, number: Int) -> List<Cut> {
+  var bench = bench_of(text)
+  bench.select(number - 1)
+  own = bench.loaf.cuts.size
+  bench.repeat()
+  bench.loaf.cuts[own..]
+}
+
+test "the run begins at the selected cut's piece, and the last one may be only part of it" {
+  expect gains("free_20.45.0_55.-30.3", 1) == cuts_of("75.45.0_110.-30.3_130.45.0")
+  expect gains("free_20.45.0_55.-30.3", 2) == cuts_of("90.-30.3_125.-30.3")
+}
+
+// A cut of 45° needs 8 cm beyond it, and one of 60° needs 10.
+test "a copy keeps out of the narrow end" {
+  expect gains("frame_46.45.6", 1) == cuts_of("92.45.6")
+  expect gains("frame_46.60.6", 1) == [] and gains("frame_47.45.6", 1) == []
+}
+
+test "a copy that's too long isn't skipped for a shorter one" {
+  expect gains("free_80.45.6_90.45.3", 1) == []
+}
+
+// Cuts of 45° that lean toward each other need 6 cm.
+test "nothing is repeated if the first copy would cross the last cut" {
+  expect gains("free_20.45.0_25.45.1_50.-45.2", 2) == []
+  expect gains("free_20.45.0_26.45.1_50.-45.2", 2)[..2] == cuts_of("56.45.1_80.-45.2")
+}
+
+test "the thinnest slices fill the longest loaf" {
+  expect gains("knot_6.15.0_7.15.1", 2)
+    == List.filled_by(167, i => Cut { at: 8 + i, slant: :right15, twist: 1 })
+}
+
+// The model moves the whole run along by its own length, again and again, and keeps as many of
+// those cuts as make a loaf.
+fn repeated_slowly(own: Loaf, first: Size) -> List<Cut> {
+  run = own.cuts[first..]
+  run_length = own.piece_lengths()[first..own.cuts.size].sum()
+  var cuts = own.cuts, moved = run_length
+  loop {
+    for cut in run {
+      longer = cuts + [Cut { ..cut, at: cut.at + moved }]
+      if Loaf.with_cuts(own.length, longer) is none { return cuts }
+      cuts = longer
+    }
+
+    moved += run_length
+  }
+}
+
+test "Repeat agrees with a slow model, from every cut" (steps: List<Step>) {
+  var before = cut_by_hand(each(Challenge.all), steps)
+  for first in 0..before.loaf.cuts.size {
+    before.select(first)
+    var after = copy before
+    after.repeat()
+    expect after.loaf.cuts == repeated_slowly(before.loaf, first) and after.selected == first
+    expect before.can_repeat() == (after != before)
+  }
 }

@@ -239,6 +239,27 @@ pub fn Loaf.piece_end(self, piece: Size) -> Centimeters {
   if piece == @cuts.size { @length } else { @cuts[piece].at }
 }
 
+// The cut that would take a copy of this piece off the tail, or none if there's no room for it.
+pub fn Loaf.cut_to_copy(self, piece: Size) -> Cut? {
+  require piece < @cuts.size
+
+  length = @piece_end(piece) - @piece_start(piece)
+  cut = Cut { ..@cuts[piece], at: try Centimeters.of(@piece_start(@cuts.size) + length) }
+  if @has_room_for(cut) { cut } else { none }
+}
+
+// Cuts the tail into copies of the pieces from `first` on, until one doesn't fit.
+pub fn Loaf.repeat_from(edit self, first: Size) {
+  require first < @cuts.size
+
+  // Past the end of the run it comes to its own copies, which are the run over again.
+  var piece = first
+  while @cut_to_copy(piece) is some(cut) {
+    @cuts.push(cut)
+    piece += 1
+  }
+}
+
 // The length of each piece along its center line, from the heel to the tip.
 pub fn Loaf.piece_lengths(self) -> List<Int> {
   claim result.size == @cuts.size + 1
