@@ -297,6 +297,10 @@ h1, h2, h3 { font-family: var(--font-heading) }
   line-height: 1.3;
 }
 
+/* The button goes under the slants, beside the dial, so that the card is no taller for it. */
+.inspector .twist { grid-row: span 2 }
+.inspector .repeat { align-self: end; height: auto; padding-inline: 0.25rem; white-space: normal }
+
 .dial { position: relative; aspect-ratio: 1; border-radius: 50%; background: var(--muted) }
 .dial svg { display: block; width: 100%; height: 100% }
 .dial ellipse { fill: #fff4d6e0; stroke: #c47026; stroke-width: 2.5 }

@@ -21,6 +21,13 @@ pub view Inspector() {
       </header>
       <Slants cut={cut}/>
       <Dial cut={cut}/>
+      <button
+        class="small repeat"
+        disabled={not workshop.bench.can_repeat()}
+        on.click={workshop.repeat()}
+      >
+        "Repeat from here"
+      </button>
     } else if workshop.loaf.cuts.is_empty() {
       <p class="prompt"><Icon name={icons.slice}/>"Click the loaf to make your first cut."</p>
     } else {

@@ -18,6 +18,7 @@ table Key      | label: Str                     | keys: Str     | needs_cut: Boo
   toward_tip   | "Move the cut toward the tip"  | "right"       | true
   lean_left    | "Lean the cut to the left"     | "shift+left"  | true
   lean_right   | "Lean the cut to the right"    | "shift+right" | true
+  repeat       | "Repeat from here"             | "r"           | true
   remove       | "Remove the cut"               | "delete"      | true
   put_down     | "Cancel, or let go of the cut" | "escape"      | true
   undo         | "Undo"                         | "mod+z"       | false
@@ -41,6 +42,7 @@ live listed = Key.all.filter(key => closing.is_for_loop or key != :close_loop)
 // While no cut is selected, the arrows are left to scroll the page.
 fn is_usable(key: Key) -> Bool {
   if key == :put_down and closing.progress is not none { return true }
+  if key == :repeat and not workshop.bench.can_repeat() { return false }
   not key.needs_cut or workshop.bench.selected is not none
 }
 
@@ -61,6 +63,7 @@ fn run(key: Key) {
     :toward_tip => workshop.change(it => it.slide_by(1))
     :lean_left => workshop.change(it => it.lean_by(-1))
     :lean_right => workshop.change(it => it.lean_by(1))
+    :repeat => workshop.repeat()
     :remove => workshop.change(it => it.remove_cut())
     :put_down if closing.progress is not none => closing.end()
     :put_down => if workshop.is_dragging { workshop.cancel_drag() } else { workshop.select(none) }

@@ -101,6 +101,15 @@ pub fn add_cut() {
   }
 }
 
+pub fn repeat() {
+  // The cuts are counted once any missed save is in, since that may leave nothing to repeat.
+  catch_up()
+  own = @loaf.cuts.size
+  change(it => it.repeat())
+  made = @loaf.cuts.size - own
+  if made > 0 { toasts.show("Made {made.with_noun("cut", "cuts")}.") }
+}
+
 pub fn start_over() { change(it => it = Bench(it.challenge)) }
 
 pub fn open(chosen: Challenge) {
