@@ -236,6 +236,23 @@ pub fn Bench.can_repeat(self) -> Bool {
 
 // The run begins with the piece that ends at the selected cut.
 pub fn Bench.repeat(edit self) {
+  spec before = old self
+  claim @challenge == before.challenge and @selected == before.selected
+  claim match before.selected {
+    some(index) => @loaf.is_repeated(before.loaf, index)
+    none => @loaf == before.loaf
+  }
+
+  claim before.can_repeat() == (@loaf.cuts.size > before.loaf.cuts.size)
+
+  // Every piece up to the first new cut stays exactly where it was.
+  claim every piece in 0..=before.loaf.cuts.size {
+    identical(
+      shape.Shape(@loaf, @challenge.start()).poses[piece],
+      shape.Shape(before.loaf, @challenge.start()).poses[piece],
+    )
+  }
+
   if @selected is some(index) { @loaf.repeat_from(index) }
 }
 

@@ -248,13 +248,49 @@ pub fn Loaf.cut_to_copy(self, piece: Size) -> Cut? {
   if @has_room_for(cut) { cut } else { none }
 }
 
+// Whether `cut` ends a piece of `length` that's a true copy of the one that's due after `made`
+// others, when this loaf's pieces from `first` up to its tail are copied run after run.
+spec fn Loaf.is_next_copy(self, first: Size, made: Int, length: Int, cut: Cut) -> Bool {
+  require first < @cuts.size and made >= 0
+
+  original = first + made % (@cuts.size - first)
+  length == @piece_end(original) - @piece_start(original)
+    and cut.slant == @cuts[original].slant
+    and cut.twist == @cuts[original].twist
+}
+
+// Whether this is `before` with its pieces from `first` on repeated down its tail.
+pub spec fn Loaf.is_repeated(self, before: Loaf, first: Size) -> Bool {
+  require first < before.cuts.size
+
+  own = before.cuts.size
+  keeps_own_cuts = @length == before.length and before.cuts.is_prefix_of(@cuts)
+  follows_the_run = every piece in own..@cuts.size {
+    before.is_next_copy(first, piece - own, @piece_end(piece) - @piece_start(piece), @cuts[piece])
+  }
+
+  keeps_own_cuts and follows_the_run and every cut: Cut {
+    // It doesn't stop while there's room for the next copy.
+    if before.is_next_copy(first, @cuts.size - own, cut.at - @piece_start(@cuts.size), cut) {
+      not @has_room_for(cut)
+    }
+  }
+}
+
 // Cuts the tail into copies of the pieces from `first` on, until one doesn't fit.
 pub fn Loaf.repeat_from(edit self, first: Size) {
   require first < @cuts.size
+  spec before = old self
+  claim @is_repeated(before, first)
 
   // Past the end of the run it comes to its own copies, which are the run over again.
   var piece = first
   while @cut_to_copy(piece) is some(cut) {
+    invariant piece - first == @cuts.size - before.cuts.size
+    invariant every done in first..@cuts.size {
+      before.is_next_copy(first, done - first, @piece_end(done) - @piece_start(done), @cuts[done])
+    }
+
     @cuts.push(cut)
     piece += 1
   }
