@@ -33,7 +33,7 @@ Your loaves and your window are saved in the browser, which can lose its last mi
 | A finished piece has no collisions. | Every piece is tried against its challenge's picture or bottle, and against every other piece but its neighbors. The heel and the tip count as neighbors only in a closed loop. Nothing is finished, or called a knot, if any of those overlap. No spiral is finished if a piece's lowest crust is below the bottle's base, and no other challenge has a table to hit. | Whether two solids overlap, the solids of the bread, and finding a piece's lowest crust, which are all compared with slow models. The solids of the picture and the bottle. The order in which collisions are named. |
 | A piece is finished just when it meets its goals. | Its figures are measured on its own loaf. Apart from being clear, a frame needs just four corners of 90°, to go around the picture and to be closed. A spiral needs 2 turns, a 15 cm climb and every centimeter of its center line by the bottle. A knot needs to be closed and knotted, and free play needs a corner. | Measuring corners, turns and climb. Finding the points of the center line and its joints. Telling whether a loop goes around the picture, and a knot from a ring. That each challenge can be finished. |
 | Repeating changes none of your cuts. | Your cuts all stay as they were, and the same one is selected. Every piece on the heel's side of the first new cut stays exactly where it was. With no cut selected, nothing changes. | That it's one step to undo, that it ends an offer, and the count that the page gives. |
-| The new pieces follow the run exactly. | Up to the new tail, each has the length, slant and twist of the run's next piece, in order and run after run. Repeat stops only when the next copy's cut doesn't fit, and the test that enables it is true just when it would make a cut. | That the button and R follow that test. |
+| The new pieces follow the run exactly. | Up to the new tail, each has the length, slant and twist of the run's next piece, in order and run after run. Repeat stops only when the next copy's cut doesn't fit. The bench says that it can repeat just when that would make a cut. | That the button and R go by what the bench says. |
 | Closing a loop changes none of your cuts. | A way is your loaf with one to four twisted cuts added beyond your last, and every piece on the heel's side of the first new cut stays exactly where it was. Making a way gives just that loaf, and does nothing to any other loaf. | That nothing changes until you accept, that the way that's made is the one that's shown, and that it's one step to undo. |
 | A way that's offered closes the loop. | Each leaves the ends within 5 mm and 3°, with no collisions, and is marked as filling the order just when it's finished. An offer has one to five ways, all for the loaf that was asked about. The answer is "mend the collision" just when one doesn't involve the tail. | That the search misses no way, so that "won't close this" is true. Its slants and twists, its places and its shortcuts are each compared with a slow model. That the ways are different, have the fewest cuts, and fill the order if any does. |
 | A recipe is the piece that was made. | A loaf that's written for saving or for a link reads back as the same challenge and the same cuts. Any text, whoever wrote it, opens with exactly the cuts that it names or not at all. | The browser's storage, the link around the text, and the list that's shown. |
@@ -46,7 +46,7 @@ The proofs are about calls that return. Rounding a measurement would panic if it
 
 The run is the piece that ends at the selected cut, and every piece after it but the tail. Repeat cuts the tail into copies of those pieces, in order and run after run, in any challenge. Each copy is as long as its original, and ends in a cut of the same slant and twist, even a twist of 0.
 
-- **It stops at the first copy whose cut doesn't fit,** so the last run may be only part of one. What's left is the new tail.
+- **It stops at the first copy whose cut doesn't fit,** so the last run may be only part of one. What's left is the new tail. A second Repeat takes the copies as part of its run, and starts from the first piece again.
 - **None of your cuts changes,** and no bread moves on the heel's side of the first new cut. The same cut stays selected.
 - **It's one step to undo,** and the page says how many cuts it made. They're like any others, so changing one changes no other. Copies that collide are still made, and turn red.
 - **If it would make no cut,** the button is disabled and R does nothing, as it does while no cut is selected.
