@@ -23,24 +23,31 @@ Your loaves and your window are saved in the browser, which can lose its last mi
 
 ## The rules that it keeps
 
-| Rule | Proved | Only tested |
+The heel is the end of the loaf that's held still, and the tip is the other end. The tail is the piece beyond the last cut.
+
+Two things are only tested, and the rules below rest on them:
+
+- **The measuring.** That's where a twist puts the bread, and every distance, angle, turn and climb. It's also whether two things overlap, and whether a loop is knotted or goes around the picture. The proofs show that the right verdict is drawn from these measurements, and not that the measurements are right. Rounding one would panic if it weren't a number, and only tests show that this doesn't happen.
+- **The page.** That's which cut a click or a drag picks, what each button and key does, Undo, the browser's storage, and all that's drawn or listed. Tests play it in a browser, and read back its lists, figures and pixels.
+
+| Rule | Proved | Also only tested |
 |-|-|-|
-| The pieces' center lengths add up to the loaf. | The listed lengths are all positive and add up to the loaf's length, which no tool changes. Cuts stay in order. By the table of how far each slant reaches, they leave 1 cm between them and keep out of the last 5 cm, and any set of cuts that does so is accepted. | That table, against trigonometry. That the pieces are placed and drawn at those lengths. |
-| Twists use whole notches. | A twist is a whole number from 0 to 11, by its type. The shape that's judged asks each joint for a turn of that many times 30°. | That the joint then turns so far, clockwise, about the cut's face. The drawing swings between notches, and comes to rest on the shape that's judged. |
-| Twisting a joint moves only the bread beyond it. | Setting a twist changes no other cut, and leaves every piece on the heel's side exactly where it was. | That the bread beyond moves as one, and that the two faces stay flat together. |
-| A tool changes only what it's for. | Sliding, slanting or twisting changes that one thing about the selected cut, and nothing else. A slide goes as near to its mark as there's room for, and a slant is refused only if it doesn't fit. Add a cut finds room if there's any. A cut that's asked for at a slant gets it, untwisted, if it fits, and otherwise gets the knife's own. Making or removing a cut leaves the others as they were, and picking one changes none. A hint names one of the baker's cuts that's missing, if any is. After a hint, each cut is the baker's or one of yours unchanged. | Which slant the knife picks, and which place Add a cut does. That a chalk mark asks for the baker's slant. That a drag changes only the cut that it took hold of. That a hint makes the cut that it names and removes only stray ones, and that the hints finish each challenge. Undo. |
-| A loop is closed only when its ends meet in position and direction. | The gap is from the heel to the tip, and the kink is between their headings, each rounded to the nearest millimeter or degree. It's closed just when they're at most 5 mm and 3°. No frame or knot is finished, and nothing goes around the picture, unless it's closed. | Where the twists put the tip, and the distances and angles themselves, which are compared with a plain walk along the bread. |
-| A finished piece has no collisions. | Every piece is tried against its challenge's picture or bottle, and against every other piece but its neighbors. The heel and the tip count as neighbors only in a closed loop. Nothing is finished, or called a knot, if any of those overlap. No spiral is finished if a piece's lowest crust is below the bottle's base, and no other challenge has a table to hit. | Whether two solids overlap, the solids of the bread, and finding a piece's lowest crust, which are all compared with slow models. The solids of the picture and the bottle. The order in which collisions are named. |
-| A piece is finished just when it meets its goals. | Its figures are measured on its own loaf. Apart from being clear, a frame needs just four corners of 90°, to go around the picture and to be closed. A spiral needs 2 turns, a 15 cm climb and every centimeter of its center line by the bottle. A knot needs to be closed and knotted, and free play needs a corner. | Measuring corners, turns and climb. Finding the points of the center line and its joints. Telling whether a loop goes around the picture, and a knot from a ring. That each challenge can be finished. |
-| Repeating changes none of your cuts. | Your cuts all stay as they were, and the same one is selected. Every piece on the heel's side of the first new cut stays exactly where it was. With no cut selected, nothing changes. | That it's one step to undo, that it ends an offer, and the count that the page gives. |
-| The new pieces follow the run exactly. | Up to the new tail, each has the length, slant and twist of the run's next piece, in order and run after run. Repeat stops only when the next copy's cut doesn't fit. The bench says that it can repeat just when that would make a cut. | That the button and R go by what the bench says. |
-| Closing a loop changes none of your cuts. | A way is your loaf with one to four twisted cuts added beyond your last, and every piece on the heel's side of the first new cut stays exactly where it was. Making a way gives just that loaf, and does nothing to any other loaf. | That nothing changes until you accept, that the way that's made is the one that's shown, and that it's one step to undo. |
-| A way that's offered closes the loop. | Each leaves the ends within 5 mm and 3°, with no collisions, and is marked as filling the order just when it's finished. An offer has one to five ways, all for the loaf that was asked about. The answer is "mend the collision" just when one doesn't involve the tail. | That the search misses no way, so that "won't close this" is true. Its slants and twists, its places and its shortcuts are each compared with a slow model. That the ways are different, have the fewest cuts, and fill the order if any does. |
-| A recipe is the piece that was made. | A loaf that's written for saving or for a link reads back as the same challenge and the same cuts. Any text, whoever wrote it, opens with exactly the cuts that it names or not at all. | The browser's storage, the link around the text, and the list that's shown. |
-
-Saved loaves and links are checked each time that they're read, and so are the goals of each piece in the window. It's proved that nothing gets past those checks: every loaf keeps the rules for cuts, and every piece in the window is finished.
-
-The proofs are about calls that return. Rounding a measurement would panic if it weren't a number, and only tests show that this doesn't happen. Everything on the page itself is only tested, by tests that play it in a browser and read back its lists, figures and pixels.
+| The pieces' center lengths add up to the loaf. | Every length is positive, and they add up to the loaf's, which no tool changes. | |
+| Cuts leave room for each other. | They stay in order, leave 1 cm of crust between them, and keep out of the last 5 cm of each end. Any cuts that do so are accepted. The crust is worked out from a table of how far each slant reaches. | That table. It rounds up, so it refuses opposite slants of 15° and 60° that leave exactly 1 cm. |
+| Twists use whole notches. | A twist is 0 to 11 whole notches, and each notch counts as 30°. | That the joint really turns so far, and clockwise. |
+| Twisting a joint moves only the bread beyond it. | A twist changes no other cut, and every piece on the heel's side stays exactly where it was. | That the bread beyond moves as one, and that the two faces stay flat together. |
+| A tool changes only what it's for. | Sliding, slanting or twisting changes just that about the selected cut. Making or removing a cut leaves the others alone, and picking one changes none. | |
+| A cut is refused only for lack of room. | A slide goes as far as there's room for. A cut gets the slant that's asked for, if that fits. A new cut is untwisted, and Add a cut finds room if there's any. | Which place Add a cut picks, and which slant the knife does. That a chalk mark asks for the baker's slant. |
+| A hint asks only for a missing cut. | A hint names one of the baker's cuts that's missing, if any is. After Do it for me, each cut is the baker's, or one of yours unchanged. | That it makes the cut that it named, and which of yours it removes. That the hints finish each challenge. |
+| A loop is closed only when its ends meet in position and direction. | It's closed just when the tip is within 5 mm of the heel and points the same way within 3°, each rounded to a whole number. Only a closed loop is a knot, or goes around the picture. | |
+| A finished piece has no collisions. | Nothing is finished if a piece overlaps the picture, the bottle, or any piece that it isn't joined to. The heel and the tip count as joined only in a closed loop. No spiral is finished with crust below the bottle's base. | The order in which collisions are named. |
+| A piece is finished just when it meets its goals. | With no collisions, a frame needs exactly four corners, all square, in a closed loop around the picture. A spiral needs 2 turns and a 15 cm climb, and has to stay by the bottle. A knot needs to be closed and knotted, and free play needs a corner. | That each challenge can be finished. |
+| Repeating changes none of your cuts. | Your cuts stay as they were, and the same one stays selected. No bread moves on the heel's side of the first new cut. With no cut selected, nothing changes. | |
+| Repeat's copies follow the run exactly. | Each copy has its original's length, slant and twist, in order and run after run. Repeat stops only when the next copy doesn't fit, and is allowed just when it would make a cut. | |
+| Closing a loop changes none of your cuts. | A way adds one to four twisted cuts beyond your last, and no bread moves on the heel's side of them. Making a way adds exactly those cuts, or does nothing if it was found for another loaf. | |
+| A way that's offered closes the loop. | An offer has one to five ways, all for your loaf. Each is closed, has no collisions, and is marked as filling the order just when it does. You're told to mend a collision just when there's one that doesn't involve the tail. | That the search misses no way, so that "won't close this" is true. That the ways differ, have the fewest cuts, and fill the order if any does. Which pieces a collision involves. |
+| A recipe is the piece that was made. | A saved loaf or a link reads back as the same challenge and the same cuts. Whoever wrote it, it opens with exactly the cuts that it names, or not at all. | |
+| Only finished pieces are in the window. | Saved loaves and links are checked each time that they're read. No loaf gets past that unless its cuts fit, and no piece gets into the window unless it's finished. | |
 
 ## Repeating pieces
 
