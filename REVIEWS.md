@@ -34,3 +34,40 @@ The owner has already settled the other gaps that README.md names: the 5 mm and 
 - **The page,** by mouse, keys and touch. I tried the ticket's seven cases, keys while a dialog is open, double clicks, and a drag that ends off the board. I also tried two tabs, replacing a loaf and getting it back, full storage, bad links and searching offline. In 14,000 random steps nothing panicked, and the list of cuts always matched what was saved.
 - **The largest loaves.** A Repeat of 167 cuts, and a twist after it, each took about 0.2 seconds. A recipe of 68 cuts printed in full.
 - **Not tried:** any browser but Chromium, a real phone, and a screen reader.
+
+## 2027-01-09, a second review, of 603036e
+
+The code is as the first review found it, so its four bugs stand, and aren't repeated here. Each bug below was seen on the built site in headless Chromium, in a window of 1280 by 800 unless a phone is named. A phone is an emulated touch screen of 390 by 844.
+
+"The knot" is the baker's finished one: `knot_9.-45.6_23.45.8_38.-45.3_51.30.6_69.-45.6_83.45.8_98.-45.3_111.30.6_129.-45.6_143.45.8_158.-45.3_171.30.6`.
+
+### Bugs, worst first
+
+1. **A click on a cut's number on the board moves the cut, if the mouse slips by one pixel.** With the knot, press on the 1 at (81, 695) and let go at (82, 695). That should only pick cut 1, as a click on the stage does when it slips by up to 4 pixels. It moved the cut from 9 cm to 10 cm, which left the ends 1.4 cm apart and colliding. The change was saved, and after a reload there was no Undo for it. Of 52 such clicks, spread across four numbers, 11 moved the cut.
+
+2. **On a finished piece, dragging the bread can twist a joint that's hidden behind it.** With the knot and no cut selected, the stage shows no numbers, and (492, 258) is plain crust on piece 9. Drag from there to (520, 275). That should twist cut 8, since you twist "by dragging the piece after a cut". It twisted cut 3, at the back of the knot, from 3 notches to 6. A click there picks cut 3, and doesn't cut the bread. Cut 11 is picked through piece 5 at (338, 390), and the finished spiral of the ticket's case 3 does the same with cuts 2 and 6. Unlike the first review's bug 1, nothing is drawn there to aim at or to avoid.
+
+3. **On a phone, one tap too many on Do it for me cuts the piece that it has just finished.** Take the knot without its last cut, open Hint, and tap Do it for me twice, about 150 ms apart. The knot should be left finished with the baker's twelve cuts. The second tap landed on the bread where the button had been, and added `43.30.0`, which is then saved with the rest. On a screen of 412 by 915 it added `125.-30.0`.
+
+4. **Undo forgets, so a replaced loaf can be lost without a reload.** README.md says that Undo "lasts until you reload or another tab changes that loaf". With `free_30.45.6_60.30.2`, press Heart, pick a cut and press Up 1,000 times, as holding it for about 35 seconds would. Undoing everything should bring the first loaf back. Undo stopped at the heart and was disabled, and the first loaf was gone. Few players will take so many steps.
+
+5. **From above, the bottle is painted through bread that passes over it.** With `spiral_28.60.4_57.-45.5`, press W seven times. The tail clears the bottle's mouth and nothing collides, so it should hide that part of the bottle. Jagged patches of green glass and red foil are painted on top of the tail, as if it ran through the bottle.
+
+6. **On a phone, an offer doesn't bring the board's marks into sight,** though README.md says that it does. With `knot_9.-45.6_23.45.8_38.-45.3_51.30.6`, tap Close the loop. All four marks are below the bottom of the screen. With an uncut frame, two of the four are off to the right. The list of the way's cuts does show.
+
+7. **In a light high-contrast theme, the chalk can hardly be seen.** With `forced-colors: active` emulated, open `knot_9.-45.6_23.45.8` and pick cut 1. The chalk line should show while Chalk guide is on. The stage turns white and the chalk stays white or nearly so. The board's lengths and the selected cut's line all but vanish too.
+
+### For the owner to decide
+
+- **How is a spiral's climb meant to be measured?** `spiral_15.-45.7_29.45.6_44.-45.7_58.45.6_73.-45.7_87.45.6_102.-45.7_115.45.4` has climbed over 20 cm by the end of its second turn, and then its tail dips. It's refused, with "Climbs 15 cm on the way" reading 14 cm, which is the height of its tip above its heel. Yet `spiral_14.-45.7_28.45.6_42.-45.7_56.45.6_70.-45.7_84.45.6_98.-45.7_103.-30.11_111.45.7_112.45.1_120.60.6`, whose tip is only 13 cm up, reads 21 cm and is finished. README.md doesn't say which height counts.
+- **Should a swipe along the bread on a phone's board scroll it?** Half of the board is off the screen. With the knot, 11 of 21 swipes that began on the bread, below the numbers, dragged a cut instead. One from (216, 666) moved cut 4 from 51 cm to 43 cm. README.md says only that a cut's number is dragged.
+- **Should Left and Right move the cut just after a challenge is clicked?** Click Closed knot, press C, and press Right. The page goes to Free play, since the tabs still have the focus. The list of keys says "Move the cut toward the tip".
+
+### What was tried
+
+- **The spiral's goals, against a model written for this review.** The turns, the climb and the bread that sticks out agreed on all of 1,500 near spirals, of which 442 were finished.
+- **What a click on the stage hits,** against a model of which piece is in front, at about 1,300 points on the finished frame, spiral and knot. Apart from bug 2, five clicks within 2 cm of a joint cut the piece on its other side.
+- **The shop window and recipes.** I took out five pieces and put them all back, and printed from dark mode with the window open behind. A window of 100 pieces opened in 2 seconds, and one of 300 in 4.5.
+- **Nine sizes of screen,** from 320 by 568 up, and phones on their sides. No control that I checked was covered or out of reach, and the page never scrolled sideways. On screens of 360 px or less, a recipe's list does.
+- **Other input and faults.** I tried double clicks on seven buttons that go away or open something, Caps Lock, a Russian keyboard's Undo, and keys with the focus on the switch and the list. I also tried damaged storage, and a search after the connection came back. Only bug 3 came of those.
+- **Not tried:** any browser but Chromium, a real phone, and a screen reader.
