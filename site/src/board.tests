@@ -1,5 +1,8 @@
 import test_tabs { css }
-import ./playing { cut_on_board, open_workshop, point_at_board, sum }
+import ./helpers { tied_knot }
+import ./playing {
+  cut_on_board, open_draft, open_workshop, picked, point_at_board, saved, stroke, sum,
+}
 
 with test_tabs
 
@@ -87,4 +90,26 @@ test "a finger on one cut doesn't move the cut that's under another finger" {
   tab.finger_move(css(".board"), width * 0.7856, 20.0, finger: 2)
   tab.finger_up(finger: 2)
   expect sum(tab) == "20 + 60 + 20 = 100 cm"
+}
+
+test "a click on a number that slips a little picks its cut, and moves nothing" {
+  set_time_limit(120s)
+  tab = open_draft(tied_knot)
+  for (from, to) in [(81.0, 82.0), (79.0, 82.0), (79.0, 76.0), (70.0, 73.0), (88.0, 85.0)] {
+    stroke(tab, [(from, 695.0), (to, 695.0)])
+    expect picked(tab) == 1 and saved(tab) == tied_knot
+    expect tab.is_visible("Magnifique !") and tab.is_disabled("Undo")
+    tab.press("escape")
+  }
+}
+
+test "a number that's dragged takes its cut along, even back to near where it began" {
+  set_time_limit(120s)
+  tab = open_draft(tied_knot)
+  for (end, at) in [(93.0, 12), (84.0, 10)] {
+    stroke(tab, [(79.0, 695.0), (93.0, 695.0), (end, 695.0)])
+    expect saved(tab) == tied_knot.replace("knot_9.", "knot_{at}.")
+    tab.click("Undo")
+    expect saved(tab) == tied_knot and tab.is_disabled("Undo")
+  }
 }

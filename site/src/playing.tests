@@ -5,9 +5,15 @@ import ./camera { Camera, Halo, Viewpoint }
 import ./geometry { Point }
 
 // Twists still swing, but over few frames, which keeps the tests quick.
-pub fn open_workshop() -> BrowserTab {
+pub fn open_workshop(is_phone: Bool = false) -> BrowserTab {
   tab = open_blank_tab()
-  tab.resize(1280, 800)
+  if is_phone {
+    tab.add_touch_screen()
+    tab.resize(390, 844)
+  } else {
+    tab.resize(1280, 800)
+  }
+
   tab.set_frame_rate(5)
   tab.visit("/")
   if tab.is_visible("Pick up the knife") { tab.click("Pick up the knife") }
@@ -21,11 +27,35 @@ pub fn open_without_chalk() -> BrowserTab {
   tab
 }
 
-pub fn open_draft(code: Str) -> BrowserTab {
-  tab = open_workshop()
+pub fn open_draft(code: Str, is_phone: Bool = false) -> BrowserTab {
+  tab = open_workshop(is_phone)
   tab.store(:local, "drafts", "\{\"codes\": [\"{code}\"]}")
   tab.reload()
   tab
+}
+
+// The loaf that was saved last, as it's written in a link.
+pub fn saved(tab: BrowserTab) -> Text { (tab.stored(:local, "drafts") else "").split('"').list()[3] }
+
+// The number of the cut that's selected.
+pub fn picked(tab: BrowserTab) -> Int? {
+  (try (try tab.texts(css(".inspector h2")).first()).strip_prefix("Cut ")).to_int()
+}
+
+// Presses at the first of these points of the window, passes through the rest, and lets go.
+pub fn stroke(tab: BrowserTab, path: [(F64, F64)], by_finger: Bool = false) {
+  for i, (x, y) in path {
+    if not by_finger {
+      tab.point_at(css("html"), x, y)
+      if i == 0 { tab.pointer_down() }
+    } else if i == 0 {
+      tab.finger_down(css("html"), x, y)
+    } else {
+      tab.finger_move(css("html"), x, y)
+    }
+  }
+
+  if by_finger { tab.finger_up() } else { tab.pointer_up() }
 }
 
 pub fn finish_by_hints(tab: BrowserTab, cuts: Int) {

@@ -1,5 +1,5 @@
 import test_tabs { BrowserTab, css, wait }
-import ./playing { listed, offer, open_draft, open_offer, point_at_board, readings, sum }
+import ./playing { listed, offer, open_draft, open_offer, point_at_board, readings, saved, sum }
 
 with test_tabs
 
@@ -8,9 +8,6 @@ fn open_at_cut(code: Str, number: Int) -> BrowserTab {
   tab.click("Cut {number}")
   tab
 }
-
-// The loaf that was saved last, as it's written in a link.
-fn saved(tab: BrowserTab) -> Text { (tab.stored(:local, "drafts") else "").split('"').list()[3] }
 
 fn notices(tab: BrowserTab) -> List<Text> { tab.texts(css(".toast > :not(button)")) }
 
