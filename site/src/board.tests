@@ -1,5 +1,6 @@
-import test_tabs { css }
-import ./helpers { tied_knot }
+import random
+import test_tabs { css, wait }
+import ./helpers { bench_of, tied_knot }
 import ./playing {
   cut_on_board, open_draft, open_workshop, picked, point_at_board, saved, stroke, sum,
 }
@@ -112,4 +113,56 @@ test "a number that's dragged takes its cut along, even back to near where it be
     tab.click("Undo")
     expect saved(tab) == tied_knot and tab.is_disabled("Undo")
   }
+}
+
+// A click on the stage may stray by 4 pixels, and a tap by 10. These cuts have room to move.
+test "a press on a number is a click until it strays, and then its cut goes as far as it does" {
+  set_time_limit(120s)
+  is_phone = each(false, true)
+  tab = open_draft(tied_knot, is_phone)
+  slack = if is_phone { 10.0 } else { 4.0 }
+  pixels_per_cm = tab.bounding_box(css(".board")).width * 0.952 / 180.0
+  numbers = tab.bounding_boxes(css(".handle span"))
+  var rng = random.new(1), drags = 0
+  for round in 0..40 {
+    index = 1 + rng.below(4)
+    x = numbers[index].x.round() + F64(5 + rng.below(13))
+    y = numbers[index].y.round() + F64(5 + rng.below(13))
+    reach = if round % 2 == 0 { slack } else { 20.0 }
+    slips = List.filled_by(2, _ => {
+      ((reach * (2.0 * rng.float() - 1.0)).round(), (4.0 * rng.float() - 2.0).round())
+    })
+
+    stroke(tab, [(x, y)] + slips.map(((right, down)) => (x + right, y + down)), by_finger: is_phone)
+    is_drag = slips.any(((right, down)) => right.hypot(down) > slack)
+    var cuts = bench_of(tied_knot).loaf.cuts
+    moved = if is_drag { geometry.whole(slips[1].0 / pixels_per_cm) } else { 0 }
+    cuts[index].at += moved
+    expect picked(tab) == index + 1 and bench_of(saved(tab)).loaf.cuts == cuts
+    if moved != 0 {
+      drags += 1
+      tab.press("control+z")
+    }
+
+    expect tab.is_disabled("Undo")
+  }
+
+  expect 10 < drags < 30
+}
+
+// The window is too narrow for the board, which scrolls to the way's cuts once they're found.
+test "a press that stays still is a click, though the board scrolls under it" {
+  set_time_limit(120s)
+  own = "free_40.60.6_70.-60.6"
+  tab = open_draft(own)
+  tab.resize(500, 844)
+  tab.click("Close the loop")
+  number = tab.bounding_boxes(css(".handle span"))[0]
+  tab.point_at(css("html"), number.x + 11.0, number.y + 11.0)
+  tab.pointer_down()
+  wait(1s)
+  expect tab.bounding_boxes(css(".handle span"))[0].x < number.x - 100.0
+  tab.point_at(css("html"), number.x + 12.0, number.y + 11.0)
+  tab.pointer_up()
+  expect picked(tab) == 1 and saved(tab) == own
 }
