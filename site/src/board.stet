@@ -1,21 +1,43 @@
 // The cutting board, where the loaf is shown straight, to be cut.
 import page
+import extra/gestures
 import ./closing
 import ./drawing { CutLine, Drawing }
 import ./geometry
 import ./workshop
 
+// A press on a cut. The cut was `at` centimeters along the loaf, and the pointer was `share` of the
+// way across the board.
+data Grip { at: Int, share: F64, pointers: gestures.Pointers, has_strayed: Bool = false }
+
+// The board may scroll under a pointer, which hasn't strayed for that.
+fn in_window(event: PointerEvent) -> PointerEvent {
+  PointerEvent { ..event, x: event.client_x, y: event.client_y }
+}
+
 pub view Board() {
   // Where the knife is hovering, in centimeters.
   var knife: Int? = none
 
-  // How far from its cut a handle was taken hold of, so that the cut doesn't jump.
-  var grip = 0
+  var grip: Grip? = none
 
   fn place(event: PointerEvent) -> Int { drawing.place_at(workshop.loaf, event.x / event.width) }
 
+  fn take_hold(event: PointerEvent) {
+    if not workshop.is_dragging { @grip = none }
+    if not workshop.is_dragged_by(event.id) { return }
+    cut = workshop.bench.selected_cut() else return
+    var pointers = gestures.Pointers.new()
+    pointers.press(in_window(event))
+    @grip = Grip { at: cut.at, share: event.x / event.width, pointers }
+  }
+
+  // As on the stage, a press is a click until it strays.
   fn follow(event: PointerEvent) {
-    along = place(event) - @grip
+    edit held = @grip else return
+    if held.pointers.move(in_window(event)) is none { return }
+    held.has_strayed = true
+    along = held.at + drawing.length_of(workshop.loaf, event.x / event.width - held.share)
     workshop.drag(event.id, it => it.slide_to(along))
   }
 
@@ -32,14 +54,12 @@ pub view Board() {
   <div id="board-scroller" class="board-scroller">
     <div
       class="board"
-      on.pointerdown={
-        if workshop.is_dragged_by(event.id) and workshop.bench.selected_cut() is some(cut) {
-          @grip = place(event) - cut.at
-        }
-      }
+      on.pointerdown={take_hold(event)}
       on.pointermove={follow(event)}
       on.pointerup={workshop.let_go(event.id)}
       on.pointercancel={workshop.take_back(event.id)}
+      // A browser would take a short drag for a tap, on whatever has come to be under the finger.
+      on.touchend={if @grip?.has_strayed == true { event.prevent_default() }}
     >
       <Drawing loaf={workshop.loaf}>
         if workshop.bench.selected_cut() is some(cut) {

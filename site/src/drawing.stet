@@ -1,5 +1,6 @@
 // A straight loaf and its cuts, seen from above, as on the cutting board and on a recipe card.
 import ./body
+import ./geometry
 import ./loaf { Cut, Loaf }
 
 pub const width = 1000.0
@@ -19,6 +20,9 @@ pub fn percent_across(loaf: Loaf, along: Int) -> F64 { x_of(loaf, F64(along)) / 
 pub fn place_at(loaf: Loaf, share: F64) -> Int {
   ((share * width - edge) / scale(loaf)).round().to_int_clamped(0, loaf.length)
 }
+
+// The nearest whole number of centimeters to `share` of the drawing's width.
+pub fn length_of(loaf: Loaf, share: F64) -> Int { geometry.whole(share * width / scale(loaf)) }
 
 fn outline(loaf: Loaf) -> Text {
   length = F64(loaf.length)
