@@ -173,3 +173,17 @@ test "a press that stays still is a click, though the board scrolls under it" {
   tab.pointer_up()
   expect picked(tab) == 1 and saved(tab) == own
 }
+
+test "on a phone, a swipe along the bread scrolls the board, and only a number drags its cut" {
+  set_time_limit(120s)
+  tab = open_draft(tied_knot, is_phone: true)
+  stroke(tab, [(216.0, 666.0), (116.0, 666.0)], by_finger: true)
+  expect saved(tab) == tied_knot and tab.is_disabled("Undo") and picked(tab) is none
+  expect tab.bounding_box(css(".board")).x < -50.0
+  tab.reload()
+  stroke(tab, [(228.0, 666.0)], by_finger: true)
+  expect picked(tab) == 4 and saved(tab) == tied_knot
+  tab.press("escape")
+  stroke(tab, [(228.0, 639.0), (208.0, 639.0)], by_finger: true)
+  expect saved(tab) == tied_knot.replace("_51.", "_46.")
+}
