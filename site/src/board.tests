@@ -187,3 +187,26 @@ test "on a phone, a swipe along the bread scrolls the board, and only a number d
   stroke(tab, [(228.0, 639.0), (208.0, 639.0)], by_finger: true)
   expect saved(tab) == tied_knot.replace("_51.", "_46.")
 }
+
+// The browser takes the shortest of these for taps, though the stage wouldn't.
+test "a swipe that begins anywhere but on a number changes nothing, and a long one scrolls" {
+  set_time_limit(240s)
+  own = "knot_20.60.6_40.15.0_43.15.6_60.-45.3_80.30.0"
+  tab = open_draft(own, is_phone: true)
+  tab.tap("Cut 4")
+  home = tab.bounding_box(css(".board"))
+  marks = tab.bounding_boxes(css(".chalk-mark span"))
+  var rng = random.new(2), starts = [0, 3].map(i => (marks[i].x + 11.0, marks[i].y + 11.0))
+  for _ in 0..16 {
+    starts.push((F64(90 + rng.below(260)), home.y + F64(24 + rng.below(50))))
+  }
+
+  for i, (x, y) in starts {
+    length = if i % 3 == 2 { 12.0 } else { 50.0 }
+    stroke(tab, [(x, y), (x - length, y)], by_finger: true)
+    expect saved(tab) == own and tab.is_disabled("Undo") and picked(tab) == 4
+    expect length < 50.0 or tab.bounding_box(css(".board")).x < home.x - 25.0
+    tab.scroll_by(css(".board-scroller"), -1000.0, 0.0)
+    expect tab.bounding_box(css(".board")) == home
+  }
+}
