@@ -78,6 +78,7 @@ The tail is the piece beyond the last cut, or the whole of an uncut loaf. A way 
 - **While a way is offered,** its see-through bread and the tail that it hides count as air, and the board's chalk marks are hidden too. An offer undoes any zooming in, and scrolls the stage and the board's marks into sight.
 - **A reason that there's no way** stays until it's dismissed, by its button or Escape, or until the loaf changes. If the search can't be loaded, as when you're offline, the page says that instead.
 - **A press is a click until it strays** by more than 4 pixels, or 10 for a finger, on the board as on the stage. After that, a cut on the board moves as far as the pointer has from where it was pressed, to the nearest centimeter.
+- **On the board, a finger drags a cut only by its number.** A swipe from anywhere else scrolls, and changes nothing. A tap on a cut's line picks it, and a mouse can drag the line too.
 - **One finger drags at a time.** A second one that takes hold of a cut ends the first one's drag.
 - **Ends meet within 5 mm and 3°,** each rounded to a whole number, since bread gives a little. Cuts are placed in whole centimeters, so a frame that's one step out is open. The baker's own loops measure 0 mm and 0°, and a knot with a 5 mm gap is still finished.
 - **The knife comes straight down,** at 15°, 30°, 45° or 60° either way, so every cut can be made on the straight loaf first. A cut leaves at least 1 cm of crust beside the next, and keeps out of the last 5 cm of each end.

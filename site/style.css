@@ -167,8 +167,8 @@ h1, h2, h3 { font-family: var(--font-heading) }
   padding: 0;
   translate: -50%;
   cursor: ew-resize;
-  touch-action: none;
 }
+.handle span { touch-action: none }
 .handle, .handle:hover, .chalk-mark, .chalk-mark:hover { background: none }
 .handle span, .chalk-mark span, .knife-label {
   position: absolute;

@@ -6,9 +6,9 @@ import ./drawing { CutLine, Drawing }
 import ./geometry
 import ./workshop
 
-// A press on a cut. The cut was `at` centimeters along the loaf, and the pointer was `share` of the
-// way across the board.
-data Grip { at: Int, share: F64, pointers: gestures.Pointers, has_strayed: Bool = false }
+// As on the stage, a press is a click until it strays. It began `share` of the way across the
+// board, and if it took hold of a cut, that was `cut_at` centimeters along the loaf.
+data Press { pointers: gestures.Pointers, share: F64, cut_at: Int?, has_strayed: Bool = false }
 
 // The board may scroll under a pointer, which hasn't strayed for that.
 fn in_window(event: PointerEvent) -> PointerEvent {
@@ -19,25 +19,24 @@ pub view Board() {
   // Where the knife is hovering, in centimeters.
   var knife: Int? = none
 
-  var grip: Grip? = none
+  var latest: Press? = none
 
   fn place(event: PointerEvent) -> Int { drawing.place_at(workshop.loaf, event.x / event.width) }
 
-  fn take_hold(event: PointerEvent) {
-    if not workshop.is_dragging { @grip = none }
-    if not workshop.is_dragged_by(event.id) { return }
-    cut = workshop.bench.selected_cut() else return
+  fn begin(event: PointerEvent) {
+    if workshop.is_dragging and not workshop.is_dragged_by(event.id) { return }
     var pointers = gestures.Pointers.new()
     pointers.press(in_window(event))
-    @grip = Grip { at: cut.at, share: event.x / event.width, pointers }
+    cut = if workshop.is_dragging { workshop.bench.selected_cut() } else { none }
+    @latest = Press { pointers, share: event.x / event.width, cut_at: cut?.at }
   }
 
-  // As on the stage, a press is a click until it strays.
   fn follow(event: PointerEvent) {
-    edit held = @grip else return
-    if held.pointers.move(in_window(event)) is none { return }
-    held.has_strayed = true
-    along = held.at + drawing.length_of(workshop.loaf, event.x / event.width - held.share)
+    edit press = @latest else return
+    if press.pointers.move(in_window(event)) is none { return }
+    press.has_strayed = true
+    from = press.cut_at else return
+    along = from + drawing.length_of(workshop.loaf, event.x / event.width - press.share)
     workshop.drag(event.id, it => it.slide_to(along))
   }
 
@@ -54,12 +53,12 @@ pub view Board() {
   <div id="board-scroller" class="board-scroller">
     <div
       class="board"
-      on.pointerdown={take_hold(event)}
+      on.pointerdown={begin(event)}
       on.pointermove={follow(event)}
       on.pointerup={workshop.let_go(event.id)}
       on.pointercancel={workshop.take_back(event.id)}
       // A browser would take a short drag for a tap, on whatever has come to be under the finger.
-      on.touchend={if @grip?.has_strayed == true { event.prevent_default() }}
+      on.touchend={if @latest?.has_strayed == true { event.prevent_default() }}
     >
       <Drawing loaf={workshop.loaf}>
         if workshop.bench.selected_cut() is some(cut) {
@@ -98,7 +97,12 @@ view Handles() {
       aria-pressed={workshop.bench.selected == i}
       style.left="{drawing.percent_across(workshop.loaf, cut.at)}%"
       on.click={workshop.select(i)}
-      on.pointerdown={if event.button == 0 { workshop.begin_drag(event.id, i) }}
+      on.pointerdown={
+        // Anywhere but on the number, a finger scrolls the board.
+        if event.button == 0 and not (event.touch and event.target_is_self) {
+          workshop.begin_drag(event.id, i)
+        }
+      }
       on.pointermove={}
     >
       <span>"{i + 1}"</span>
