@@ -2,12 +2,14 @@ import random
 import test_tabs { BrowserTab, css, wait }
 import ./challenge { Challenge }
 import ./code
+import ./helpers { bench_of, tied_knot }
 import ./loaf { Cut, Loaf }
 import ./paint
 import ./portrait { best_side }
 import ./shape { Shape }
 import ./playing {
-  cut_on_board, listed, open_draft, open_without_chalk, open_workshop, stage_camera, sum,
+  cut_on_board, listed, open_draft, open_without_chalk, open_workshop, picked, saved, stage_camera,
+  stroke, sum,
 }
 
 with test_tabs
@@ -201,4 +203,43 @@ test "a finger never changes a cut that it didn't take hold of" {
   first = listed(tab)[0]
   tab.finger_move(other_target, other_x + 40.0, other_y, finger: 2)
   expect listed(tab)[0] == first
+}
+
+fn open_at_rest(text: Str) -> BrowserTab {
+  tab = open_draft(text)
+  wait(2s)
+  tab
+}
+
+// Cut 3 is behind this crust, which is on the piece after cut 8.
+test "a drag on a finished piece takes hold of the bread in front, and not of a joint behind it" {
+  tab = open_at_rest(tied_knot)
+  stroke(tab, [(492.0, 258.0), (520.0, 275.0)])
+  expect picked(tab) == 8 and bench_of(saved(tab)).loaf.cuts[..7] == Challenge.knot.recipe()[..7]
+}
+
+test "a click on a finished piece cuts the bread in front, and picks no joint behind it" {
+  (x, y, from, to) = each((492.0, 258.0, 111, 129), (338.0, 390.0, 51, 69))
+  tab = open_at_rest(tied_knot)
+  stroke(tab, [(x, y)])
+  [made] = bench_of(saved(tab)).stray_cuts() else panic("one cut should be made")
+  expect from < made.at < to
+}
+
+test "a click picks a joint that's in plain sight, or whose number is drawn over what hides it" {
+  low_spiral = "spiral_15.-45.7_29.45.6_44.-45.7_58.45.6_73.-45.7_87.45.6_102.-45.7_115.45.4"
+  (text, x, y, number) = each((tied_knot, 560.0, 378.0, 8), (low_spiral, 484.0, 403.0, 2))
+  tab = open_at_rest(text)
+  stroke(tab, [(x, y)])
+  expect picked(tab) == number and saved(tab) == text
+}
+
+test "a click on the bottle doesn't cut the bread behind it" {
+  spiral = "spiral_15.-45.7_29.45.6_44.-45.7_58.45.6_73.-45.7_87.45.6_102.-45.7_116.45.6"
+  tab = open_draft(spiral)
+  for _ in 0..3 { tab.press("s") }
+
+  wait(2s)
+  stroke(tab, [each((450.0, 450.0), (440.0, 338.0))])
+  expect saved(tab) == spiral and picked(tab) is none
 }
