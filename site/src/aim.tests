@@ -1,6 +1,10 @@
+import random
 import vectors { vec2 }
+import extra/space/shapes
 import ./geometry { point }
-import ./helpers { shape_of }
+import ./helpers { bench_of, shape_of, tied_knot }
+import ./paint
+import ./props { Prop }
 
 // From straight above, with the heel at the top left corner and ten pixels to a centimeter.
 fn overhead() -> Camera {
@@ -37,3 +41,124 @@ test "dragging to a notch's dot chooses that notch" (notch: Notches) {
 }
 
 expect notch_toward(shape_of(100, [(40, 45, 0)]), overhead(), 0, vec2(400.0, 500.0)) == 6
+
+// The slow model walks away from the viewer, a millimeter at a time, until it's inside something.
+type Met = piece(index: Size, at: Point) | prop | air
+
+fn first_met(made: Shape, prop: Prop?, camera: Camera, spot: Spot) -> Met {
+  offset = (spot - camera.size / 2.0) / camera.framing.scale
+  through = camera.framing.focus + camera.right * offset.x - camera.up * offset.y
+  undos = made.poses.map(pose => pose.inverse())
+  for step in -700..700 {
+    at = through - camera.back * (F64(step) / 10.0)
+    if is_in_prop(at, prop) { return :prop }
+    for piece, undo in undos {
+      if is_in_piece(undo.transform_point(at), made.loaf, piece) { return :piece(piece, at) }
+    }
+  }
+
+  :air
+}
+
+// `at` is a point of the straight loaf.
+fn is_in_piece(at: Point, of: loaf.Loaf, piece: Size) -> Bool {
+  at.y.hypot(at.z) <= 2.5
+    and at.y.hypot(at.z) < body.radius_at(at.x, F64(of.length))
+    and (piece == 0 or at.x >= body.face_point(of.cuts[piece - 1], at.y, at.z).x)
+    and (piece == of.cuts.size or at.x <= body.face_point(of.cuts[piece], at.y, at.z).x)
+}
+
+fn is_in_prop(at: Point, prop: Prop?) -> Bool {
+  match prop {
+    some(:picture) => at.x.abs() <= 12.0 and at.y.abs() <= 7.0 and at.z.abs() <= 0.3
+    some(:bottle) => {
+      above = props.bottle_outline.find_where(girth => girth.height > at.y) else return false
+      if above == 0 { return false }
+      (low, high) = (props.bottle_outline[above - 1], props.bottle_outline[above])
+      share = (at.y - low.height) / (high.height - low.height)
+      at.xz().length() <= low.radius + share * (high.radius - low.radius)
+    }
+    none => false
+  }
+}
+
+fn Met.is_same_thing(self, other: Met) -> Bool {
+  if self is :piece(mine, _) and other is :piece(theirs, _) {
+    mine == theirs
+  } else {
+    self == other
+  }
+}
+
+// Nothing collides in any of them. The last has steep cuts, whose faces are left partly bare.
+const sculptures: List<Text> = [
+  tied_knot,
+  "frame_15.45.6_35.-45.6_65.45.6_85.-45.6",
+  "spiral_15.-45.7_29.45.6_44.-45.7_58.45.6_73.-45.7_87.45.6_102.-45.7_116.45.6",
+  "free_25.-45.9_37.45.2_48.-60.1_54.-60.8_94.45.4_128.-60.7",
+]
+
+fn drawn_camera(made: Shape, prop: Prop?, edit rng: random.Rng) -> Camera {
+  side = Viewpoint {
+    turn: 360.0 * rng.float(),
+    tilt: 2.0 + 83.0 * rng.float(),
+    zoom: 0.4 + rng.float(),
+  }
+
+  size = vec2(880.0, 550.0)
+  Camera(side, camera.fit(paint.extent(made, prop), side, size), size)
+}
+
+// Half of the presses are near a joint, and the rest are near any bread.
+test "with no numbers drawn, a press goes to whatever is in front, from any side" {
+  set_time_limit(120s)
+  bench = bench_of(each(sculptures))
+  (made, prop) = (Shape(bench.loaf, bench.challenge.start()), bench.challenge.prop)
+  var rng = random.new(1), judged = 0
+  for round in 0..600 {
+    lens = drawn_camera(made, prop, edit rng)
+    piece = rng.below(made.loaf.cuts.size)
+    (start, end) = (F64(made.loaf.piece_start(piece)), F64(made.loaf.piece_end(piece)))
+    along = if round % 2 == 0 { end } else { start + rng.float() * (end - start) }
+    spread = if round % 4 == 0 { 20.0 } else { 8.0 * lens.framing.scale }
+    spot =
+      lens.spot(made.center(piece, along)) + vec2(rng.float() - 0.5, rng.float() - 0.5) * spread
+    met = first_met(made, prop, lens, spot)
+
+    // At the very edge of a thing, it or its neighbor will do.
+    nudges = [vec2(-2.0, -2.0), vec2(-2.0, 2.0), vec2(2.0, -2.0), vec2(2.0, 2.0)]
+    if nudges.all(nudge => first_met(made, prop, lens, spot + nudge).is_same_thing(met)) {
+      judged += 1
+      expect is_right(target(made, lens, none, spot), met, made, lens, spot)
+    }
+  }
+
+  expect judged > 300
+}
+
+fn is_right(found: Target, met: Met, made: Shape, lens: Camera, spot: Spot) -> Bool {
+  :piece(piece, crust) = met else {
+    line = made.center_line().map(at => lens.spot(at)).map(at => point(at.x, at.y, 0.0))
+    here = point(spot.x, spot.y, 0.0)
+    is_near_miss = met == :air and List.filled_by(line.size - 1, i => i).any(i => {
+      (shapes.closest_point_on_segment(here, line[i], line[i + 1]) - here).length() <= 12.0
+    })
+
+    return found == :nothing or is_near_miss
+  }
+
+  // A joint is in plain sight from the crust beside it, and is hidden by crust that's far in front.
+  joints = made.joints()
+  is_aimed_at = List.filled_by(joints.size, joint => {
+    piece - 1 <= joint <= piece and (lens.spot(joints[joint]) - spot).length() <= 12.0
+  })
+
+  depths = joints.map(at => lens.nearness(crust) - lens.nearness(at))
+  match found {
+    :joint(joint) => is_aimed_at[joint] and depths[joint] < 6.5
+    :bread(cut_piece, along) => cut_piece == piece
+      and made.loaf.piece_start(piece) <= along <= made.loaf.piece_end(piece)
+      and List.filled_by(joints.size, i => i).all(i => not is_aimed_at[i] or depths[i] > 3.5)
+    else => false
+  }
+}
