@@ -1,13 +1,22 @@
 // What a pointer on the stage is pointing at.
 import extra/space
+import extra/space/shapes
 import ./body
 import ./camera { Camera, Framing, Halo, Spot, Viewpoint }
 import ./geometry { Point, x_axis }
 import ./loaf { Notches }
+import ./paint { Sculpture }
 import ./shape { Shape }
 
 // How near a pointer has to come, in pixels.
 const slack = 12.0
+
+// The rim of the steepest cut is this far from its middle, in centimeters.
+const widest_face = 2.0 * body.radius
+
+// Crust this many centimeters from a joint is still beside it. Crust that's drawn over the joint is
+// farther off only if its piece points within 15° of the viewer.
+const beside_joint = 4.0 * body.radius
 
 // How far a joint's notches are drawn from it, in pixels.
 fn ring_size(camera: Camera) -> F64 { (camera.size.x / 8.0).clamp(60.0, 96.0) }
@@ -18,20 +27,85 @@ pub type Target =
   | bread(piece: Size, along: Int)
   | nothing
 
-// A tail that isn't drawn can't be pointed at.
-pub fn target(
-  shape: Shape,
-  camera: Camera,
-  selected: Size?,
-  spot: Spot,
-  has_tail: Bool = true,
-) -> Target {
-  if nearest(shape.joints(), camera, spot) is some(joint) { return :joint(joint) }
-  if selected is some(joint) and nearest(ring(shape, camera, joint), camera, spot) is some(twist) {
+// What's drawn on the stage. The first `numbered` cuts have their numbers, and the `selected` one
+// has its ring of notches.
+pub data OnStage { made: Sculpture, camera: Camera, selected: Size?, numbered: Size }
+
+// A press on the air is taken to mean what it only just misses.
+pub fn OnStage.target(self, spot: Spot) -> Target {
+  if @drawn_at(spot) is some(found) { return found }
+  shape = @made.shape
+  on_bread = List.filled_by(@solid_pieces(), piece => nearest_center(shape, @camera, piece, spot))
+  aims = on_bread + if @selected is some(joint) { ring(shape, @camera, joint) } else { [] }
+  missed = nearest(aims, @camera, spot) else return :nothing
+  @drawn_at(@camera.spot(aims[missed])) else :nothing
+}
+
+// Returns none where there's only air.
+fn OnStage.drawn_at(self, spot: Spot) -> Target? {
+  shape = @made.shape
+  if nearest(shape.joints()[..@numbered], @camera, spot) is some(joint) { return :joint(joint) }
+  if @selected is some(joint)
+      and nearest(ring(shape, @camera, joint), @camera, spot) is some(twist) {
     return :notch(joint, twist)
   }
 
-  bread_under(shape, camera, spot, if has_tail { shape.poses.size } else { shape.loaf.cuts.size })
+  @in_front(spot)
+}
+
+// The first thing that the line of sight meets. A prop hides bread, and is nothing to act on.
+fn OnStage.in_front(self, spot: Spot) -> Target? {
+  ray = @camera.ray(spot)
+  var found: Target? = none, least = F64.infinity()
+  if @made.prop is some(prop)
+      and prop.faces().filter_map(face => distance_to(face, ray)).min() is some(distance) {
+    (found, least) = (Target.nothing, distance)
+  }
+
+  for piece in 0..@solid_pieces() {
+    if @distance_to_piece(piece, spot) is some(distance) and distance < least {
+      (found, least) = (@on_piece(piece, ray.at(distance), spot), distance)
+    }
+  }
+
+  found
+}
+
+// Bread that's only offered counts as air.
+fn OnStage.solid_pieces(self) -> Size { @made.sheer_from else @made.shape.poses.size }
+
+// How far the line of sight goes before it meets a piece's patches, if it does.
+fn OnStage.distance_to_piece(self, piece: Size, spot: Spot) -> F64? {
+  beside = @camera.spot(nearest_center(@made.shape, @camera, piece, spot))
+  if (beside - spot).length() > widest_face * @camera.framing.scale { return none }
+  ray = @camera.relative_to(@made.shape.poses[piece]).ray(spot)
+  @made.patches[piece].filter_map(patch => distance_to(patch.corners, ray)).min()
+}
+
+// The polygon is convex.
+fn distance_to(corners: [Point], ray: shapes.Ray) -> F64? {
+  for i in 2..corners.size {
+    if ray.intersect_triangle(corners[0], corners[i - 1], corners[i]) is some(distance) {
+      return distance
+    }
+  }
+
+  none
+}
+
+// Crust that's beside a joint picks it. A piece that points at the viewer hides its far end.
+fn OnStage.on_piece(self, piece: Size, crust: Point, spot: Spot) -> Target {
+  (shape, line) = (@made.shape, @made.shape.center_line())
+  end = if (line[piece] - crust).length() < (line[piece + 1] - crust).length() {
+    piece
+  } else {
+    piece + 1
+  }
+
+  is_beside = (line[end] - crust).length() <= beside_joint
+    and (@camera.spot(line[end]) - spot).length() <= slack
+  if is_beside and 1 <= end <= shape.loaf.cuts.size { return :joint(end - 1) }
+  :bread(piece, geometry.whole(nearest_along(shape, @camera, piece, spot)))
 }
 
 // The joint that dragging a target would twist. The piece with the heel has none.
@@ -49,20 +123,8 @@ fn nearest(points: [Point], camera: Camera, spot: Spot) -> Size? {
   if least <= slack { distances.find(least) } else { none }
 }
 
-// Where pieces overlap on the canvas, this is the one in front.
-fn bread_under(shape: Shape, camera: Camera, spot: Spot, pieces: Size) -> Target {
-  var found = Target.nothing, foremost = -F64.infinity()
-  for piece in 0..pieces {
-    along = nearest_along(shape, camera, piece, spot)
-    center = shape.center(piece, along)
-    is_hit = (camera.spot(center) - spot).length() <= max(body.radius * camera.framing.scale, slack)
-    if is_hit and camera.nearness(center) > foremost {
-      found = :bread(piece, geometry.whole(along))
-      foremost = camera.nearness(center)
-    }
-  }
-
-  found
+fn nearest_center(shape: Shape, camera: Camera, piece: Size, spot: Spot) -> Point {
+  shape.center(piece, nearest_along(shape, camera, piece, spot))
 }
 
 // The place on a piece's center line that's drawn nearest to the spot.

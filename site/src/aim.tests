@@ -1,15 +1,22 @@
 import random
 import vectors { vec2 }
-import extra/space/shapes
+import ./crust
 import ./geometry { point }
 import ./helpers { bench_of, shape_of, tied_knot }
-import ./paint
+import ./portrait
 import ./props { Prop }
 
 // From straight above, with the heel at the top left corner and ten pixels to a centimeter.
 fn overhead() -> Camera {
   framing = Framing { focus: point(0.0, 0.0, 0.0), scale: 10.0 }
   Camera(Viewpoint { turn: 0.0, tilt: 90.0 }, framing, vec2(0.0, 0.0))
+}
+
+// An unfinished piece, with every cut numbered.
+fn target(shape: Shape, camera: Camera, selected: Size?, spot: Spot) -> Target {
+  patches = crust.slice(crust.bake(shape.loaf.length), shape.loaf)
+  made = Sculpture { shape, patches, prop: none }
+  OnStage { made, camera, selected, numbered: shape.loaf.cuts.size }.target(spot)
 }
 
 test "a pointer finds the place on the loaf, even around a corner" {
@@ -109,11 +116,16 @@ fn drawn_camera(made: Shape, prop: Prop?, edit rng: random.Rng) -> Camera {
   Camera(side, camera.fit(paint.extent(made, prop), side, size), size)
 }
 
+fn bare(made: Sculpture, camera: Camera) -> OnStage {
+  OnStage { made, camera, selected: none, numbered: 0 }
+}
+
 // Half of the presses are near a joint, and the rest are near any bread.
 test "with no numbers drawn, a press goes to whatever is in front, from any side" {
   set_time_limit(120s)
   bench = bench_of(each(sculptures))
   (made, prop) = (Shape(bench.loaf, bench.challenge.start()), bench.challenge.prop)
+  patches = crust.slice(crust.bake(made.loaf.length), made.loaf)
   var rng = random.new(1), judged = 0
   for round in 0..600 {
     lens = drawn_camera(made, prop, edit rng)
@@ -129,7 +141,13 @@ test "with no numbers drawn, a press goes to whatever is in front, from any side
     nudges = [vec2(-2.0, -2.0), vec2(-2.0, 2.0), vec2(2.0, -2.0), vec2(2.0, 2.0)]
     if nudges.all(nudge => first_met(made, prop, lens, spot + nudge).is_same_thing(met)) {
       judged += 1
-      expect is_right(target(made, lens, none, spot), met, made, lens, spot)
+      expect is_right(
+        bare(Sculpture { shape: made, patches, prop }, lens).target(spot),
+        met,
+        made,
+        lens,
+        spot,
+      )
     }
   }
 
@@ -137,7 +155,7 @@ test "with no numbers drawn, a press goes to whatever is in front, from any side
 }
 
 fn is_right(found: Target, met: Met, made: Shape, lens: Camera, spot: Spot) -> Bool {
-  :piece(piece, crust) = met else {
+  :piece(piece, at_crust) = met else {
     line = made.center_line().map(at => lens.spot(at)).map(at => point(at.x, at.y, 0.0))
     here = point(spot.x, spot.y, 0.0)
     is_near_miss = met == :air and List.filled_by(line.size - 1, i => i).any(i => {
@@ -153,12 +171,37 @@ fn is_right(found: Target, met: Met, made: Shape, lens: Camera, spot: Spot) -> B
     piece - 1 <= joint <= piece and (lens.spot(joints[joint]) - spot).length() <= 12.0
   })
 
-  depths = joints.map(at => lens.nearness(crust) - lens.nearness(at))
+  depths = joints.map(at => lens.nearness(at_crust) - lens.nearness(at))
   match found {
-    :joint(joint) => is_aimed_at[joint] and depths[joint] < 6.5
+    :joint(joint) => is_aimed_at[joint] and depths[joint] <= 10.0
     :bread(cut_piece, along) => cut_piece == piece
       and made.loaf.piece_start(piece) <= along <= made.loaf.piece_end(piece)
       and List.filled_by(joints.size, i => i).all(i => not is_aimed_at[i] or depths[i] > 3.5)
     else => false
   }
+}
+
+// Cuts 3 and 7 of the spiral are each at the far end of a piece that's seen from 24° off its axis.
+test "as a finished piece is first seen, each joint can be picked but those behind other bread" {
+  (text, hidden) = each((tied_knot, "3 11"), (sculptures[1], ""), (sculptures[2], "2 6"))
+  bench = bench_of(text)
+  (shape, prop) = (Shape(bench.loaf, bench.challenge.start()), bench.challenge.prop)
+  (side, size) = (portrait.best_side(bench.challenge), vec2(880.0, 500.0))
+  lens = Camera(side, camera.fit(paint.extent(shape, prop), side, size), size)
+  patches = crust.slice(crust.bake(shape.loaf.length), shape.loaf)
+  stage = bare(Sculpture { shape, patches, prop }, lens)
+  var missed = List<Text>()
+  for i, joint in shape.joints() {
+    if stage.target(lens.spot(joint)) != :joint(i) { missed.push("{i + 1}") }
+  }
+
+  expect missed.join(" ") == hidden
+}
+
+test "a tail that points at the viewer hides its own joint" {
+  shape = shape_of(100, [(40, 45, 6)])
+  lens = Camera(Viewpoint { turn: 2.0, tilt: 2.0 }, overhead().framing, vec2(0.0, 0.0))
+  patches = crust.slice(crust.bake(100), shape.loaf)
+  stage = bare(Sculpture { shape, patches, prop: none }, lens)
+  expect stage.target(lens.spot(shape.joints()[0])) is :bread(1, _)
 }

@@ -1,6 +1,7 @@
 // How the sculpture is seen. There's no perspective, so equal pieces look equal.
 import vectors
 import extra/space
+import extra/space/shapes
 import ./geometry { Point, point, y_axis }
 
 // A place on the canvas, in CSS pixels from its top left corner.
@@ -41,6 +42,13 @@ pub fn Camera.new(viewpoint: Viewpoint, framing: Framing, size: Spot) -> Camera 
 pub fn Camera.spot(self, at: Point) -> Spot {
   offset = (at - @framing.focus) * @framing.scale
   vectors.vec2(@size.x / 2.0 + offset.dot(@right), @size.y / 2.0 - offset.dot(@up))
+}
+
+// The line of sight through a spot. It begins farther out than any bread can reach.
+pub fn Camera.ray(self, spot: Spot) -> shapes.Ray {
+  offset = (spot - @size / 2.0) / @framing.scale
+  eye = @framing.focus + @right * offset.x - @up * offset.y + @back * 1000.0
+  shapes.Ray.new(eye, -@back) else panic("a camera faces some way")
 }
 
 // How near a point is to the viewer, in centimeters.

@@ -21,27 +21,17 @@ pub var hovered = Target.nothing
 
 fn spot_of(event: PointerEvent) -> Spot { vectors.vec2(event.x, event.y) }
 
-fn target_of(event: PointerEvent) -> Target {
-  aim.target(
-    workshop.shape,
-    scene.lens,
-    workshop.bench.selected,
-    spot_of(event),
-    has_tail: not closing.is_offering,
-  )
-}
-
 pub fn press(event: PointerEvent) {
   if event.button != 0 { return }
   @pointers.press(event)
 
   // A second finger makes it a pinch, and takes back what the first one twisted.
   if @grip is :twisting(first) { workshop.take_back(first) }
-  @grip = if @pointers.count() == 1 { :pressing(target_of(event)) } else { :looking }
+  @grip = if @pointers.count() == 1 { :pressing(scene.target_at(spot_of(event))) } else { :looking }
 }
 
 pub fn move(event: PointerEvent) {
-  if @pointers.count() == 0 { @hovered = target_of(event) }
+  if @pointers.count() == 0 { @hovered = scene.target_at(spot_of(event)) }
   motion = @pointers.move(event) else return
   if @grip is :pressing(target) { take_hold(event.id, target) }
   if @grip is :twisting(pointer) {

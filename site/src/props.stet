@@ -42,6 +42,24 @@ pub fn Prop.solids(self) -> List<Solid> {
   }
 }
 
+// Flat faces that hide as much as the prop does, from any side.
+pub fn Prop.faces(self) -> List<List<Point>> {
+  rims: List<List<Point>> = match self {
+    :picture => [picture_face(-picture_depth / 2.0), picture_face(picture_depth / 2.0)]
+    :bottle => bottle_outline.map(girth => girth.circle())
+  }
+
+  var faces = rims
+  for i in 1..rims.size {
+    for corner in 0..rims[i].size {
+      next = (corner + 1) % rims[i].size
+      faces.push([rims[i - 1][corner], rims[i - 1][next], rims[i][next], rims[i][corner]])
+    }
+  }
+
+  faces
+}
+
 // The picture's four corners at this depth, counterclockwise from the bottom left.
 pub fn picture_face(z: F64) -> List<Point> {
   (x, y) = (picture_width / 2.0, picture_height / 2.0)

@@ -2,11 +2,11 @@
 // the camera catch up with each change.
 import browser
 import vectors
-import ./aim
+import ./aim { OnStage, Target }
 import ./brush { Brush }
 import ./camera { Camera, Framing, Halo, Spot, Viewpoint }
 import ./closing
-import ./crust
+import ./crust { Patch }
 import ./marks
 import ./paint { Sculpture }
 import ./portrait { best_side }
@@ -63,7 +63,9 @@ live best_framing =
   camera.fit(@in_view, @viewpoint, vectors.vec2(@size.x, max(@size.y - 56.0, 1.0)), @halo)
 
 pub live lens = Camera(@viewpoint, @framing else @best_framing, @size)
-live drawn = @swing.shape(workshop.challenge.start())
+
+// Between a change and the next frame, the swing still has the loaf as it was.
+live drawn = @swing.toward(@staged, 0.0).shape(workshop.challenge.start())
 
 task begin_challenge {
   restart on workshop.challenge
@@ -139,26 +141,39 @@ fn is_still() -> Bool {
   @swing.is_at_rest() and (workshop.is_dragging or @framing == @best_framing)
 }
 
-fn draw(canvas: HTMLCanvasElement) {
-  pen = brush.fresh_pen(canvas, @size) else return
-  painter = Brush { pen, camera: @lens }
-  paint.sculpture(painter, Sculpture {
+pub fn target_at(spot: Spot) -> Target { on_stage(@patches).target(spot) }
+
+// The canvas is painted from this, and a pointer is aimed at it.
+fn on_stage(of: [List<Patch>]) -> OnStage {
+  selected = workshop.bench.selected
+
+  // A finished piece is left bare, to be admired.
+  is_bare = selected is none and workshop.report.is_finished()
+  made = Sculpture {
     shape: @drawn,
-    patches: @patches,
+    patches: of,
     prop: workshop.challenge.prop,
     collisions: if closing.is_offering { [] } else { workshop.report.collisions },
     sheer_from: if closing.is_offering { workshop.loaf.cuts.size } else { none },
-  })
+  }
 
+  OnStage {
+    made,
+    camera: @lens,
+    selected,
+    numbered: if is_bare { 0 } else { workshop.loaf.cuts.size },
+  }
+}
+
+fn draw(canvas: HTMLCanvasElement) {
+  pen = brush.fresh_pen(canvas, @size) else return
+  OnStage { made, selected, numbered, .. } = on_stage(@patches)
+  painter = Brush { pen, camera: @lens }
+  paint.sculpture(painter, made)
   if @has_chalk {
     marks.chalk(painter, @bakers, workshop.bench.cuts_as_bakers())
   }
 
-  selected = workshop.bench.selected
-  if selected is some(joint) { marks.ring(painter, @drawn, joint) }
-
-  // A finished piece is left bare, to be admired.
-  if selected is not none or not workshop.report.is_finished() {
-    marks.badges(painter, @drawn.joints()[..workshop.loaf.cuts.size], selected)
-  }
+  if selected is some(joint) { marks.ring(painter, made.shape, joint) }
+  marks.badges(painter, made.shape.joints()[..numbered], selected)
 }
