@@ -210,3 +210,14 @@ test "a swipe that begins anywhere but on a number changes nothing, and a long o
     expect tab.bounding_box(css(".board")) == home
   }
 }
+
+test "a click on a number picks its own cut, though the next is only 3 cm on" {
+  tab = open_draft("knot_40.15.0_43.15.6")
+  stroke(tab, [(237.0, 695.0)])
+  expect picked(tab) == 2
+  tab.press("escape")
+  stroke(tab, [(223.0, 695.0)])
+  expect picked(tab) == 1
+  tab.press("delete")
+  expect saved(tab) == "knot_43.15.6"
+}

@@ -243,3 +243,16 @@ test "a click on the bottle doesn't cut the bread behind it" {
   stroke(tab, [each((450.0, 450.0), (440.0, 338.0))])
   expect saved(tab) == spiral and picked(tab) is none
 }
+
+// This loaf goes around its square twice, so 5, 6 and 7 are drawn over 1, 2 and 3.
+test "a click on a number picks its own cut, and not the one whose number is under it" {
+  set_time_limit(120s)
+  tab = open_at_rest("free_20.45.6_40.-45.6_60.45.6_80.-45.6_100.45.6_120.-45.6_140.45.6")
+  for (x, y, number) in [(509.0, 214.0, 5), (646.0, 390.0, 6), (409.0, 492.0, 7)] {
+    for (right, down) in [(0.0, 0.0), (-3.0, 0.0), (-11.0, 0.0), (-3.0, 8.0), (-3.0, -8.0)] {
+      stroke(tab, [(x + right, y + down)])
+      expect picked(tab) == number
+      tab.press("escape")
+    }
+  }
+}
