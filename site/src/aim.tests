@@ -205,3 +205,53 @@ test "a tail that points at the viewer hides its own joint" {
   stage = bare(Sculpture { shape, patches, prop: none }, lens)
   expect stage.target(lens.spot(shape.joints()[0])) is :bread(1, _)
 }
+
+// The notches are painted in order, and then the numbers. Nearer notches are larger.
+fn top_mark(stage: OnStage, joint: Size, spot: Spot) -> Target? {
+  (shape, lens) = (stage.made.shape, stage.camera)
+  var top: Target? = none
+  for notch, at in ring(shape, lens, joint) {
+    pixels_nearer = (at - shape.joints()[joint]).dot(lens.back) * lens.framing.scale
+    radius = if notch == shape.loaf.cuts[joint].twist { 8.5 } else { 5.5 + pixels_nearer / 60.0 }
+    if (lens.spot(at) - spot).length() <= radius { top = :notch(joint, notch) }
+  }
+
+  for i, at in shape.joints() {
+    if (lens.spot(at) - spot).length() <= 10.0 { top = :joint(i) }
+  }
+
+  top
+}
+
+test "a press goes to the number or notch that's drawn on top, and elsewhere to the bread" {
+  set_time_limit(120s)
+  twice_around = "free_20.45.6_40.-45.6_60.45.6_80.-45.6_100.45.6_120.-45.6_140.45.6"
+  bench = bench_of(each(tied_knot, twice_around, "free_40.15.1_41.15.0_43.15.6_45.15.9"))
+  shape = Shape(bench.loaf, bench.challenge.start())
+  patches = crust.slice(crust.bake(shape.loaf.length), shape.loaf)
+  var rng = random.new(2)
+  for _ in 0..600 {
+    lens = drawn_camera(shape, none, edit rng)
+    joint = Size(rng.below(shape.loaf.cuts.size))
+    plain = bare(Sculpture { shape, patches, prop: none }, lens)
+    stage = OnStage { ..plain, selected: joint, numbered: shape.loaf.cuts.size }
+    marks = shape.joints() + ring(shape, lens, joint)
+    spot =
+      lens.spot(marks[rng.below(marks.size)]) + vec2(rng.float() - 0.5, rng.float() - 0.5) * 24.0
+    if top_mark(stage, joint, spot) is some(top) {
+      expect stage.target(spot) == top
+    } else if first_met(shape, none, lens, spot) is :piece(_, _)
+        and plain.in_front(spot) is some(found) {
+      expect stage.target(spot) == found
+    }
+  }
+}
+
+test "a press on the air that only just misses a notch, or thin bread, is taken to mean it" {
+  bent = shape_of(100, [(40, 45, 6)])
+  expect target(bent, overhead(), 0, vec2(460.0, -11.0)) == :notch(0, 0)
+  expect target(bent, overhead(), 0, vec2(460.0, -13.0)) == :nothing
+  far = Camera { ..overhead(), framing: Framing { ..overhead().framing, scale: 2.0 } }
+  expect target(bent, far, none, vec2(40.0, 11.0)) == :bread(0, 20)
+  expect target(bent, far, none, vec2(40.0, 13.0)) == :nothing
+}

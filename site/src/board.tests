@@ -1,5 +1,6 @@
 import random
-import test_tabs { css, wait }
+import test_tabs { BoundingBox, css, wait }
+import ./challenge { Challenge }
 import ./helpers { bench_of, tied_knot }
 import ./playing {
   cut_on_board, open_draft, open_workshop, picked, point_at_board, saved, stroke, sum,
@@ -220,4 +221,61 @@ test "a click on a number picks its own cut, though the next is only 3 cm on" {
   expect picked(tab) == 1
   tab.press("delete")
   expect saved(tab) == "knot_43.15.6"
+}
+
+fn is_in_circle(box: BoundingBox, x: F64, y: F64, radius: F64) -> Bool {
+  (x - box.x - box.width / 2.0).hypot(y - box.y - box.height / 2.0) <= radius
+}
+
+// Numbers overlap each other here, and the chalk marks at 38 cm and 51 cm.
+const crowded = "knot_40.15.0_43.15.6_44.15.0_46.15.3_49.15.0_62.60.0_64.60.0"
+
+// The selected cut's number is on top, and then each is over those before it. A circle's radius is
+// 11 pixels, and presses on its very edge aren't judged.
+test "a press goes to the number or chalk mark that's drawn on top" {
+  set_time_limit(240s)
+  is_phone = each(false, true)
+  tab = open_draft(crowded, is_phone)
+  var rng = random.new(3), presses = 0
+  while presses < 50 {
+    (numbers, selected) = (tab.bounding_boxes(css(".handle span")), picked(tab))
+    near = numbers[rng.below(numbers.size)]
+    (x, y) = (near.x.round() + F64(rng.below(38) - 8), near.y.round() + F64(rng.below(22)))
+    circles = numbers + tab.bounding_boxes(css(".chalk-mark span"))
+    if circles.any(box => is_in_circle(box, x, y, 12.5) and not is_in_circle(box, x, y, 9.5)) {
+      continue
+    }
+
+    under =
+      List.filled_by(circles.size, i => i + 1).filter(i => is_in_circle(circles[i - 1], x, y, 11.0))
+    if under.is_empty() { continue }
+    presses += 1
+    stroke(tab, [(x, y)], by_finger: is_phone)
+    match under.filter(i => i <= numbers.size).max_by(i => (i == selected, i)) {
+      some(top) => expect picked(tab) == top and saved(tab) == crowded
+      none => {
+        at = Challenge.knot.recipe()[under[0] - numbers.size - 1].at
+        expect bench_of(saved(tab)).loaf.cuts.any(cut => cut.at == at)
+        tab.press("control+z")
+      }
+    }
+  }
+}
+
+// A line is 5.6 cm from end to end, across the loaf, and a steep one reaches far along it.
+test "a press anywhere on a cut's line picks that cut" {
+  set_time_limit(240s)
+  (text, is_phone) = (each(crowded, "frame_20.60.0_40.-60.0_43.-45.0"), each(false, true))
+  tab = open_draft(text, is_phone)
+  (board, made) = (tab.bounding_box(css(".board")), bench_of(text).loaf)
+  pixels_per_cm = board.width * 0.952 / F64(made.length)
+  for i, cut in made.cuts {
+    for down in [-2.6, 0.0, 2.6] {
+      along = F64(cut.at) - down * F64(cut.slant.degrees).to_radians().tan()
+      x = board.x + board.width * 0.024 + along * pixels_per_cm
+      stroke(tab, [(x, board.y + board.height / 2.0 + down * pixels_per_cm)], by_finger: is_phone)
+      expect picked(tab) == i + 1 and saved(tab) == text
+      tab.press("escape")
+    }
+  }
 }
