@@ -156,19 +156,32 @@ h1, h2, h3 { font-family: var(--font-heading) }
   --ink: #f5e6cb;
 }
 
-.board { position: relative; min-width: 46rem; user-select: none }
+.board { position: relative; isolation: isolate; min-width: 46rem; user-select: none }
 .blade { position: absolute; inset: 0; cursor: crosshair }
 
-.handle, .chalk-mark {
-  position: absolute;
-  top: 0;
-  width: 1.75rem;
-  height: 78%;
-  padding: 0;
-  translate: -50%;
+/* What's drawn takes a press before any unseen margin does. From the top, these are the numbers, the
+   chalk marks' circles, the lines' margins, the chalk marks' margins and the blade. */
+.lines { position: absolute; inset: 0; width: 100%; height: 100%; pointer-events: none }
+.lines line {
+  stroke: transparent;
+  stroke-width: 0.5rem;
+  stroke-linecap: round;
+  vector-effect: non-scaling-stroke;
+  pointer-events: stroke;
   cursor: ew-resize;
 }
-.handle span { touch-action: none }
+.lines .upright { stroke-width: 1.75rem; stroke-linecap: butt }
+
+.handle, .chalk-mark { position: absolute; top: 0; padding: 0 }
+.handle {
+  z-index: 2;
+  width: 1.375rem;
+  height: 1.375rem;
+  border-radius: 50%;
+  translate: -50%;
+  cursor: ew-resize;
+  touch-action: none;
+}
 .handle, .handle:hover, .chalk-mark, .chalk-mark:hover { background: none }
 .handle span, .chalk-mark span, .knife-label {
   position: absolute;
@@ -184,17 +197,18 @@ h1, h2, h3 { font-family: var(--font-heading) }
   line-height: 1.375rem;
   text-align: center;
 }
-.handle[aria-pressed="true"] { z-index: 1 }
+.handle[aria-pressed="true"] { z-index: 3 }
 .handle[aria-pressed="true"] span { background: var(--butter); box-shadow: 0 0 0 3px #ffd76655 }
-.chalk-mark { height: 1.5rem; cursor: pointer }
+.chalk-mark { width: 1.75rem; height: 1.5rem; margin-left: -0.875rem; cursor: pointer }
 .chalk-mark span {
+  z-index: 1;
   outline: 1.5px dashed #ffffffb0;
   outline-offset: -1.5px;
   background: none;
   color: white;
 }
 .chalk-mark:hover span { background: #ffffff30 }
-.knife-label { padding: 0 0.5rem; background: white; white-space: nowrap; pointer-events: none }
+.knife-label { z-index: 2; padding: 0 0.5rem; background: white; white-space: nowrap; pointer-events: none }
 
 .drawing { display: block; width: 100% }
 .drawing .crust { fill: #d98f3c; stroke: #a9611f; stroke-width: 2; stroke-linejoin: round }

@@ -31,22 +31,49 @@ pub type Target =
 // has its ring of notches.
 pub data OnStage { made: Sculpture, camera: Camera, selected: Size?, numbered: Size }
 
-// A press on the air is taken to mean what it only just misses.
+// A round mark. Numbers are painted over notches, and each mark over those before it in its list.
+pub data Dot { spot: Spot, radius: F64 }
+
+pub fn OnStage.numbers(self) -> List<Dot> {
+  @made.shape.joints()[..@numbered].map(at => Dot { spot: @camera.spot(at), radius: 10.0 })
+}
+
+// Nearer notches are larger, which tells the ring's front from its back.
+pub fn OnStage.notches(self, joint: Size) -> List<Dot> {
+  (shape, dots) = (@made.shape, ring(@made.shape, @camera, joint))
+  middle = @camera.nearness(shape.joints()[joint])
+  List.filled_by(dots.size, notch => {
+    nearness = (@camera.nearness(dots[notch]) - middle) * @camera.framing.scale
+    radius = if notch == shape.loaf.cuts[joint].twist { 8.5 } else { 5.5 + nearness / 60.0 }
+    Dot { spot: @camera.spot(dots[notch]), radius }
+  })
+}
+
+fn on_top(dots: [Dot], spot: Spot) -> Size? {
+  dots.find_last_where(dot => (dot.spot - spot).length() <= dot.radius)
+}
+
+// A press on the air that only just misses a notch or thin bread goes to the first thing that's
+// drawn on the way there.
 pub fn OnStage.target(self, spot: Spot) -> Target {
   if @drawn_at(spot) is some(found) { return found }
   shape = @made.shape
   on_bread = List.filled_by(@solid_pieces(), piece => nearest_center(shape, @camera, piece, spot))
   aims = on_bread + if @selected is some(joint) { ring(shape, @camera, joint) } else { [] }
-  missed = nearest(aims, @camera, spot) else return :nothing
-  @drawn_at(@camera.spot(aims[missed])) else :nothing
+  missed =
+    aims.map(at => @camera.spot(at)).min_by(near => (near - spot).length()) else return :nothing
+  if (missed - spot).length() > slack { return :nothing }
+  for step in 1..=4 {
+    if @drawn_at(spot.mix(missed, F64(step) / 4.0)) is some(found) { return found }
+  }
+
+  :nothing
 }
 
 // Returns none where there's only air.
 fn OnStage.drawn_at(self, spot: Spot) -> Target? {
-  shape = @made.shape
-  if nearest(shape.joints()[..@numbered], @camera, spot) is some(joint) { return :joint(joint) }
-  if @selected is some(joint)
-      and nearest(ring(shape, @camera, joint), @camera, spot) is some(twist) {
+  if on_top(@numbers(), spot) is some(joint) { return :joint(joint) }
+  if @selected is some(joint) and on_top(@notches(joint), spot) is some(twist) {
     return :notch(joint, twist)
   }
 
@@ -115,12 +142,6 @@ pub fn Target.joint_to_twist(self) -> Size? {
     :bread(piece, _) if piece > 0 => piece - 1
     else => none
   }
-}
-
-fn nearest(points: [Point], camera: Camera, spot: Spot) -> Size? {
-  distances = points.map(at => (camera.spot(at) - spot).length())
-  least = try distances.min()
-  if least <= slack { distances.find(least) } else { none }
 }
 
 fn nearest_center(shape: Shape, camera: Camera, piece: Size, spot: Spot) -> Point {

@@ -27,9 +27,11 @@ test "a pointer finds the place on the loaf, even around a corner" {
   expect target(bent, overhead(), none, vec2(122.0, 30.0)) == :nothing
 }
 
+// The ring is seen edge on, and notch 1 is drawn over the middle of notch 0.
 test "only the selected joint has notches to point at" {
   bent = shape_of(100, [(40, 45, 6)])
-  expect target(bent, overhead(), 0, vec2(460.0, 0.0)) == :notch(0, 0)
+  expect target(bent, overhead(), 0, vec2(462.0, -2.0)) == :notch(0, 0)
+  expect target(bent, overhead(), 0, vec2(460.0, 0.0)) == :notch(0, 1)
   expect target(bent, overhead(), none, vec2(460.0, 0.0)) == :nothing
 }
 

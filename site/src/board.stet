@@ -79,6 +79,7 @@ pub view Board() {
         on.click={workshop.cut(place(event))}
       ></div>
       if closing.shows_chalk { <ChalkMarks/> }
+      <Lines/>
       <Handles/>
       if @knife is some(along) and workshop.bench.cut_at(along) is not none {
         <span class="knife-label" style.left="{drawing.percent_across(workshop.loaf, along)}%">
@@ -89,6 +90,34 @@ pub view Board() {
   </div>
 }
 
+// Unseen margins around each cut's line, and up to its number. Where they overlap, a press goes to
+// the nearest cut. A finger only picks one here, since its swipe scrolls the board.
+view Lines() {
+  var pressed: Size? = none
+
+  fn press(event: PointerEvent) {
+    @pressed = drawing.nearest_cut(workshop.loaf, event.x / event.width, event.y / event.height)
+    if event.button == 0 and not event.touch and @pressed is some(index) {
+      workshop.begin_drag(event.id, index)
+    }
+  }
+
+  <svg
+    class="lines"
+    viewBox="0 0 {drawing.width} {drawing.height}"
+    role="presentation"
+    on.pointerdown={press(event)}
+    on.pointermove={}
+    on.click={workshop.select(@pressed)}
+  >
+    for i, cut in workshop.loaf.cuts key i {
+      across = "{drawing.percent_across(workshop.loaf, cut.at)}%"
+      <line class="upright" x1={across} x2={across} y2="78%"/>
+      <CutLine loaf={workshop.loaf} cut={cut}/>
+    }
+  </svg>
+}
+
 view Handles() {
   for i, cut in workshop.loaf.cuts key i {
     <button
@@ -97,12 +126,7 @@ view Handles() {
       aria-pressed={workshop.bench.selected == i}
       style.left="{drawing.percent_across(workshop.loaf, cut.at)}%"
       on.click={workshop.select(i)}
-      on.pointerdown={
-        // Anywhere but on the number, a finger scrolls the board.
-        if event.button == 0 and not (event.touch and event.target_is_self) {
-          workshop.begin_drag(event.id, i)
-        }
-      }
+      on.pointerdown={if event.button == 0 { workshop.begin_drag(event.id, i) }}
       on.pointermove={}
     >
       <span>"{i + 1}"</span>

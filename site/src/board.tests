@@ -231,18 +231,20 @@ fn is_in_circle(box: BoundingBox, x: F64, y: F64, radius: F64) -> Bool {
 const crowded = "knot_40.15.0_43.15.6_44.15.0_46.15.3_49.15.0_62.60.0_64.60.0"
 
 // The selected cut's number is on top, and then each is over those before it. A circle's radius is
-// 11 pixels, and presses on its very edge aren't judged.
+// 11 pixels, and presses on its very edge aren't judged. A finger has some width, so the browser
+// gives a number the taps that are just outside it too.
 test "a press goes to the number or chalk mark that's drawn on top" {
   set_time_limit(240s)
   is_phone = each(false, true)
   tab = open_draft(crowded, is_phone)
+  outer = if is_phone { 14.0 } else { 12.5 }
   var rng = random.new(3), presses = 0
   while presses < 50 {
     (numbers, selected) = (tab.bounding_boxes(css(".handle span")), picked(tab))
     near = numbers[rng.below(numbers.size)]
     (x, y) = (near.x.round() + F64(rng.below(38) - 8), near.y.round() + F64(rng.below(22)))
     circles = numbers + tab.bounding_boxes(css(".chalk-mark span"))
-    if circles.any(box => is_in_circle(box, x, y, 12.5) and not is_in_circle(box, x, y, 9.5)) {
+    if circles.any(box => is_in_circle(box, x, y, outer) and not is_in_circle(box, x, y, 9.5)) {
       continue
     }
 
@@ -269,13 +271,27 @@ test "a press anywhere on a cut's line picks that cut" {
   tab = open_draft(text, is_phone)
   (board, made) = (tab.bounding_box(css(".board")), bench_of(text).loaf)
   pixels_per_cm = board.width * 0.952 / F64(made.length)
+  marks = tab.bounding_boxes(css(".chalk-mark span, .handle span"))
   for i, cut in made.cuts {
     for down in [-2.6, 0.0, 2.6] {
       along = F64(cut.at) - down * F64(cut.slant.degrees).to_radians().tan()
       x = board.x + board.width * 0.024 + along * pixels_per_cm
-      stroke(tab, [(x, board.y + board.height / 2.0 + down * pixels_per_cm)], by_finger: is_phone)
+      y = board.y + board.height / 2.0 + down * pixels_per_cm
+
+      // On a phone, the end of a line may be under a chalk mark or a number.
+      if marks.any(mark => is_in_circle(mark, x, y, 11.0)) { continue }
+      stroke(tab, [(x, y)], by_finger: is_phone)
       expect picked(tab) == i + 1 and saved(tab) == text
       tab.press("escape")
     }
   }
+}
+
+test "a mouse drags a cut by its line, and the arrows then move it and not the challenge" {
+  tab = open_draft(tied_knot)
+  tab.click("Closed knot")
+  stroke(tab, [(274.0, 730.0), (288.0, 730.0)])
+  expect saved(tab) == tied_knot.replace("_51.", "_54.")
+  tab.press("right")
+  expect saved(tab) == tied_knot.replace("_51.", "_55.")
 }

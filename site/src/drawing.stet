@@ -1,12 +1,16 @@
 // A straight loaf and its cuts, seen from above, as on the cutting board and on a recipe card.
+import extra/space/shapes
 import ./body
-import ./geometry
+import ./geometry { Point, point }
 import ./loaf { Cut, Loaf }
 
 pub const width = 1000.0
-const height = 104.0
+pub const height = 104.0
 const edge = 24.0
 const middle = 52.0
+
+// About how far down the board has its cuts' numbers.
+const numbers_row = 12.0
 
 // The drawing's units to a centimeter.
 fn scale(loaf: Loaf) -> F64 { (width - 2.0 * edge) / F64(loaf.length) }
@@ -23,6 +27,28 @@ pub fn place_at(loaf: Loaf, share: F64) -> Int {
 
 // The nearest whole number of centimeters to `share` of the drawing's width.
 pub fn length_of(loaf: Loaf, share: F64) -> Int { geometry.whole(share * width / scale(loaf)) }
+
+// The far and near ends of a cut's line, as x and y in the drawing.
+fn line_ends(loaf: Loaf, cut: Cut) -> (Point, Point) {
+  ends = [-1.0, 1.0].map(side => {
+    end = body.face_point(cut, 0.0, side * (body.radius + 0.3))
+    point(x_of(loaf, end.x), middle + end.z * scale(loaf), 0.0)
+  })
+
+  (ends[0], ends[1])
+}
+
+// The cut whose line or number is nearest to a place that's these shares of the way across and down.
+pub fn nearest_cut(loaf: Loaf, across: F64, down: F64) -> Size? {
+  here = point(across * width, down * height, 0.0)
+  distances = loaf.cuts.map(cut => {
+    (far, near) = line_ends(loaf, cut)
+    number = point(x_of(loaf, F64(cut.at)), numbers_row, 0.0)
+    min((shapes.closest_point_on_segment(here, far, near) - here).length(), (number - here).length())
+  })
+
+  distances.find(try distances.min())
+}
 
 fn outline(loaf: Loaf) -> Text {
   length = F64(loaf.length)
@@ -47,16 +73,8 @@ pub view Drawing(loaf: Loaf, children: view(), ...svg) {
 }
 
 pub view CutLine(loaf: Loaf, cut: Cut, ...line) {
-  live far = body.face_point(cut, 0.0, -body.radius - 0.3)
-  live near = body.face_point(cut, 0.0, body.radius + 0.3)
-
-  <line
-    x1={x_of(loaf, @far.x)}
-    y1={middle + @far.z * scale(loaf)}
-    x2={x_of(loaf, @near.x)}
-    y2={middle + @near.z * scale(loaf)}
-    ...
-  />
+  (far, near) = line_ends(loaf, cut)
+  <line x1={far.x} y1={far.y} x2={near.x} y2={near.y} .../>
 }
 
 // Each piece's length, on a dimension line under the loaf.

@@ -1,41 +1,36 @@
 // What's drawn over the bread while it's being worked on.
 import browser
-import ./aim
+import ./aim { OnStage }
 import ./brush { Brush }
 import ./chalk_line { ChalkLine }
-import ./geometry { Point }
 import ./shape { Shape }
 
-const badge_radius = 10.0
 const butter = "#ffd766"
 
 // Numbers the cuts as the cutting board does.
-pub fn badges(brush: Brush, joints: [Point], selected: Size?) {
+pub fn badges(brush: Brush, stage: OnStage) {
   pen = brush.pen
   pen.font = "700 12px system-ui, sans-serif"
   pen.text_align = :center
   pen.text_baseline = :middle
-  for i, joint in joints {
-    spot = brush.camera.spot(joint)
-    brush.dot(spot, badge_radius, if selected == i { butter } else { "rgb(40 22 12 / 0.72)" })
-    pen.fill_style = if selected == i { "#3a2213" } else { "#f5e6cb" }
-    pen.fill_text("{i + 1}", spot.x, spot.y + 0.5)
+  for i, dot in stage.numbers() {
+    is_selected = stage.selected == i
+    brush.dot(dot.spot, dot.radius, if is_selected { butter } else { "rgb(40 22 12 / 0.72)" })
+    pen.fill_style = if is_selected { "#3a2213" } else { "#f5e6cb" }
+    pen.fill_text("{i + 1}", dot.spot.x, dot.spot.y + 0.5)
   }
 }
 
 // The twelve ways that the piece after a joint can head.
-pub fn ring(brush: Brush, shape: Shape, joint: Size) {
+pub fn ring(brush: Brush, stage: OnStage, joint: Size) {
+  shape = stage.made.shape
   notches = aim.ring(shape, brush.camera, joint)
   twist = shape.loaf.cuts[joint].twist
   brush.line(notches + [notches[0]], "rgb(255 215 102 / 0.55)", 1.5)
   brush.line([shape.joints()[joint], notches[twist]], butter, 2.0)
-  for notch, at in notches {
-    // Nearer notches are larger, which tells the ring's front from its back.
-    nearness =
-      brush.pixels(brush.camera.nearness(at) - brush.camera.nearness(shape.joints()[joint]))
-    radius = if notch == twist { 7.0 } else { 4.0 + nearness / 60.0 }
-    brush.dot(brush.camera.spot(at), radius + 1.5, "rgb(40 22 12 / 0.72)")
-    brush.dot(brush.camera.spot(at), radius, butter)
+  for dot in stage.notches(joint) {
+    brush.dot(dot.spot, dot.radius, "rgb(40 22 12 / 0.72)")
+    brush.dot(dot.spot, dot.radius - 1.5, butter)
   }
 }
 

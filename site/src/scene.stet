@@ -167,13 +167,13 @@ fn on_stage(of: [List<Patch>]) -> OnStage {
 
 fn draw(canvas: HTMLCanvasElement) {
   pen = brush.fresh_pen(canvas, @size) else return
-  OnStage { made, selected, numbered, .. } = on_stage(@patches)
+  stage = on_stage(@patches)
   painter = Brush { pen, camera: @lens }
-  paint.sculpture(painter, made)
+  paint.sculpture(painter, stage.made)
   if @has_chalk {
     marks.chalk(painter, @bakers, workshop.bench.cuts_as_bakers())
   }
 
-  if selected is some(joint) { marks.ring(painter, made.shape, joint) }
-  marks.badges(painter, made.shape.joints()[..numbered], selected)
+  if stage.selected is some(joint) { marks.ring(painter, stage, joint) }
+  marks.badges(painter, stage)
 }
