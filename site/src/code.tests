@@ -39,3 +39,12 @@ expect tidied(["free_40.45.1", "cake", "free_040.+45.1"]) == ["free_40.45.1", "c
 test "a link's text is read, and no damage to it panics" {
   expect read("knot_9.-45.6_23.45.8_48.45.0_51.30.11")?.loaf.cuts.size == 4
 }
+
+test "opposite slants of 15° and 60° can be 6 cm apart, and no nearer" {
+  var bench = read("free_50.15.6_57.-60.6") else panic("it should be read")
+  bench.select(1)
+  bench.slide_to(50)
+  expect write(:free, bench.loaf) == "free_50.15.6_56.-60.6"
+  expect read("free_50.15.6_56.-60.6")?.loaf == bench.loaf
+  expect read(each("free_50.15.6_55.-60.6", "free_50.45.6_52.30.6")) is none
+}

@@ -143,3 +143,13 @@ test "the button fits a phone, and the keys still work once it has disabled itse
   tab.press("control+z")
   expect sum(tab) == "32 + 118 = 150 cm"
 }
+
+test "a copy may leave exactly 1 cm of crust, and a reload keeps it" {
+  own = "free_20.-60.6_26.-60.6_50.15.6"
+  tab = open_at_cut(own, 2)
+  tab.press("r")
+  expect saved(tab) == "{own}_56.-60.6_80.15.6_86.-60.6_110.15.6_116.-60.6_140.15.6"
+  made = listed(tab)
+  tab.reload()
+  expect listed(tab) == made and made.size == 10
+}

@@ -121,3 +121,13 @@ test "and where the tail collides so soon that only an early cut can save it" {
   set_time_limit(120s)
   expect agrees_with_plain_ways(each("free_20.45.6_35.60.6_44.-45.6", "frame_15.45.6_30.-45.6"))
 }
+
+test "a way may begin with a cut that leaves exactly 1 cm of crust" {
+  set_time_limit(120s)
+  ways = ways_for("free_30.60.6_64.15.10_83.-15.8")
+  expect ways.map(one => one.cuts[0]).sorted_by(cut => cut.twist) == cuts_of("89.60.5_89.60.6")
+  for one in ways {
+    expect one.cuts.size == 4 and one.cuts[3..] == cuts_of("142.45.5")
+    expect Report(:free, one.after).ends.are_closed() and Report(:free, one.after).is_finished()
+  }
+}
