@@ -38,8 +38,34 @@ pub data Cut { at: Centimeters, slant: Slant, twist: Notches = 0 }
 fn Cut.far_edge(self) -> Int { @at * 100 + @slant.reach }
 fn Cut.near_edge(self) -> Int { @at * 100 - @slant.reach }
 
+// Three times a slant's tangent is exactly a + b√3, for this pair of whole numbers.
+spec fn tripled_tangent(slant: Slant) -> (Int, Int) {
+  way = if slant.degrees > 0 { 1 } else { -1 }
+  match slant.degrees.abs() {
+    15 => (6 * way, -3 * way)
+    30 => (0, way)
+    45 => (3 * way, 0)
+    else => (0, 3 * way)
+  }
+}
+
+// Whether a + b√3 is 0 or more.
+spec fn is_not_negative(a: Int, b: Int) -> Bool {
+  if b >= 0 { a >= 0 or a * a <= 3 * b * b } else { a >= 0 and a * a >= 3 * b * b }
+}
+
+// Whether cuts that are `apart` centimeters apart leave 1 cm of crust on both sides, with nothing
+// rounded. The crust is apart ± 2.5 × the difference of their tangents, and this is six times that,
+// less the 1 cm.
+spec fn leaves_crust(earlier: Slant, later: Slant, apart: Int) -> Bool {
+  (from, to) = (tripled_tangent(earlier), tripled_tangent(later))
+  (spare, a, b) = (6 * (apart - 1), 5 * (to.0 - from.0), 5 * (to.1 - from.1))
+  is_not_negative(spare + a, b) and is_not_negative(spare - a, -b)
+}
+
 // Whether there's bread between the two cuts, on both sides of the loaf.
 fn Cut.is_before(self, later: Cut) -> Bool {
+  claim result == leaves_crust(@slant, later.slant, later.at - @at)
   claim result == ((later.at - @at) * 100 - (later.slant.reach - @slant.reach).abs() >= 100)
 
   later.far_edge() - @far_edge() >= thinnest_mm * 10

@@ -61,8 +61,7 @@ test "two cuts fit just when they leave 1 cm of crust between them" (first: Slan
     (from, to) = (true_edges(earlier), true_edges(later))
     thinnest = min(to[0] - from[0], to[1] - from[1])
     fits = Loaf.with_cuts(100, [earlier, later]) is not none
-    if thinnest < 9.999 { expect not fits }
-    if thinnest > 10.1 { expect fits }
+    expect fits == (thinnest > 9.999_999)
   }
 }
 
