@@ -33,7 +33,7 @@ Two things are only tested, and the rules below rest on them:
 | Rule | Proved | Also only tested |
 |-|-|-|
 | The pieces' center lengths add up to the loaf. | Every length is positive, and they add up to the loaf's, which no tool changes. | |
-| Cuts leave room for each other. | They stay in order, leave 1 cm of crust between them, and keep out of the last 5 cm of each end. Any cuts that do so are accepted. The crust is worked out from a table of how far each slant reaches. | That table. It rounds up, so it refuses opposite slants of 15° and 60° that leave exactly 1 cm. |
+| Cuts leave room for each other. | They stay in order, leave at least 1 cm of crust between them, and keep out of the last 5 cm of each end. Any cuts that do so are accepted. The crust is exact, with nothing rounded. The room at the ends is worked out from a table of how far each slant reaches. | That the table is right about the ends. |
 | Twists use whole notches. | A twist is 0 to 11 whole notches, and each notch counts as 30°. | That the joint really turns so far, and clockwise. |
 | Twisting a joint moves only the bread beyond it. | A twist changes no other cut, and every piece on the heel's side stays exactly where it was. | That the bread beyond moves as one, and that the two faces stay flat together. |
 | A tool changes only what it's for. | Sliding, slanting or twisting changes just that about the selected cut. Making or removing a cut leaves the others alone, and picking one changes none. | |

@@ -38,13 +38,17 @@ fn line_ends(loaf: Loaf, cut: Cut) -> (Point, Point) {
   (ends[0], ends[1])
 }
 
-// The cut whose line or number is nearest to a place that's these shares of the way across and down.
+// The cut whose line or number is nearest to a place that's these shares of the way across and
+// down.
 pub fn nearest_cut(loaf: Loaf, across: F64, down: F64) -> Size? {
   here = point(across * width, down * height, 0.0)
   distances = loaf.cuts.map(cut => {
     (far, near) = line_ends(loaf, cut)
     number = point(x_of(loaf, F64(cut.at)), numbers_row, 0.0)
-    min((shapes.closest_point_on_segment(here, far, near) - here).length(), (number - here).length())
+    min(
+      (shapes.closest_point_on_segment(here, far, near) - here).length(),
+      (number - here).length(),
+    )
   })
 
   distances.find(try distances.min())

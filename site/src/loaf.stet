@@ -20,17 +20,17 @@ pub type Centimeters = Int where 0 <= it <= 1000
 pub type Notches = Int where 0 <= it < notches_per_turn
 
 // Seen from above, a cut leans left like \ or right like /. Its reach is how far it strays along
-// the loaf between the center line and the far edge, rounded away from zero. Reaches and edges are
-// in tenths of a millimeter, since whole ones would let some cuts come too close.
+// the loaf between the center line and the far edge. Reaches and edges are to the nearest tenth of
+// a millimeter, since whole ones would let some cuts come too close.
 pub table Slant | degrees: Int | reach: Int {
-  left60        | -60          | -434
+  left60        | -60          | -433
   left45        | -45          | -250
-  left30        | -30          | -145
+  left30        | -30          | -144
   left15        | -15          | -67
   right15       | 15           | 67
-  right30       | 30           | 145
+  right30       | 30           | 144
   right45       | 45           | 250
-  right60       | 60           | 434
+  right60       | 60           | 433
 }
 
 pub data Cut { at: Centimeters, slant: Slant, twist: Notches = 0 }
@@ -67,6 +67,16 @@ spec fn leaves_crust(earlier: Slant, later: Slant, apart: Int) -> Bool {
 fn Cut.is_before(self, later: Cut) -> Bool {
   claim result == leaves_crust(@slant, later.slant, later.at - @at)
   claim result == ((later.at - @at) * 100 - (later.slant.reach - @slant.reach).abs() >= 100)
+
+  // Near enough to be in doubt, there are few enough pairs to try them all.
+  prove every first in Slant.all {
+    every second in Slant.all {
+      every apart in 0..=10 {
+        leaves_crust(first, second, apart)
+          == (apart * 100 - (second.reach - first.reach).abs() >= 100)
+      }
+    }
+  }
 
   later.far_edge() - @far_edge() >= thinnest_mm * 10
     and later.near_edge() - @near_edge() >= thinnest_mm * 10

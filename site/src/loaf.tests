@@ -9,10 +9,9 @@ test "cuts are kept in order, whatever order they're made in" {
   expect Loaf(100).piece_lengths() == [100]
 }
 
-test "a slant's reach covers the true reach of the knife" (slant: Slant) {
+test "a slant's reach is the true reach of the knife, rounded" (slant: Slant) {
   true_reach = F64(radius_mm * 10) * F64(slant.degrees).to_radians().tan()
-  expect F64(slant.reach).sign() == true_reach.sign()
-  expect -0.001 < F64(slant.reach).abs() - true_reach.abs() < 1.0
+  expect F64(slant.reach) == true_reach.round()
 }
 
 test "parallel cuts can be closer than cuts that lean toward each other" {

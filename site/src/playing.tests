@@ -35,7 +35,9 @@ pub fn open_draft(code: Str, is_phone: Bool = false) -> BrowserTab {
 }
 
 // The loaf that was saved last, as it's written in a link.
-pub fn saved(tab: BrowserTab) -> Text { (tab.stored(:local, "drafts") else "").split('"').list()[3] }
+pub fn saved(tab: BrowserTab) -> Text {
+  (tab.stored(:local, "drafts") else "").split('"').list()[3]
+}
 
 // The number of the cut that's selected.
 pub fn picked(tab: BrowserTab) -> Int? {
