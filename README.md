@@ -19,7 +19,7 @@ It's a web page that draws on a 2D canvas, written in Stet. Stet's pages are exp
 - **Close the loop,** or L, looks for up to four more cuts that bring the tail home, and leaves yours as they are. Step through the ways that it offers, and make the one that you like. The spiral has no loop to close.
 - **A finished piece** goes in the shop window. Its recipe lists every cut and twist, and can be printed or sent as a link.
 
-Your loaves and your window are saved in the browser, which can lose its last minute of saves if it's killed. Each challenge has its own Undo, which lasts until you reload or another tab changes that loaf. The ? button lists the keys.
+Your loaves and your window are saved in the browser, which can lose its last minute of saves if it's killed. Each challenge has its own Undo, which lasts until you reload or another tab changes that loaf. The ? button lists the keys. While a challenge's tab has the focus, Left and Right change the challenge.
 
 ## The rules that it keeps
 
@@ -56,7 +56,8 @@ The run is the piece that ends at the selected cut, and every piece after it but
 - **It stops at the first copy whose cut doesn't fit,** so the last run may be only part of one. What's left is the new tail. A second Repeat takes the copies as part of its run, and starts from the first piece again.
 - **None of your cuts changes,** and no bread moves on the heel's side of the first new cut. The same cut stays selected.
 - **It's one step to undo,** and the page says how many cuts it made. They're like any others, so changing one changes no other. Copies that collide are still made, and turn red.
-- **If it would make no cut,** the button is disabled and R does nothing, as it does while no cut is selected.
+- **Each press counts,** even in a double click or while R is held.
+- **If it would make no cut,** the button is disabled and R does nothing, as it does while no cut is selected. The button doesn't explain why.
 
 ## Closing a loop
 
@@ -74,7 +75,7 @@ The tail is the piece beyond the last cut, or the whole of an uncut loaf. A way 
 - **Add a cut** goes to the place that's farthest from any cut or end, of those where a cut fits.
 - **A chalk mark** makes its cut with the baker's slant, untwisted. So does a tap on the stage within 2 cm of a mark, while the chalk shows. If that slant doesn't fit, and for every other cut, the knife leans against the cut before as nearly as it can.
 - **A copy keeps the rules for cuts,** and is never moved, slanted anew or skipped to make it fit. So if the run begins with a thin piece whose copy would leave under 1 cm of crust beside your last cut, Repeat is disabled, however long the tail is.
-- **Of the ways to close a loop,** each is cut where its shortest piece is longest. The first that's offered is the least of a sliver, and each one after it is picked for being unlike those before.
+- **Of the ways to close a loop,** each is cut where its shortest piece is longest. The first way is the least of a sliver among those that are offered, and each one after it is picked for being unlike those before.
 - **While a way is offered,** its see-through bread and the tail that it hides count as air, and the board's chalk marks are hidden too. An offer undoes any zooming in, and scrolls the stage and the board's marks into sight.
 - **A reason that there's no way** stays until it's dismissed, by its button or Escape, or until the loaf changes. If the search can't be loaded, as when you're offline, the page says that instead.
 - **A press within a number's circle goes to that cut,** on the stage and on the board. Where numbers, notches or chalk marks overlap, it goes to the one that's drawn on top. On the board, a press near several cuts' lines goes to the nearest.
@@ -92,7 +93,7 @@ The tail is the piece beyond the last cut, or the whole of an uncut loaf. A way 
 - **The bottle stands on a solid table** that has no edge. A piece with any crust below the bottle's base collides with it. One that hits the glass too has two collisions, and the bottle is named first. The table is drawn as a sheer cloth with the shadows on it, so bread that's under it shows through and can be dragged. The other three challenges have no table to hit.
 - **The heel is held still.** The camera does move, to keep the whole loaf in view. While the chalk shows on the knot or the spiral, it frames the chalk, the prop, the bread up to 20 cm past the last cut and the selected cut's ring of notches, and the rest of the tail may run off the stage.
 - **Where chalk lines cross,** the nearer one is drawn solid, and the farther one breaks off on each side of it.
-- **A spiral** makes two turns and climbs 15 cm, with all of its center line within 14 cm of the bottle's axis and no higher or lower than the bottle.
+- **A spiral** makes two turns and climbs 15 cm, with all of its center line within 14 cm of the bottle's axis and no higher or lower than the bottle. Its climb is the difference in height between the two points that are farthest around the bottle, one each way.
 - **A knot** is a closed loop whose determinant isn't 1. That never accepts a plain ring. A few knots of ten or more crossings are called "only a ring", such as the one that goes three times around a doughnut and five times through it. No loaf is known to tie one.
 
 ## The code
@@ -104,7 +105,7 @@ It's all in site/src.
 | The rules, with no vars or views | loaf, shape, body, solid, collisions, knot, winding, props, challenge, report, bench, exhibit, code, side |
 | Closing a loop | homing finds the cuts that bring the tip home, clearance drops the loops that plainly collide, way judges the rest, and search picks among them |
 | The state | workshop (the loaf and Undo), shelf (the window), closing (the search and its offer), scene (the camera and the frame loop), hand and keys (input) |
-| The picture | crust and ribbon make flat patches, which paint sorts and lights through camera and brush. paint_props, marks and chalk_line add the rest, swing and tying move it, and aim finds what's under a pointer |
+| The picture | crust and ribbon make flat patches, which paint sorts and lights through camera and brush. paint_props, marks and chalk_line add the rest, swing and tying move it, and aim finds which mark or patch is under a pointer |
 | The views | app, stage, offer, board, drawing, tools, inspector, order, cut_list, hints, ideas, portrait, recipe, shop_window, welcome |
 
 It uses Stet's look, icons, tabs, dialogs, toasts, shortcuts, data_table, undo, gestures, space and worker. It leaves two parts that might have fitted. extra/zoomable pans a flat picture, and the stage has to turn a solid one, so that uses extra/gestures. Tooltips are left out because they need a resting pointer or a keyboard, so the words that matter are on the page, where a phone shows them too.

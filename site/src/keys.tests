@@ -62,3 +62,13 @@ test "every key is listed" {
 
   expect tab.texts(css(".shortcuts dt")) == Key.all.map(key => "{key.label}")
 }
+
+test "while a challenge's tab has the focus, Left and Right change the challenge" {
+  tab = open_workshop()
+  tab.click("Closed knot")
+  for key in ["c", "right"] { tab.press(key) }
+
+  expect sum(tab) == "One whole loaf, 150 cm"
+  tab.press("left")
+  expect sum(tab) == "90 + 90 = 180 cm"
+}

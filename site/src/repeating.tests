@@ -153,3 +153,16 @@ test "a copy may leave exactly 1 cm of crust, and a reload keeps it" {
   tab.reload()
   expect listed(tab) == made and made.size == 10
 }
+
+test "each press counts, in a double click or while R is held" {
+  tab = open_at_cut("free_10.45.6_50.30.3", 1)
+  if each(true, false) {
+    tab.double_click("Repeat from here")
+  } else {
+    tab.key_down("r")
+    tab.key_repeat("r")
+    tab.key_up("r")
+  }
+
+  expect sum(tab) == "10 + 40 + 10 + 40 + 10 + 10 + 30 = 150 cm"
+}
