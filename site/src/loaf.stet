@@ -38,6 +38,14 @@ pub data Cut { at: Centimeters, slant: Slant, twist: Notches = 0 }
 fn Cut.far_edge(self) -> Int { @at * 100 + @slant.reach }
 fn Cut.near_edge(self) -> Int { @at * 100 - @slant.reach }
 
+// Whether there's bread between the two cuts, on both sides of the loaf.
+fn Cut.is_before(self, later: Cut) -> Bool {
+  claim result == ((later.at - @at) * 100 - (later.slant.reach - @slant.reach).abs() >= 100)
+
+  later.far_edge() - @far_edge() >= thinnest_mm * 10
+    and later.near_edge() - @near_edge() >= thinnest_mm * 10
+}
+
 // Three times a slant's tangent is exactly a + b√3, for this pair of whole numbers.
 spec fn tripled_tangent(slant: Slant) -> (Int, Int) {
   way = if slant.degrees > 0 { 1 } else { -1 }
@@ -55,18 +63,17 @@ spec fn is_not_negative(a: Int, b: Int) -> Bool {
 }
 
 // Whether cuts that are `apart` centimeters apart leave 1 cm of crust on both sides, with nothing
-// rounded. The crust is apart ± 2.5 × the difference of their tangents, and this is six times that,
-// less the 1 cm.
+// rounded. The crust is apart ± 2.5 × the difference of their tangents. This takes 1 cm from that,
+// and multiplies by six to leave whole numbers.
 spec fn leaves_crust(earlier: Slant, later: Slant, apart: Int) -> Bool {
   (from, to) = (tripled_tangent(earlier), tripled_tangent(later))
   (spare, a, b) = (6 * (apart - 1), 5 * (to.0 - from.0), 5 * (to.1 - from.1))
   is_not_negative(spare + a, b) and is_not_negative(spare - a, -b)
 }
 
-// Whether there's bread between the two cuts, on both sides of the loaf.
-fn Cut.is_before(self, later: Cut) -> Bool {
-  claim result == leaves_crust(@slant, later.slant, later.at - @at)
-  claim result == ((later.at - @at) * 100 - (later.slant.reach - @slant.reach).abs() >= 100)
+// The table's rounding lets no pair of cuts through, and keeps none out.
+pub proof fn fit_just_when_they_leave_crust(earlier: Cut, later: Cut) {
+  claim earlier.is_before(later) == leaves_crust(earlier.slant, later.slant, later.at - earlier.at)
 
   // Near enough to be in doubt, there are few enough pairs to try them all.
   prove every first in Slant.all {
@@ -77,9 +84,6 @@ fn Cut.is_before(self, later: Cut) -> Bool {
       }
     }
   }
-
-  later.far_edge() - @far_edge() >= thinnest_mm * 10
-    and later.near_edge() - @near_edge() >= thinnest_mm * 10
 }
 
 pub fn Cut.spares_the_ends(self, length: Centimeters) -> Bool {
