@@ -80,7 +80,7 @@ The tail is the piece beyond the last cut, or the whole of an uncut loaf. A way 
 - **A reason that there's no way** stays until it's dismissed, by its button or Escape, or until the loaf changes. If the search can't be loaded, as when you're offline, the page says that instead.
 - **A press within a number's circle goes to that cut,** on the stage and on the board. Where numbers, notches or chalk marks overlap, it goes to the one that's drawn on top. On the board, a press near several cuts' lines goes to the nearest.
 - **A near miss counts only on the air.** Within 12 pixels of a notch or of thin bread, a press on the stage's air goes to that. On the bread, a notch has to be hit on its dot.
-- **On the stage, a press goes to whatever is in front,** where no number or notch is drawn. The bottle and the picture hide the bread behind them, and a press on one is like a press on the air. Bread is pressed where it's drawn, even in the middle of a twist.
+- **On the stage, a press goes to whatever is in front,** where no number or notch is drawn. The bottle and the picture hide the bread behind them, and a press on one is like a press on the air.
 - **A joint with no number** is picked within 12 pixels of its middle, on the crust of one of its two pieces. A piece that points almost straight at you hides the joint at its far end.
 - **A press is a click until it strays** by more than 4 pixels, or 10 for a finger, on the board as on the stage. After that, a cut on the board moves as far as the pointer has from where it was pressed, to the nearest centimeter.
 - **On the board, a finger drags a cut only by its number.** A swipe from anywhere else scrolls, and changes nothing. A tap on a cut's line picks it, and a mouse can drag the line too.
