@@ -4,17 +4,16 @@ import ./challenge { Challenge }
 import ./code
 import ./helpers { bench_of, tied_knot }
 import ./loaf { Cut, Loaf }
+import ./looking { canvas, stage_camera }
 import ./paint
 import ./portrait { best_side }
 import ./shape { Shape }
 import ./playing {
-  cut_on_board, listed, open_draft, open_without_chalk, open_workshop, picked, saved, stage_camera,
+  cut_on_board, listed, open_draft, open_without_chalk, open_workshop, picked, saved,
   stroke, sum,
 }
 
 with test_tabs
-
-const canvas = ".stage canvas"
 
 // The knot's straight loaf lies across the middle of the canvas, with 8 cm to spare at each end.
 fn x_of(tab: BrowserTab, along: F64) -> F64 {

@@ -1,8 +1,5 @@
 // Steps that the page tests share.
 import test_tabs { BrowserTab, css, open_blank_tab, wait }
-import vectors
-import ./camera { Camera, Halo, Viewpoint }
-import ./geometry { Point }
 
 // Twists still swing, but over few frames, which keeps the tests quick.
 pub fn open_workshop(is_phone: Bool = false) -> BrowserTab {
@@ -76,18 +73,6 @@ pub fn cut_on_board(tab: BrowserTab, along: Int, length: Int = 100) {
   point_at_board(tab, along, length)
   tab.pointer_down()
   tab.pointer_up()
-}
-
-// The stage's camera, once it has come to rest with `points` in view.
-pub fn stage_camera(
-  tab: BrowserTab,
-  points: [Point],
-  viewpoint: Viewpoint,
-  halo: Halo? = none,
-) -> Camera {
-  box = tab.bounding_box(css(".stage canvas"))
-  framing = camera.fit(points, viewpoint, vectors.vec2(box.width, box.height - 56.0), halo)
-  Camera(viewpoint, framing, vectors.vec2(box.width, box.height))
 }
 
 pub fn sum(tab: BrowserTab) -> Text { tab.texts(css(".tools .sum")).join("") }

@@ -3,53 +3,22 @@ import ./challenge { Challenge }
 import ./drawing
 import ./geometry { Point }
 import ./helpers { bench_of }
-import ./playing { listed, offer, open_draft, open_offer, stage_camera }
+import ./looking { Bread, Sight, canvas, sight_of, stage_camera }
+import ./playing { listed, offer, open_draft, open_offer }
 import ./side { Side }
 
 with test_tabs
-
-const canvas = ".stage canvas"
 
 // Only its tail collides, with its first piece. These are the first two of its five ways.
 const hook = "free_40.60.6_70.-60.6"
 const first_way = "free_40.60.6_70.-60.6_85.-30.6_115.-30.6_130.60.6"
 const second_way = "free_40.60.6_70.-60.6_80.-60.6_100.-60.6_140.60.6"
 
-// A loaf, and the camera that has come to rest with all of it in view.
-data Sight { tab: BrowserTab, shape: Shape, lens: Camera }
-
-fn sight_of(tab: BrowserTab, text: Str) -> Sight {
-  wait(3s)
-  bench = bench_of(text)
-  shape = Shape(bench.loaf, bench.challenge.start())
-  points = paint.extent(shape, bench.challenge.prop)
-  Sight { tab, shape, lens: stage_camera(tab, points, best_side(bench.challenge)) }
-}
-
-fn Sight.color_at(self, at: Point) -> TestColor {
-  spot = @lens.spot(at)
-  @tab.color_at(css(canvas), spot.x, spot.y)
-}
-
-fn Sight.point_at(self, at: Point) {
-  spot = @lens.spot(at)
-  @tab.point_at(css(canvas), spot.x, spot.y)
-}
-
-type Bread = solid | red | sheer | absent
-
-fn Sight.bread_at(self, at: Point) -> Bread {
-  seen = @color_at(at)
-  if seen.a < 100 or seen.r <= seen.b { return :absent }
-  if seen.a < 255 { return :sheer }
-  if 2 * seen.r > 3 * seen.g and 2 * seen.b > seen.g and seen.g < 110 { :red } else { :solid }
-}
-
 // What's drawn in the middle of each piece.
-fn Sight.pieces(self) -> List<Bread> {
-  List.filled_by(@shape.poses.size, piece => {
-    along = F64(@shape.loaf.piece_start(piece) + @shape.loaf.piece_end(piece)) / 2.0
-    @bread_at(@shape.center(piece, along + 0.7))
+fn pieces(sight: Sight) -> List<Bread> {
+  List.filled_by(sight.shape.poses.size, piece => {
+    along = F64(sight.shape.loaf.piece_start(piece) + sight.shape.loaf.piece_end(piece)) / 2.0
+    sight.bread_at(sight.shape.center(piece, along + 0.7))
   })
 }
 
@@ -63,15 +32,15 @@ test "each way is drawn see-through in place of the tail, until it's canceled or
   tab = open_offer(hook)
   offered: List<Bread> = [:solid, :solid, :sheer, :sheer, :sheer, :sheer]
   first = sight_of(tab, first_way)
-  expect first.pieces() == offered and first.bread_at(hooks_tail()) == :absent
+  expect pieces(first) == offered and first.bread_at(hooks_tail()) == :absent
   tab.click("Next")
-  expect sight_of(tab, second_way).pieces() == offered
+  expect pieces(sight_of(tab, second_way)) == offered
   if each(true, false) {
     tab.click("Cancel")
-    expect sight_of(tab, hook).pieces() == [:red, :solid, :red]
+    expect pieces(sight_of(tab, hook)) == [:red, :solid, :red]
   } else {
     tab.click("Make these cuts")
-    expect sight_of(tab, second_way).pieces() == List.filled(6, Bread.solid)
+    expect pieces(sight_of(tab, second_way)) == List.filled(6, Bread.solid)
   }
 }
 
@@ -79,7 +48,7 @@ test "a way is all in view, even if the view was zoomed in" {
   tab = open_draft(hook)
   for key in ["i", "i", "i", "l"] { tab.press(key) }
 
-  expect sight_of(tab, first_way).pieces() == [:solid, :solid, :sheer, :sheer, :sheer, :sheer]
+  expect pieces(sight_of(tab, first_way)) == [:solid, :solid, :sheer, :sheer, :sheer, :sheer]
 }
 
 test "the chalk is hidden while a way is offered, and comes back" {
@@ -161,13 +130,14 @@ fn close_up(tab: BrowserTab, text: Str, joint: Size) -> Sight {
   Sight { ..whole, lens: stage_camera(tab, points, best_side(challenge), dots) }
 }
 
-fn Sight.has_on_stage(self, at: Point, spare: F64) -> Bool {
-  spot = @lens.spot(at)
-  spare <= spot.x <= @lens.size.x - spare and spare <= spot.y <= @lens.size.y - spare
+fn has_on_stage(sight: Sight, at: Point, spare: F64) -> Bool {
+  spot = sight.lens.spot(at)
+  spare <= spot.x <= sight.lens.size.x - spare and spare <= spot.y <= sight.lens.size.y - spare
 }
 
-fn Sight.shows_ring(self, joint: Size) -> Bool {
-  aim.ring(@shape, @lens, joint).all(at => @has_on_stage(at, 9.0) and @color_at(at).a == 255)
+fn shows_ring(sight: Sight, joint: Size) -> Bool {
+  aim.ring(sight.shape, sight.lens, joint)
+    .all(at => has_on_stage(sight, at, 9.0) and sight.color_at(at).a == 255)
 }
 
 fn is_chalk(seen: TestColor) -> Bool { seen.a > 150 and seen.b > 200 }
@@ -182,8 +152,8 @@ test "the chalk knot fills a third of the stage, and the whole loaf does once it
   rows = corners.filter(at => is_chalk(near.color_at(at))).map(at => near.lens.spot(at).y)
   expect rows.size >= 8
     and ((rows.max() else 0.0) - (rows.min() else 0.0)) * 3.0 >= near.lens.size.y
-  expect near.shows_ring(0) and near.bread_at(near.shape.center(1, 29.0)) == :solid
-  expect not near.has_on_stage(near.shape.tip(), 0.0)
+  expect shows_ring(near, 0) and near.bread_at(near.shape.center(1, 29.0)) == :solid
+  expect not has_on_stage(near, near.shape.tip(), 0.0)
   tab.click("Chalk guide")
   whole = sight_of(tab, "knot_9.-45.6")
   expect whole.bread_at(whole.shape.center(1, 176.0)) == :solid
@@ -198,7 +168,7 @@ test "a close-up takes in a cut that's far from the chalk, its ring and 20 cm mo
   last = bench_of(text).loaf.cuts.size
   near = close_up(tab, text, last - 1)
   beyond = near.shape.center(last, F64(near.shape.loaf.cuts[last - 1].at + 20))
-  expect near.shows_ring(last - 1) and near.has_on_stage(beyond, 9.0)
+  expect shows_ring(near, last - 1) and has_on_stage(near, beyond, 9.0)
   expect near.color_at(beyond).a == 255 and near.color_at(near.shape.center(0, 5.0)).a == 255
 }
 

@@ -1,52 +1,56 @@
-import test_tabs { BrowserTab, css, wait }
+import test_tabs { BrowserTab, TestColor, css, wait }
+import ./looking { Bread, canvas }
 import ./playing { cut_on_board, make_frame, open_without_chalk }
 
 with test_tabs
 
-const canvas = ".stage canvas"
-
-// Whether there's crust this far across and down the canvas, as shares of its size.
-fn has_bread(tab: BrowserTab, across: F64, down: F64) -> Bool {
+// What's this far across and down the canvas, as shares of its size.
+fn bread_at(tab: BrowserTab, across: F64, down: F64) -> Bread {
   box = tab.bounding_box(css(canvas))
-  seen = tab.color_at(css(canvas), box.width * across, box.height * down)
-  seen.a == 255 and seen.r > seen.g > seen.b and seen.r > 100
+  Bread.of(tab.color_at(css(canvas), box.width * across, box.height * down))
+}
+
+fn has_bread(tab: BrowserTab, across: F64, down: F64) -> Bool {
+  bread_at(tab, across, down) == :solid
+}
+
+fn is_empty(tab: BrowserTab, across: F64, down: F64) -> Bool {
+  bread_at(tab, across, down) == :absent
 }
 
 test "a twist turns the loaf around a corner on the canvas" {
   tab = open_without_chalk()
   tab.click("Closed knot")
   wait(1s)
-  expect has_bread(tab, 0.2, 0.5) and has_bread(tab, 0.8, 0.5) and not has_bread(tab, 0.5, 0.3)
+  expect has_bread(tab, 0.2, 0.5) and has_bread(tab, 0.8, 0.5) and is_empty(tab, 0.5, 0.3)
   cut_on_board(tab, 90, 180)
   tab.click("6 notches")
   wait(2s)
 
   // The first half runs along the top, and the second comes down the right.
   expect has_bread(tab, 0.5, 0.14) and has_bread(tab, 0.81, 0.5) and has_bread(tab, 0.81, 0.8)
-  expect not has_bread(tab, 0.2, 0.5) and not has_bread(tab, 0.5, 0.5)
+  expect is_empty(tab, 0.2, 0.5) and is_empty(tab, 0.5, 0.5)
 }
+
+// A row of pixels that runs to the right from below the canvas's middle.
+fn colors_across(tab: BrowserTab) -> List<TestColor> {
+  wait(2s)
+  box = tab.bounding_box(css(canvas))
+  List.filled_by(30, i => tab.color_at(css(canvas), box.width / 2.0 + F64(i * 3), box.height * 0.6))
+}
+
+fn is_golden(seen: TestColor) -> Bool { seen.a == 255 and seen.r > 150 and 3 * seen.g > 2 * seen.r }
 
 // Its middle piece runs down through the picture, and the piece before that is clear.
 test "a piece that collides is painted red" {
   tab = open_without_chalk()
   cut_on_board(tab, 10)
   tab.click("6 notches")
-  wait(2s)
-  box = tab.bounding_box(css(canvas))
-  colors = List.filled_by(
-    30,
-    i => tab.color_at(css(canvas), box.width / 2.0 + F64(i * 3), box.height * 0.6),
-  )
-  expect colors.any(seen => seen.a == 255 and seen.r > 150 and seen.r > 2 * seen.g)
+  expect colors_across(tab).any(seen => Bread.of(seen) == :red)
   tab.click("Cut 1")
   for _ in 0..5 { tab.click("Move toward the tip") }
-  wait(2s)
-  mended = List.filled_by(
-    30,
-    i => tab.color_at(css(canvas), box.width / 2.0 + F64(i * 3), box.height * 0.6),
-  )
-  expect mended.any(seen => seen.a == 255 and seen.r > 150 and 3 * seen.g > 2 * seen.r)
-  expect not mended.any(seen => seen.a == 255 and seen.r > 150 and seen.r > 2 * seen.g)
+  mended = colors_across(tab)
+  expect mended.any(is_golden) and mended.all(seen => Bread.of(seen) is :solid | :sheer | :absent)
 }
 
 // The frame is 30 cm by 20 cm, which makes about 14.4 pixels to a centimeter.
@@ -93,20 +97,20 @@ test "the view can be turned to look along the loaf, and put back" {
   tab.click("Closed knot")
   for _ in 0..3 { tab.click("Look from the left") }
   wait(2s)
-  expect has_bread(tab, 0.5, 0.3) and not has_bread(tab, 0.2, 0.5)
+  expect has_bread(tab, 0.5, 0.3) and is_empty(tab, 0.2, 0.5)
   tab.click("Reset the view")
   wait(2s)
-  expect has_bread(tab, 0.2, 0.5) and not has_bread(tab, 0.5, 0.3)
+  expect has_bread(tab, 0.2, 0.5) and is_empty(tab, 0.5, 0.3)
 }
 
 test "the view can be zoomed from the keyboard" {
   tab = open_without_chalk()
   tab.click("Closed knot")
-  for (key, is_long) in [("o", false), ("i", true)] {
+  for (key, near_heel) in [("o", Bread.absent), ("i", Bread.solid)] {
     for _ in 0..3 { tab.press(key) }
 
     wait(2s)
-    expect has_bread(tab, 0.5, 0.5) and has_bread(tab, 0.15, 0.5) == is_long
+    expect has_bread(tab, 0.5, 0.5) and bread_at(tab, 0.15, 0.5) == near_heel
   }
 }
 
