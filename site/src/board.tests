@@ -1,7 +1,7 @@
 import random
 import test_tabs { BoundingBox, css, wait }
 import ./challenge { Challenge }
-import ./helpers { bench_of, tied_knot }
+import ./helpers { bench_of, hook, tied_knot }
 import ./playing {
   cut_on_board, open_draft, open_workshop, picked, point_at_board, saved, stroke, sum,
 }
@@ -161,8 +161,7 @@ test "a finger's short drag isn't a tap as well" {
 // The window is too narrow for the board, which scrolls to the way's cuts once they're found.
 test "a press that stays still is a click, though the board scrolls under it" {
   set_time_limit(120s)
-  own = "free_40.60.6_70.-60.6"
-  tab = open_draft(own)
+  tab = open_draft(hook)
   tab.resize(500, 844)
   tab.click("Close the loop")
   number = tab.bounding_boxes(css(".handle span"))[0]
@@ -172,7 +171,7 @@ test "a press that stays still is a click, though the board scrolls under it" {
   expect tab.bounding_boxes(css(".handle span"))[0].x < number.x - 100.0
   tab.point_at(css("html"), number.x + 12.0, number.y + 11.0)
   tab.pointer_up()
-  expect picked(tab) == 1 and saved(tab) == own
+  expect picked(tab) == 1 and saved(tab) == hook
 }
 
 test "on a phone, a swipe along the bread scrolls the board, and only a number drags its cut" {

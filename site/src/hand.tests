@@ -9,8 +9,8 @@ import ./paint
 import ./portrait { best_side }
 import ./shape { Shape }
 import ./playing {
-  cut_on_board, listed, open_draft, open_without_chalk, open_workshop, picked, saved,
-  stroke, sum,
+  as_stored, cut_on_board, listed, open_draft, open_without_chalk, open_workshop, picked, saved,
+  stored_drafts, stroke, sum,
 }
 
 with test_tabs
@@ -106,7 +106,7 @@ test "each chalk mark makes the baker's cut, untwisted, in any order and by a pr
     }
 
     _ = made.add(Cut { ..mark, twist: 0 })
-    expect tab.stored(:local, "drafts") == "\{\"codes\":[\"{code.write(challenge, made)}\"]}"
+    expect stored_drafts(tab) == as_stored([code.write(challenge, made)])
   }
 }
 

@@ -7,6 +7,10 @@ import ./shape { Shape }
 // The baker's finished knot.
 pub const tied_knot = "knot_9.-45.6_23.45.8_38.-45.3_51.30.6_69.-45.6_83.45.8_98.-45.3_111.30.6_129.-45.6_143.45.8_158.-45.3_171.30.6"
 
+// Only its tail collides, with its first piece. Its five ways to close have three cuts each, so
+// they're quick to find.
+pub const hook = "free_40.60.6_70.-60.6"
+
 // One step in making a generated loaf: how far to go on, and how to cut there.
 pub data Step { skip: Skip, slant: Slant, twist: Notches }
 type Skip = Int where 1 <= it <= 20

@@ -1,5 +1,5 @@
 import random
-import ./helpers { Step, bench_of, loaf_from }
+import ./helpers { Step, bench_of, loaf_from, tied_knot }
 
 // Closed loops, both flat and not. The last one only just meets, at 4 mm and 2°.
 const loops: List<Text> = [
@@ -7,7 +7,7 @@ const loops: List<Text> = [
   "free_25.60.6_75.-60.6_125.60.6",
   "free_15.-30.6_30.30.6_45.-30.6_60.-30.6_75.-30.6_90.30.6_105.-30.6_135.30.6",
   "free_25.-45.9_37.45.2_48.-60.1_54.-60.8_94.45.4_128.-60.7",
-  "knot_9.-45.6_23.45.8_38.-45.3_51.30.6_69.-45.6_83.45.8_98.-45.3_111.30.6_129.-45.6_143.45.8_158.-45.3_171.30.6",
+  tied_knot,
   "free_22.45.6_60.-45.9_77.-30.8_83.45.7_137.-60.5",
 ]
 

@@ -1,5 +1,5 @@
 import test_tabs { css }
-import ./playing { listed, open_workshop, point_at_board, sum }
+import ./playing { listed, open_workshop, point_at_board, store_drafts, sum }
 
 with test_tabs
 
@@ -42,7 +42,7 @@ test "a key in the middle of a drag ends it" {
 test "Add a cut finds room outside the longest piece" {
   tab = open_workshop()
   cuts = List.filled_by(11, i => "_{10 + i * 8}.45.0").join("")
-  tab.store(:local, "drafts", "\{\"codes\": [\"frame{cuts}\"]}")
+  store_drafts(tab, ["frame{cuts}"])
   tab.press("c")
   expect tab.count(css(".handle")) == 12
 }
@@ -50,7 +50,7 @@ test "Add a cut finds room outside the longest piece" {
 test "Add a cut says so when the loaf is full" {
   tab = open_workshop()
   cuts = List.filled_by(89, i => "_{i + 6}.15.0").join("")
-  tab.store(:local, "drafts", "\{\"codes\": [\"frame{cuts}\"]}")
+  store_drafts(tab, ["frame{cuts}"])
   tab.press("c")
   expect tab.is_visible("There's no room for another cut.") and tab.count(css(".handle")) == 89
 }

@@ -1,25 +1,22 @@
 import test_tabs { BrowserTab, css, wait }
+import ./helpers { hook }
 import ./playing {
-  cut_on_board, goals_met, listed, offer, open_draft, open_offer, point_at_board, readings, sum,
+  cut_on_board, goals_met, listed, offer, open_draft, open_offer, point_at_board, readings, saved,
+  store_drafts, stored_drafts, sum,
 }
 
 with test_tabs
 
 const three_sides = "frame_15.45.6_35.-45.6_65.45.6"
 
-// Its five ways have three cuts each, so they're quick to find.
-const hook = "free_40.60.6_70.-60.6"
-
-fn saved(tab: BrowserTab) -> Text { tab.stored(:local, "drafts") else "" }
-
 test "an offer changes nothing until its cuts are made" {
   tab = open_draft(three_sides)
-  before = (listed(tab), goals_met(tab), readings(tab), saved(tab))
+  before = (listed(tab), goals_met(tab), readings(tab), stored_drafts(tab))
   tab.click("Close the loop")
   expect offer(tab) == ["Looking for a way…"] and tab.is_visible("Cancel")
   wait(1s)
   expect offer(tab) == ["Way 1 of 1", "Cut at 85 cm, 45° left, 6 notches"]
-  expect (listed(tab), goals_met(tab), readings(tab), saved(tab)) == before
+  expect (listed(tab), goals_met(tab), readings(tab), stored_drafts(tab)) == before
   expect tab.is_disabled("Undo") and not tab.is_visible("Put it in the window")
   tab.reload()
   expect listed(tab).size == 4 and offer(tab) == []
@@ -27,7 +24,7 @@ test "an offer changes nothing until its cuts are made" {
   wait(1s)
   tab.click("Make these cuts")
   expect listed(tab)[3] == "4, 20 cm, 85 cm, 45° left, 6 notches" and offer(tab) == []
-  expect tab.is_visible("Put it in the window") and saved(tab).contains("{three_sides}_85.-45.6")
+  expect tab.is_visible("Put it in the window") and saved(tab) == "{three_sides}_85.-45.6"
 }
 
 test "a way is one step to undo, and its cuts are like any others" {
@@ -147,11 +144,13 @@ fn looking_or_offering() -> BrowserTab {
 test "Cancel and Escape end a search or an offer, and do nothing else" {
   set_time_limit(120s)
   tab = looking_or_offering()
-  before = (listed(tab), saved(tab))
+  before = (listed(tab), stored_drafts(tab))
   if each(true, false) { tab.click("Cancel") } else { tab.press("escape") }
   expect offer(tab) == []
   wait(1s)
-  expect offer(tab) == [] and tab.is_visible("at 40 cm") and (listed(tab), saved(tab)) == before
+  expect offer(tab) == []
+    and tab.is_visible("at 40 cm")
+    and (listed(tab), stored_drafts(tab)) == before
   tab.press("escape")
   expect not tab.is_visible("at 40 cm")
 }
@@ -176,9 +175,7 @@ test "any change to the loaf ends a search or an offer for good, even if it's ta
       tab.pointer_up()
     }
     :undo => for label in ["Undo", "Redo"] { tab.click(label) }
-    :other_tab => for code in ["free_50.45.6", hook] {
-      tab.store(:local, "drafts", "\{\"codes\": [\"{code}\"]}")
-    }
+    :other_tab => for code in ["free_50.45.6", hook] { store_drafts(tab, ["{code}"]) }
     :other_challenge => for label in ["Closed knot", "Free play"] { tab.click(label) }
   }
 
@@ -194,7 +191,7 @@ test "looking around, picking a cut and another challenge's save end neither" {
 
   for key in ["[", "w", "o", "l"] { tab.press(key) }
 
-  tab.store(:local, "drafts", "\{\"codes\": [\"knot_50.45.6\", \"{hook}\"]}")
+  store_drafts(tab, ["knot_50.45.6", "{hook}"])
   wait(1s)
   expect offer(tab)[0] == "Way 1 of 5"
 }
@@ -209,10 +206,10 @@ test "a new search isn't answered by the one that it follows" {
 
 test "a save that the tab missed is taken in before a search, and isn't written over by a way" {
   tab = open_offer(three_sides)
-  tab.store(:local, "drafts", `{"codes": ["frame_15.45.6_35.-45.6"]}`, is_heard: false)
+  store_drafts(tab, ["frame_15.45.6_35.-45.6"], is_heard: false)
   tab.click("Make these cuts")
   expect sum(tab) == "15 + 20 + 65 = 100 cm" and offer(tab) == []
-  tab.store(:local, "drafts", `{"codes": ["frame_15.45.6"]}`, is_heard: false)
+  store_drafts(tab, ["frame_15.45.6"], is_heard: false)
   tab.click("Close the loop")
   wait(1s)
   expect sum(tab) == "15 + 85 = 100 cm" and offer(tab).size == 4

@@ -26,15 +26,28 @@ pub fn open_without_chalk() -> BrowserTab {
 
 pub fn open_draft(code: Str, is_phone: Bool = false) -> BrowserTab {
   tab = open_workshop(is_phone)
-  tab.store(:local, "drafts", "\{\"codes\": [\"{code}\"]}")
+  store_drafts(tab, [code])
   tab.reload()
   tab
 }
 
-// The loaf that was saved last, as it's written in a link.
-pub fn saved(tab: BrowserTab) -> Text {
-  (tab.stored(:local, "drafts") else "").split('"').list()[3]
+// A list of loaves, as the page stores its drafts and its window.
+pub fn as_stored(codes: [Str]) -> Text {
+  "\{\"codes\":[{codes.map(code => "\"{code}\"").join(",")}]}"
 }
+
+// These write as another tab would.
+pub fn store_drafts(tab: BrowserTab, codes: [Str], is_heard: Bool = true) {
+  tab.store(:local, "drafts", as_stored(codes), is_heard: is_heard)
+}
+
+pub fn store_window(tab: BrowserTab, codes: [Str]) { tab.store(:local, "window", as_stored(codes)) }
+
+pub fn stored_drafts(tab: BrowserTab) -> Text { tab.stored(:local, "drafts") else "" }
+pub fn stored_window(tab: BrowserTab) -> Text { tab.stored(:local, "window") else "" }
+
+// The loaf that was saved last, as it's written in a link.
+pub fn saved(tab: BrowserTab) -> Text { stored_drafts(tab).split('"').list()[3] }
 
 // The number of the cut that's selected.
 pub fn picked(tab: BrowserTab) -> Int? {

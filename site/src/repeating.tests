@@ -1,5 +1,8 @@
 import test_tabs { BrowserTab, css, wait }
-import ./playing { listed, offer, open_draft, open_offer, point_at_board, readings, saved, sum }
+import ./helpers { hook, tied_knot }
+import ./playing {
+  listed, offer, open_draft, open_offer, point_at_board, readings, saved, store_drafts, sum,
+}
 
 with test_tabs
 
@@ -14,10 +17,9 @@ fn notices(tab: BrowserTab) -> List<Text> { tab.texts(css(".toast > :not(button)
 test "a knot is finished from its first five cuts, in one step to undo" {
   set_time_limit(120s)
   own = "knot_9.-45.6_23.45.8_38.-45.3_51.30.6_69.-45.6"
-  whole = "{own}_83.45.8_98.-45.3_111.30.6_129.-45.6_143.45.8_158.-45.3_171.30.6"
   tab = open_at_cut(own, 2)
   tab.click("Repeat from here")
-  expect saved(tab) == whole and notices(tab) == ["Made 7 cuts."]
+  expect saved(tab) == tied_knot and notices(tab) == ["Made 7 cuts."]
   expect tab.is_visible("Magnifique !") and tab.texts(css(".inspector h2")) == ["Cut 2"]
   twelve = listed(tab)
   tab.click("Undo")
@@ -91,12 +93,12 @@ test "R does nothing until a cut is selected" {
 
 test "Repeat ends an offer, and makes none of its cuts" {
   set_time_limit(120s)
-  tab = open_offer("free_40.60.6_70.-60.6")
+  tab = open_offer(hook)
   tab.click("Cut 2")
   expect offer(tab)[0] == "Way 1 of 5"
   tab.click("Repeat from here")
   wait(1s)
-  expect saved(tab) == "free_40.60.6_70.-60.6_100.-60.6_130.-60.6" and offer(tab) == []
+  expect saved(tab) == "{hook}_100.-60.6_130.-60.6" and offer(tab) == []
 }
 
 test "an R that makes no cut leaves an offer as it is" {
@@ -127,7 +129,7 @@ test "R ends a drag and is a step of its own, unless it makes no cut" {
 
 test "Repeat doesn't write over a save that the tab missed, or take credit for its cuts" {
   tab = open_at_cut("free_32.30.4", 1)
-  tab.store(:local, "drafts", `{"codes": ["free_20.45.6_50.45.1"]}`, is_heard: false)
+  store_drafts(tab, ["free_20.45.6_50.45.1"], is_heard: false)
   tab.click("Repeat from here")
   expect saved(tab) == "free_20.45.6_50.45.1" and sum(tab) == "20 + 30 + 100 = 150 cm"
   expect notices(tab) == []

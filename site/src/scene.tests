@@ -2,15 +2,14 @@ import test_tabs { BrowserTab, TestColor, css, wait }
 import ./challenge { Challenge }
 import ./drawing
 import ./geometry { Point }
-import ./helpers { bench_of }
+import ./helpers { bench_of, hook }
 import ./looking { Bread, Sight, canvas, sight_of, stage_camera }
 import ./playing { listed, offer, open_draft, open_offer }
 import ./side { Side }
 
 with test_tabs
 
-// Only its tail collides, with its first piece. These are the first two of its five ways.
-const hook = "free_40.60.6_70.-60.6"
+// The first two of the hook's five ways.
 const first_way = "free_40.60.6_70.-60.6_85.-30.6_115.-30.6_130.60.6"
 const second_way = "free_40.60.6_70.-60.6_80.-60.6_100.-60.6_140.60.6"
 

@@ -1,7 +1,7 @@
 import random
 import ./bench { Bench }
 import ./code
-import ./helpers { bench_of, cuts_of }
+import ./helpers { bench_of, cuts_of, hook }
 import ./loaf { twisted_by }
 
 fn answer_for(text: Str) -> Answer {
@@ -75,7 +75,7 @@ test "a tail that's too short or too far away has no way" {
 test "a collision has to be mended first, unless it involves the tail" {
   expect answer_for("frame_10.45.6_35.-45.6") == :mend_first
   expect answer_for("free_30.45.6_40.-45.6_50.45.6_80.45.6") == :mend_first
-  expect are_five_different(ways_for("free_40.60.6_70.-60.6"), 3)
+  expect are_five_different(ways_for(hook), 3)
 }
 
 // The slow model follows the ticket's words, and judges every placing in full.

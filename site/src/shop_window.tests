@@ -1,7 +1,10 @@
 import test_tabs { BrowserTab, css, in_row, open_tab, wait }
 import ./challenge { Challenge }
 import ./code
-import ./playing { listed, make_frame, open_draft, open_workshop, readings, sum }
+import ./playing {
+  as_stored, listed, make_frame, open_draft, open_workshop, readings, store_drafts, store_window,
+  stored_window, sum,
+}
 
 with test_tabs
 
@@ -34,7 +37,7 @@ test "a finished frame goes in the window, with its cuts and twists" {
 
 test "a piece in the window keeps its recipe, and can go back on the bench" {
   tab = open_workshop()
-  tab.store(:local, "window", `{"codes": ["free_40.-30.5"]}`)
+  store_window(tab, ["free_40.-30.5"])
   tab.click("Free play")
   tab.click("Add a cut")
   tab.click("Shop window")
@@ -48,7 +51,7 @@ test "a piece in the window keeps its recipe, and can go back on the bench" {
 
 test "a piece that's taken out can be put back, and an unfinished one is never shown" {
   tab = open_workshop()
-  tab.store(:local, "window", `{"codes": ["knot_40.-30.5", "free_40.-30.5"]}`)
+  store_window(tab, ["knot_40.-30.5", "free_40.-30.5"])
   tab.click("Shop window")
   expect titles(tab) == ["Free play"]
   tab.click("Take out Free play")
@@ -76,7 +79,7 @@ test "two tabs fill one window, and neither loses the other's piece" {
 
 test "a piece that's saved in two spellings is shown once, and can be taken out" {
   tab = open_workshop()
-  tab.store(:local, "window", `{"codes": ["free_43.30.0_040.+45.6", "free_40.45.6_43.30.0"]}`)
+  store_window(tab, ["free_43.30.0_040.+45.6", "free_40.45.6_43.30.0"])
   tab.click("Shop window")
   expect titles(tab) == ["Free play"]
   tab.click("Recipe for Free play")
@@ -138,25 +141,25 @@ test "a link whose cuts only just fit opens with those cuts" {
 // The first has its cuts out of order, which isn't how this page would save it.
 test "taking a piece out leaves another's saved recipe as it was made" {
   tab = open_workshop()
-  tab.store(:local, "window", `{"codes":["free_43.30.3_40.45.6","free_40.-30.5"]}`)
+  store_window(tab, ["free_43.30.3_40.45.6", "free_40.-30.5"])
   tab.click("Shop window")
   tab.click(in_row("1 cut in a 150 cm loaf", "Take out Free play"))
-  expect tab.stored(:local, "window") == `{"codes":["free_43.30.3_40.45.6"]}`
+  expect stored_window(tab) == as_stored(["free_43.30.3_40.45.6"])
 }
 
 // They're a piece whose cuts don't fit, an unfinished one, one that's oddly spelled, and one from a
 // later page.
 test "nothing that's done to one piece changes what's saved of the others" {
   set_time_limit(120s)
-  others = `"free_40.45.6_42.30.3","knot_040.45.6","free_20.+45.6_60.45.1","wreath_40.45.6"]}`
+  others = ["free_40.45.6_42.30.3", "knot_040.45.6", "free_20.+45.6_60.45.1", "wreath_40.45.6"]
   tab = open_workshop()
-  tab.store(:local, "window", "\{\"codes\":[{others}")
+  store_window(tab, others)
   for label in ["Free play", "Heart"] { tab.click(label) }
 
   take_out = in_row("8 cuts in a 150 cm loaf", "Take out Free play")
   for step in ["Put it in the window", "Close the recipe", "Shop window", take_out, "Put it back"] {
     tab.click(step)
-    expect (tab.stored(:local, "window") else "").ends_with(others)
+    expect stored_window(tab).ends_with(as_stored(others).cut('[').1 else panic("it has a list"))
   }
 
   expect titles(tab).size == 2
@@ -207,7 +210,7 @@ test "a printed recipe lists every piece, and uses no more paper than it needs" 
   (count, height) = (each(1, 40), each(980, 500))
   tab = open_tab("/?piece=free{List.filled_by(count, i => "_{i + 6}.15.1").join("")}")
   cuts = List.filled_by(20, i => "_{i + 6}.15.0").join("")
-  tab.store(:local, "drafts", "\{\"codes\": [\"frame{cuts}\"]}")
+  store_drafts(tab, ["frame{cuts}"])
   tab.resize(740, height)
   tab.set_printing(true)
   expect listed(tab, ".recipe").size == count + 1

@@ -1,6 +1,8 @@
 import random
 import test_tabs { wait }
-import ./playing { cut_on_board, listed, open_draft, open_workshop, point_at_board, sum }
+import ./playing {
+  cut_on_board, listed, open_draft, open_workshop, point_at_board, store_drafts, store_window, sum,
+}
 
 with test_tabs
 
@@ -42,7 +44,7 @@ test "two tabs share their loaves, and neither undoes the other's work" {
 
 test "a saved loaf that breaks the rules gives way to a fresh one" {
   tab = open_workshop()
-  tab.store(:local, "drafts", `{"codes": ["frame_15.45.6_16.-45.6", "spiral_14.45.6"]}`)
+  store_drafts(tab, ["frame_15.45.6_16.-45.6", "spiral_14.45.6"])
   tab.reload()
   expect sum(tab) == "14 + 116 = 130 cm"
   tab.click("Picture frame")
@@ -75,7 +77,7 @@ test "the game goes on when nothing can be saved" {
 
 test "a loaf that a recipe replaced can be brought back after a look at another challenge" {
   tab = open_workshop()
-  tab.store(:local, "window", `{"codes": ["free_40.-30.5"]}`)
+  store_window(tab, ["free_40.-30.5"])
   tab.click("Free play")
   tab.click("Add a cut")
   tab.click("Picture frame")
@@ -122,7 +124,7 @@ test "Undo doesn't erase what another tab did to a challenge that was left" {
   tab = open_workshop()
   tab.click("Cut at 15 cm")
   tab.click("Free play")
-  tab.store(:local, "drafts", `{"codes": ["frame_15.45.0_35.-45.0"]}`)
+  store_drafts(tab, ["frame_15.45.0_35.-45.0"])
   tab.click("Picture frame")
   expect sum(tab) == "15 + 20 + 65 = 100 cm" and tab.is_disabled("Undo")
 }
@@ -130,7 +132,7 @@ test "Undo doesn't erase what another tab did to a challenge that was left" {
 test "a tab that missed another's save doesn't write over it" {
   tab = open_workshop()
   tab.click("Cut at 15 cm")
-  tab.store(:local, "drafts", `{"codes": ["frame_15.45.6_35.-45.6_65.45.6"]}`, is_heard: false)
+  store_drafts(tab, ["frame_15.45.6_35.-45.6_65.45.6"], is_heard: false)
   tab.click("Cut at 85 cm")
   expect sum(tab) == "15 + 20 + 30 + 20 + 15 = 100 cm"
   tab.reload()
@@ -149,7 +151,7 @@ test "no step writes over a save that the tab missed, and what's shown is what's
     point_at_board(tab, 20, 100)
   }
 
-  tab.store(:local, "drafts", `{"codes": ["frame_35.-45.6"]}`, is_heard: false)
+  store_drafts(tab, ["frame_35.-45.6"], is_heard: false)
   if step == "the end of a drag" { tab.pointer_up() } else { tab.click(step) }
   shown = listed(tab)
   tab.reload()
