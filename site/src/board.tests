@@ -3,7 +3,8 @@ import test_tabs { BoundingBox, css, wait }
 import ./challenge { Challenge }
 import ./helpers { bench_of, hook, tied_knot }
 import ./playing {
-  cut_on_board, open_draft, open_workshop, picked, point_at_board, saved, stroke, sum,
+  cut_on_board, numbers_y, open_draft, open_workshop, picked, point_at_board, ruler, saved, stroke,
+  sum,
 }
 
 with test_tabs
@@ -59,9 +60,9 @@ test "a dragged cut stops at its neighbor, and the drag is one step to undo" {
 test "a drag that the browser interrupts leaves the cut where it was" {
   tab = open_workshop()
   tab.click("Add a cut")
-  board = tab.bounding_box(css(".board"))
-  tab.finger_down(css(".board"), board.width / 2.0, 20.0)
-  tab.finger_move(css(".board"), board.width * 0.7856, 20.0)
+  places = ruler(tab, 100)
+  tab.finger_down(css(".board"), places.x_of(50.0), numbers_y)
+  tab.finger_move(css(".board"), places.x_of(80.0), numbers_y)
   expect sum(tab) == "80 + 20 = 100 cm"
   tab.cancel_touch()
   expect sum(tab) == "50 + 50 = 100 cm"
@@ -81,15 +82,15 @@ test "a finger on one cut doesn't move the cut that's under another finger" {
   tab = open_workshop()
   cut_on_board(tab, 20)
   cut_on_board(tab, 70)
-  width = tab.bounding_box(css(".board")).width
-  tab.finger_down(css(".board"), width * 0.2144, 20.0)
-  tab.finger_down(css(".board"), width * 0.6904, 20.0, finger: 2)
-  tab.finger_move(css(".board"), width * 0.3096, 20.0)
+  places = ruler(tab, 100)
+  tab.finger_down(css(".board"), places.x_of(20.0), numbers_y)
+  tab.finger_down(css(".board"), places.x_of(70.0), numbers_y, finger: 2)
+  tab.finger_move(css(".board"), places.x_of(30.0), numbers_y)
   expect sum(tab) == "20 + 50 + 30 = 100 cm"
 
   // The cut that was taken hold of last is still in hand when the other finger lifts.
   tab.finger_up()
-  tab.finger_move(css(".board"), width * 0.7856, 20.0, finger: 2)
+  tab.finger_move(css(".board"), places.x_of(80.0), numbers_y, finger: 2)
   tab.finger_up(finger: 2)
   expect sum(tab) == "20 + 60 + 20 = 100 cm"
 }
@@ -122,7 +123,7 @@ test "a press on a number is a click until it strays, and then its cut goes as f
   is_phone = each(false, true)
   tab = open_draft(tied_knot, is_phone)
   slack = if is_phone { 10.0 } else { 4.0 }
-  pixels_per_cm = tab.bounding_box(css(".board")).width * 0.952 / 180.0
+  pixels_per_cm = ruler(tab, 180).pixels_per_cm()
   numbers = tab.bounding_boxes(css(".handle span"))
   var rng = random.new(1), drags = 0
   for round in 0..if is_phone { 16 } else { 40 } {
@@ -268,14 +269,14 @@ test "a press anywhere on a cut's line picks that cut" {
   set_time_limit(240s)
   (text, is_phone) = (each(crowded, "frame_20.60.0_40.-60.0_43.-45.0"), each(false, true))
   tab = open_draft(text, is_phone)
-  (board, made) = (tab.bounding_box(css(".board")), bench_of(text).loaf)
-  pixels_per_cm = board.width * 0.952 / F64(made.length)
+  made = bench_of(text).loaf
+  places = ruler(tab, made.length)
   marks = tab.bounding_boxes(css(".chalk-mark span, .handle span"))
   for i, cut in made.cuts {
     for down in [-2.6, 0.0, 2.6] {
       along = F64(cut.at) - down * F64(cut.slant.degrees).to_radians().tan()
-      x = board.x + board.width * 0.024 + along * pixels_per_cm
-      y = board.y + board.height / 2.0 + down * pixels_per_cm
+      x = places.board.x + places.x_of(along)
+      y = places.board.y + places.board.height / 2.0 + down * places.pixels_per_cm()
 
       // On a phone, the end of a line may be under a chalk mark or a number.
       if marks.any(mark => is_in_circle(mark, x, y, 11.0)) { continue }

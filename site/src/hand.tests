@@ -9,8 +9,8 @@ import ./paint
 import ./portrait { best_side }
 import ./shape { Shape }
 import ./playing {
-  as_stored, cut_on_board, listed, open_draft, open_without_chalk, open_workshop, picked, saved,
-  stored_drafts, stroke, sum,
+  as_stored, cut_on_board, listed, numbers_y, open_draft, open_without_chalk, open_workshop, picked,
+  ruler, saved, stored_drafts, stroke, sum,
 }
 
 with test_tabs
@@ -181,8 +181,7 @@ fn Hold.place(self, tab: BrowserTab) -> (Text, F64, F64) {
   }
 
   if not is_on_board { return (css(canvas), x_of(tab, along), middle(tab)) }
-  width = tab.bounding_box(css(".board")).width
-  (css(".board"), width * (0.024 + 0.952 * along / 180.0), 20.0)
+  (css(".board"), ruler(tab, 180).x_of(along), numbers_y)
 }
 
 test "a finger never changes a cut that it didn't take hold of" {

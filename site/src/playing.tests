@@ -1,5 +1,5 @@
 // Steps that the page tests share.
-import test_tabs { BrowserTab, css, open_blank_tab, wait }
+import test_tabs { BoundingBox, BrowserTab, css, open_blank_tab, wait }
 
 // Twists still swing, but over few frames, which keeps the tests quick.
 pub fn open_workshop(is_phone: Bool = false) -> BrowserTab {
@@ -75,11 +75,27 @@ pub fn finish_by_hints(tab: BrowserTab, cuts: Int) {
   for _ in 0..cuts { tab.click("Do it for me") }
 }
 
-// The drawing is 1,000 units wide, and the loaf runs from 24 to 976.
+// Where the board draws a loaf of this length. It's worked out apart from drawing.stet, so that a
+// slip there shows. The drawing is 1,000 units wide, and the loaf runs from 24 to 976.
+pub data Ruler { board: BoundingBox, length: Int }
+
+pub fn ruler(tab: BrowserTab, length: Int) -> Ruler {
+  Ruler { board: tab.bounding_box(css(".board")), length }
+}
+
+pub fn Ruler.pixels_per_cm(self) -> F64 { @board.width * (976.0 - 24.0) / 1000.0 / F64(@length) }
+
+// In pixels from the board's left edge.
+pub fn Ruler.x_of(self, along: F64) -> F64 {
+  @board.width * 24.0 / 1000.0 + along * @pixels_per_cm()
+}
+
+// A press this many pixels down the board is on the row of numbers.
+pub const numbers_y = 20.0
+
 pub fn point_at_board(tab: BrowserTab, along: Int, length: Int) {
-  board = tab.bounding_box(css(".board"))
-  x = (24.0 + 952.0 * F64(along) / F64(length)) / 1000.0 * board.width
-  tab.point_at(css(".board"), x, board.height / 2.0)
+  places = ruler(tab, length)
+  tab.point_at(css(".board"), places.x_of(F64(along)), places.board.height / 2.0)
 }
 
 pub fn cut_on_board(tab: BrowserTab, along: Int, length: Int = 100) {
