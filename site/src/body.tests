@@ -49,7 +49,7 @@ fn clearance_mm(cuts: [(Int, Int, Int)]) -> Int {
   geometry.whole(10.0 * (heights.min() else panic("there's a piece")))
 }
 
-test "spirals are as far above or below the bottle's base as the owner measured them" {
+test "the baker's spiral clears the table by 9 mm, and one twisted slice can sink it" {
   bakers = [14, 42, 70, 98].flat_map(at => [(at, -45, 7), (at + 14, 45, 6)])
   expect clearance_mm(bakers) == 9
   expect clearance_mm([(9, -45, 2), (11, -45, 10)] + bakers) == 2

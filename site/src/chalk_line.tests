@@ -26,7 +26,7 @@ test "the farther strand breaks off, and the nearer one bridges it" {
   expect runs(bridge, point(0.0, 1.0, 6.0), point(0.0, -1.0, 6.0))
 }
 
-test "from behind, the strands change places" {
+test "seen from behind, the strand that bridged a crossing is the one that breaks off" {
   line = seen_from(180.0, looped)
   ([before, _], [bridge]) = (line.unbroken(0, 4), line.bridges()) else panic("one crossing")
   expect runs(before, line.corners[0], point(0.0, 1.0, 6.0))

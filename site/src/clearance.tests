@@ -16,7 +16,7 @@ test "bread that runs through bread or the picture is seen to collide" {
   expect not is_hit("free_30.45.6_40.-45.6_50.45.6_80.45.6", 4) and not is_hit("free_10.45.6", 1)
 }
 
-test "none of the baker's loops is" {
+test "none of the baker's loops is seen to collide" {
   challenge = each(Challenge.frame, :knot)
   expect not surely_collides(Shape(challenge.bakers_loaf(), challenge.start()), challenge.prop, 0)
 }
@@ -34,7 +34,7 @@ fn crumpled(edit rng: random.Rng, length: Int) -> Loaf {
   made
 }
 
-test "it's never wrong about a hit, and sees most of them" {
+test "the quick check is never wrong about a hit, and sees most hits" {
   set_time_limit(120s)
   challenge = each(Challenge.frame, :free)
   var rng = random.new(5), hits = 0, seen = 0

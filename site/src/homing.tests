@@ -70,7 +70,7 @@ test "a loop's last cuts are found at just the places that trying every one find
   expect has_every_placing(made, route) and not placings(made, route).is_empty()
 }
 
-test "so are other cuts that would point the tip home" {
+test "any four cuts that point the tip home are found at just the places that trying every one finds" {
   set_time_limit(120s)
   (made, _) = opened(each(loops[0], loops[2], loops[4]), 3)
   turns = all_turns()

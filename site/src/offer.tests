@@ -118,7 +118,7 @@ test "a loaf that can't be closed is told why, and gains no step to undo" {
   expect offer(tab) == []
 }
 
-test "the spiral has neither the button nor the key" {
+test "the spiral has neither the button nor the key for closing a loop" {
   set_time_limit(120s)
   (code, has_loop) = each(("spiral", false), ("frame", true), ("knot", true), ("free", true))
   tab = open_draft(code)
@@ -184,7 +184,7 @@ test "any change to the loaf ends a search or an offer for good, even if it's ta
   expect offer(tab) == [] and listed(tab) == before
 }
 
-test "looking around, picking a cut and another challenge's save end neither" {
+test "looking around, picking a cut and another challenge's save don't end a search or an offer" {
   set_time_limit(120s)
   tab = looking_or_offering()
   for label in ["Cut 2", "Look from the left", "6 notches"] { tab.click(label) }

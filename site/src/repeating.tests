@@ -73,7 +73,7 @@ test "copies that collide are still made" {
 }
 
 // The second loaf has plenty of tail, but its first copy would cross its last cut.
-test "with no cut to make, the button is disabled and R does nothing" {
+test "with no cut to make, Repeat is disabled and R does nothing" {
   (code, number) = each(("free_80.45.6", 1), ("free_20.45.0_25.45.1_50.-45.2", 2))
   tab = open_at_cut(code, number)
   before = listed(tab)
@@ -135,7 +135,7 @@ test "Repeat doesn't write over a save that the tab missed, or take credit for i
   expect notices(tab) == []
 }
 
-test "the button fits a phone, and the keys still work once it has disabled itself" {
+test "Repeat's button fits a phone, and the keys still work once it has disabled itself" {
   set_time_limit(120s)
   tab = open_at_cut("free_32.30.4", 1)
   tab.resize(each(320, 360, 390), 740)
@@ -156,7 +156,7 @@ test "a copy may leave exactly 1 cm of crust, and a reload keeps it" {
   expect listed(tab) == made and made.size == 10
 }
 
-test "each press counts, in a double click or while R is held" {
+test "each press of Repeat counts, in a double click or while R is held" {
   tab = open_at_cut("free_10.45.6_50.30.3", 1)
   if each(true, false) {
     tab.double_click("Repeat from here")

@@ -78,7 +78,8 @@ test "a collision has to be mended first, unless it involves the tail" {
   expect are_five_different(ways_for(hook), 3)
 }
 
-// The slow model follows the ticket's words, and judges every placing in full.
+// The slow model judges every placing in full. If any way fills the order it keeps only those, and
+// then only the ones with the fewest cuts.
 fn plain_ways(bench: Bench) -> List<Way> {
   (made, turns) = (Shape(bench.loaf, bench.challenge.start()), homing.all_turns())
   var ways = List<Way>()
@@ -117,7 +118,7 @@ test "the search offers what judging every placing would, near each of the baker
   expect agrees_with_plain_ways(code.write(challenge, made))
 }
 
-test "and where the tail collides so soon that only an early cut can save it" {
+test "the search offers what judging every placing would, where only an early cut saves the tail" {
   set_time_limit(120s)
   expect agrees_with_plain_ways(each("free_20.45.6_35.60.6_44.-45.6", "frame_15.45.6_30.-45.6"))
 }

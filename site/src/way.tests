@@ -22,7 +22,7 @@ test "a way's cuts are twisted, in order and in the tail" {
   expect judged("frame_15.45.6_65.45.6", "35.-45.6_85.-45.6") is none
 }
 
-test "five cuts are too many" {
+test "five cuts are too many for a way" {
   rest = "129.-45.6_143.45.8_158.-45.3_171.30.6"
   start = "knot_9.-45.6_23.45.8_38.-45.3_51.30.6_69.-45.6_83.45.8_98.-45.3"
   expect judged("{start}_111.30.6", rest)?.fills_order == true
