@@ -1,5 +1,5 @@
 import random
-import test_tabs { BoundingBox, css, wait }
+import test_tabs { BoundingBox, BrowserTab, css, wait }
 import ./challenge { Challenge }
 import ./helpers { bench_of, hook, tied_knot }
 import ./playing {
@@ -294,4 +294,44 @@ test "a mouse drags a cut by its line, and the arrows then move it and not the c
   expect saved(tab) == tied_knot.replace("_51.", "_54.")
   tab.press("right")
   expect saved(tab) == tied_knot.replace("_51.", "_55.")
+}
+
+test "a number can be let go over the stage, and its cut stays where it was dragged" {
+  tab = open_draft(tied_knot)
+  stroke(tab, [(79.0, 695.0), (86.0, 695.0), (93.0, 300.0)])
+  expect picked(tab) == 1 and saved(tab) == tied_knot.replace("knot_9.", "knot_12.")
+}
+
+test "Enter on a number picks its cut, which isn't a step to undo" {
+  tab = open_draft(tied_knot)
+  tab.press_in("Cut 3", "enter")
+  expect picked(tab) == 3 and saved(tab) == tied_knot and tab.is_disabled("Undo")
+}
+
+test "a right click on a number picks nothing and changes nothing" {
+  tab = open_draft(tied_knot)
+  tab.right_click("Cut 2")
+  expect picked(tab) is none and saved(tab) == tied_knot and tab.is_disabled("Undo")
+}
+
+test "a finger's tap on a line picks that cut, while the mouse has hold of another" {
+  tab = open_draft(tied_knot)
+  tab.hover("Cut 1")
+  tab.pointer_down()
+  expect picked(tab) == 1
+  stroke(tab, [(274.0, 730.0)], by_finger: true)
+  expect picked(tab) == 4 and saved(tab) == tied_knot
+}
+
+fn knife_label_at(tab: BrowserTab, x: F64, y: F64) -> List<Text> {
+  tab.point_at(css("html"), x, y)
+  tab.texts(css(".knife-label"))
+}
+
+test "the knife has a label only while the mouse is on the board, where a cut fits" {
+  tab = open_workshop()
+  for (x, y) in [(50.0, 730.0), (300.0, 400.0)] {
+    expect knife_label_at(tab, 300.0, 730.0) == ["31 cm"]
+    expect knife_label_at(tab, x, y) == []
+  }
 }

@@ -4,7 +4,7 @@ import ./challenge { Challenge }
 import ./code
 import ./helpers { bench_of, tied_knot }
 import ./loaf { Cut, Loaf }
-import ./looking { canvas, stage_camera }
+import ./looking { Bread, canvas, stage_camera }
 import ./paint
 import ./portrait { best_side }
 import ./shape { Shape }
@@ -253,4 +253,62 @@ test "a click on a number picks its own cut, and not the one whose number is und
       tab.press("escape")
     }
   }
+}
+
+test "a right click on the bread picks nothing and changes nothing" {
+  tab = open_at_rest(tied_knot)
+  tab.point_at(css("html"), 492.0, 258.0)
+  tab.right_click(css("html"))
+  expect picked(tab) is none and saved(tab) == tied_knot and tab.is_disabled("Undo")
+}
+
+const style_sheet: Str = embed "../style.css"
+
+// A test can't ask the browser for its cursor, so this looks up the canvas's class in the styles.
+fn cursor(tab: BrowserTab) -> Text? {
+  class = tab.attribute(css(canvas), "class") else ""
+  selector: Text = if class.is_empty() { canvas } else { "{canvas}.{class}" }
+  rule = (try style_sheet.cut_text("\n{selector} \{").1).cut('}').0
+  (try rule.cut_text("cursor:").1).cut(';').0.trim()
+}
+
+test "the mouse is a crosshair over bread, a pointing hand over a joint, and an open hand over air" {
+  tab = open_at_rest(tied_knot)
+  for (x, y, look) in [
+    (492.0, 258.0, "crosshair"), (560.0, 378.0, "pointer"), (100.0, 300.0, "grab"),
+  ] {
+    tab.point_at(css("html"), x, y)
+    expect cursor(tab) == look
+  }
+}
+
+// Which of a grid of places around the canvas's middle have crust, if they're this many pixels
+// apart.
+fn crust_on_grid(tab: BrowserTab, spacing: F64) -> List<Bool> {
+  wait(2s)
+  box = tab.bounding_box(css(canvas))
+  List.filled_by(81, i => {
+    (right, down) = (F64(i % 9 - 4) * spacing, F64(i / 9 - 4) * spacing)
+    Bread.of(tab.color_at(css(canvas), box.width / 2.0 + right, box.height / 2.0 + down)) == :solid
+  })
+}
+
+fn differences(these: [Bool], those: [Bool]) -> Int {
+  List.filled_by(these.size, i => these[i] != those[i]).count(differs => differs)
+}
+
+test "two fingers that spread twice as far apart draw the loaf twice as large, and change nothing" {
+  set_time_limit(120s)
+  tab = open_draft(tied_knot, is_phone: true)
+  before = crust_on_grid(tab, 20.0)
+  expect differences(before, crust_on_grid(tab, 40.0)) > 20
+  tab.finger_down(css("html"), 170.0, 290.0)
+  tab.finger_down(css("html"), 220.0, 290.0, finger: 2)
+  tab.finger_move(css("html"), 145.0, 290.0)
+  tab.finger_move(css("html"), 245.0, 290.0, finger: 2)
+  for finger in [1, 2] { tab.finger_up(finger: finger) }
+
+  // A place on the very edge of the crust may fall on either side of it.
+  expect differences(before, crust_on_grid(tab, 40.0)) <= 3
+  expect picked(tab) is none and saved(tab) == tied_knot and tab.is_disabled("Undo")
 }

@@ -60,3 +60,8 @@ pub fn Bread.of(seen: TestColor) -> Bread {
 
   if r > 100 and 2 * g >= r > g > b { :solid } else { :other_color }
 }
+
+pub fn is_bare_table(seen: TestColor) -> Bool { 0 < seen.a < 255 and seen.g > 190 }
+
+// Only the ribbon's blue stripe counts.
+pub fn is_ribbon(seen: TestColor) -> Bool { seen.a == 255 and seen.b > 2 * seen.r }

@@ -224,3 +224,16 @@ test "the shop window takes the player's own loaf, and Escape needs no cut to be
   tab.press("escape")
   expect offer(tab) == []
 }
+
+test "chalk that's switched on during an offer waits until the offer has ended" {
+  set_time_limit(120s)
+  tab = open_draft("knot_9.-45.6")
+  for label in ["Chalk guide", "Close the loop"] { tab.click(label) }
+
+  wait(1s)
+  expect offer(tab)[0].starts_with("Way 1 of")
+  tab.click("Chalk guide")
+  expect tab.is_checked("Chalk guide") and tab.count(css(".chalk-mark")) == 0
+  tab.click("Cancel")
+  expect tab.count(css(".chalk-mark")) == 11
+}

@@ -2,7 +2,7 @@ import random
 import test_tabs { TestColor, css }
 import ./challenge { Challenge }
 import ./loaf { Slant }
-import ./looking { Sight, canvas, sight_of }
+import ./looking { Sight, canvas, is_bare_table, sight_of }
 import ./playing { listed, open_draft }
 
 with test_tabs
@@ -49,8 +49,6 @@ test "every shadow lies at the height of the bottle's base, wherever the bread g
   seen = in_view.map(at => stage.color_at(at)).filter(color => color.a < 255)
   expect seen.size >= 5 and seen.all(is_shadow)
 }
-
-fn is_bare_table(seen: TestColor) -> Bool { 0 < seen.a < 255 and seen.g > 190 }
 
 test "the table is drawn far and near in the spiral, and in no other challenge" {
   set_time_limit(120s)

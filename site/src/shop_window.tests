@@ -1,6 +1,7 @@
 import test_tabs { BrowserTab, css, in_row, open_tab, wait }
 import ./challenge { Challenge }
 import ./code
+import ./helpers { tied_knot }
 import ./playing {
   as_stored, listed, make_frame, open_draft, open_workshop, readings, store_drafts, store_window,
   stored_window, sum,
@@ -216,4 +217,24 @@ test "a printed recipe lists every piece, and uses no more paper than it needs" 
   expect listed(tab, ".recipe").size == count + 1
   recipe = tab.bounding_box(css(".recipe"))
   expect tab.bounding_box(css("html")).height <= max(recipe.y + recipe.height, F64(height))
+}
+
+fn recipe_buttons(tab: BrowserTab) -> List<Text> {
+  tab.texts(css(".recipe button:not([aria-label='Close the recipe'])"))
+}
+
+test "the knot's recipe leads on to free play" {
+  tab = open_draft(tied_knot)
+  expect tab.is_visible("Magnifique !")
+  tab.click("Put it in the window")
+  expect recipe_buttons(tab) == ["Print", "Copy link", "Next: Free play"]
+  tab.click("Next: Free play")
+  expect sum(tab) == "One whole loaf, 150 cm"
+}
+
+test "a piece from free play gets no applause, and its recipe leads nowhere" {
+  tab = open_draft("free_40.-30.5")
+  expect not tab.is_visible("Magnifique !")
+  tab.click("Put it in the window")
+  expect recipe_buttons(tab) == ["Print", "Copy link"]
 }

@@ -1,5 +1,5 @@
 import test_tabs { BrowserTab, TestColor, css, wait }
-import ./looking { Bread, canvas }
+import ./looking { Bread, canvas, is_ribbon }
 import ./playing { cut_on_board, make_frame, open_without_chalk }
 
 with test_tabs
@@ -70,9 +70,7 @@ test "a closed frame is drawn around its picture, with a ribbon that goes when i
 }
 
 fn has_ribbon(tab: BrowserTab) -> Bool {
-  List
-    .filled_by(12, i => tab.color_at(css(canvas), 390.0 + F64(i * 8), 145.0))
-    .any(seen => seen.a == 255 and seen.b > 2 * seen.r)
+  List.filled_by(12, i => tab.color_at(css(canvas), 390.0 + F64(i * 8), 145.0)).any(is_ribbon)
 }
 
 test "the chalk line is drawn until it's rubbed out" {
