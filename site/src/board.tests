@@ -302,6 +302,20 @@ test "a number can be let go over the stage, and its cut stays where it was drag
   expect picked(tab) == 1 and saved(tab) == tied_knot.replace("knot_9.", "knot_12.")
 }
 
+test "a drag of a number or a line is followed, though its first move takes it off the board" {
+  tab = open_draft(tied_knot)
+  stroke(tab, [(274.0, each(695.0, 730.0)), (288.0, 300.0)])
+  expect saved(tab) == tied_knot.replace("_51.", "_54.")
+}
+
+test "a drag along the bare bread isn't a click, and cuts nothing" {
+  tab = open_draft(tied_knot)
+  stroke(tab, [(310.0, 730.0), (322.0, 730.0)])
+  expect saved(tab) == tied_knot
+  stroke(tab, [(322.0, 730.0)])
+  expect bench_of(saved(tab)).loaf.cuts.size == 13
+}
+
 test "Enter on a number picks its cut, which isn't a step to undo" {
   tab = open_draft(tied_knot)
   tab.press_in("Cut 3", "enter")

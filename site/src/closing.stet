@@ -40,7 +40,7 @@ task end_on_change {
 }
 
 pub fn begin() {
-  workshop.catch_up()
+  workshop.begin_step()
   if not @can_look or @progress is some(:looking | :offering(_, _)) { return }
   look(workshop.challenge, workshop.loaf)
 }

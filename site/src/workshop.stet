@@ -6,7 +6,7 @@ import widgets/toasts
 import ./bench { Bench }
 import ./challenge { Challenge }
 import ./code
-import ./loaf { Loaf, Slant }
+import ./loaf { Cut, Loaf, Slant }
 import ./report { Report }
 import ./shape { Shape }
 
@@ -42,15 +42,17 @@ pub live shows_chalk = @wants_chalk and not @report.is_finished()
 
 pub fn set_chalk(is_wanted: Bool) { @chalk_setting.set(is_wanted) }
 
-// Every step begins here. It takes in any save that this tab has missed, so as not to write over
-// it, and ends any drag.
-pub fn catch_up() {
-  @drafts.read_again()
-  if @held.take() is some(ended) { record(ended.before) }
+// Takes in any save that this tab has missed, so as not to write over it.
+fn catch_up() { @drafts.read_again() }
+
+// Every step begins here, with the latest loaf and with no drag under way.
+pub fn begin_step() {
+  catch_up()
+  finish_drag()
 }
 
 pub fn change(tool: fn(edit Bench)) {
-  catch_up()
+  begin_step()
   before = @bench
   tool(edit @bench)
   record(before)
@@ -103,7 +105,7 @@ pub fn add_cut() {
 
 pub fn repeat() {
   // The cuts are counted once any missed save is in, since that may leave nothing to repeat.
-  catch_up()
+  begin_step()
   own = @loaf.cuts.size
   change(it => it.repeat())
   made = @loaf.cuts.size - own
@@ -114,7 +116,7 @@ pub fn start_over() { change(it => it = Bench(it.challenge)) }
 
 pub fn open(chosen: Challenge) {
   if chosen == @challenge { return }
-  catch_up()
+  begin_step()
   @set_aside[@challenge] = SetAside { loaf: @loaf, history: @history }
   @bench = saved_bench(chosen)
   @history.clear()
@@ -130,12 +132,12 @@ pub fn load(other: Bench) {
 }
 
 pub fn undo_step() {
-  catch_up()
+  begin_step()
   if @history.undo(edit @bench) { save() }
 }
 
 pub fn redo_step() {
-  catch_up()
+  begin_step()
   if @history.redo(edit @bench) { save() }
 }
 
@@ -144,7 +146,10 @@ pub fn begin_drag(pointer: Int, index: Size) {
   @held = Drag { pointer, before: @bench }
 }
 
-pub fn is_dragged_by(pointer: Int) -> Bool { @held?.pointer == pointer }
+fn is_dragged_by(pointer: Int) -> Bool { @held?.pointer == pointer }
+
+// The cut that's held, as it was when the drag began.
+pub fn cut_before_drag() -> Cut? { (try @held).before.selected_cut() }
 
 // Anything else that changes the bench ends a drag, and so does another finger's taking hold. The
 // pointer's later moves then do nothing.
@@ -153,7 +158,13 @@ pub fn drag(pointer: Int, tool: fn(edit Bench)) {
 }
 
 pub fn let_go(pointer: Int) {
-  if is_dragged_by(pointer) { catch_up() }
+  if not is_dragged_by(pointer) { return }
+  catch_up()
+  finish_drag()
+}
+
+fn finish_drag() {
+  if @held.take() is some(ended) { record(ended.before) }
 }
 
 pub fn take_back(pointer: Int) {
