@@ -1,8 +1,10 @@
 import random
 import vectors { vec2 }
+import ./camera { Framing, Viewpoint }
 import ./crust
 import ./geometry { point }
 import ./helpers { bench_of, shape_of, tied_knot }
+import ./paint { Sculpture }
 import ./portrait
 import ./props { Prop }
 
@@ -13,34 +15,34 @@ fn overhead() -> Camera {
 }
 
 // An unfinished piece, with every cut numbered.
-fn target(shape: Shape, camera: Camera, selected: Size?, spot: Spot) -> Target {
+fn aimed_at(shape: Shape, camera: Camera, selected: Size?, spot: Spot) -> Target {
   patches = crust.slice(crust.bake(shape.loaf.length), shape.loaf)
   made = Sculpture { shape, patches, prop: none }
-  OnStage { made, camera, selected, numbered: shape.loaf.cuts.size }.target(spot)
+  target(OnStage { made, camera, selected, numbered: shape.loaf.cuts.size }, spot)
 }
 
 test "a pointer finds the place on the loaf, even around a corner" {
   bent = shape_of(100, [(40, 45, 6)])
-  expect target(bent, overhead(), none, vec2(122.0, 20.0)) == :bread(0, 12)
-  expect target(bent, overhead(), none, vec2(390.0, 250.0)) == :bread(1, 65)
-  expect target(bent, overhead(), none, vec2(403.0, 4.0)) == :joint(0)
-  expect target(bent, overhead(), none, vec2(122.0, 30.0)) == :nothing
+  expect aimed_at(bent, overhead(), none, vec2(122.0, 20.0)) == :bread(0, 12)
+  expect aimed_at(bent, overhead(), none, vec2(390.0, 250.0)) == :bread(1, 65)
+  expect aimed_at(bent, overhead(), none, vec2(403.0, 4.0)) == :joint(0)
+  expect aimed_at(bent, overhead(), none, vec2(122.0, 30.0)) == :nothing
 }
 
 // The ring is seen edge on, and notch 1 is drawn over the middle of notch 0.
 test "only the selected joint has notches to point at" {
   bent = shape_of(100, [(40, 45, 6)])
-  expect target(bent, overhead(), 0, vec2(462.0, -2.0)) == :notch(0, 0)
-  expect target(bent, overhead(), 0, vec2(460.0, 0.0)) == :notch(0, 1)
-  expect target(bent, overhead(), none, vec2(460.0, 0.0)) == :nothing
+  expect aimed_at(bent, overhead(), 0, vec2(462.0, -2.0)) == :notch(0, 0)
+  expect aimed_at(bent, overhead(), 0, vec2(460.0, 0.0)) == :notch(0, 1)
+  expect aimed_at(bent, overhead(), none, vec2(460.0, 0.0)) == :nothing
 }
 
 test "of two pieces that cross, the pointer finds the one on top" {
   // Piece 3 comes back over the first at x = 20 cm, tilted up or down by its twist.
   over = shape_of(100, [(30, 45, 6), (40, -45, 6), (50, 45, 5)])
   under = shape_of(100, [(30, 45, 6), (40, -45, 6), (50, 45, 7)])
-  expect target(over, overhead(), none, vec2(200.0, 0.0)) is :bread(3, _)
-  expect target(under, overhead(), none, vec2(200.0, 0.0)) is :bread(0, _)
+  expect aimed_at(over, overhead(), none, vec2(200.0, 0.0)) is :bread(3, _)
+  expect aimed_at(under, overhead(), none, vec2(200.0, 0.0)) is :bread(0, _)
 }
 
 test "dragging to a notch's dot chooses that notch" (notch: Notches) {
@@ -144,7 +146,7 @@ test "with no numbers drawn, a press goes to whatever is in front, from any side
     if nudges.all(nudge => first_met(made, prop, lens, spot + nudge).is_same_thing(met)) {
       judged += 1
       expect is_right(
-        bare(Sculpture { shape: made, patches, prop }, lens).target(spot),
+        target(bare(Sculpture { shape: made, patches, prop }, lens), spot),
         met,
         made,
         lens,
@@ -194,7 +196,7 @@ test "as a finished piece is first seen, each joint can be picked but those behi
   stage = bare(Sculpture { shape, patches, prop }, lens)
   var missed = List<Text>()
   for i, joint in shape.joints() {
-    if stage.target(lens.spot(joint)) != :joint(i) { missed.push("{i + 1}") }
+    if target(stage, lens.spot(joint)) != :joint(i) { missed.push("{i + 1}") }
   }
 
   expect missed.join(" ") == hidden
@@ -205,7 +207,7 @@ test "a tail that points at the viewer hides its own joint" {
   lens = Camera(Viewpoint { turn: 2.0, tilt: 2.0 }, overhead().framing, vec2(0.0, 0.0))
   patches = crust.slice(crust.bake(100), shape.loaf)
   stage = bare(Sculpture { shape, patches, prop: none }, lens)
-  expect stage.target(lens.spot(shape.joints()[0])) is :bread(1, _)
+  expect target(stage, lens.spot(shape.joints()[0])) is :bread(1, _)
 }
 
 // The notches are painted in order, and then the numbers. Nearer notches are larger.
@@ -241,19 +243,19 @@ test "a press goes to the number or notch that's drawn on top, and elsewhere to 
     spot =
       lens.spot(marks[rng.below(marks.size)]) + vec2(rng.float() - 0.5, rng.float() - 0.5) * 24.0
     if top_mark(stage, joint, spot) is some(top) {
-      expect stage.target(spot) == top
+      expect target(stage, spot) == top
     } else if first_met(shape, none, lens, spot) is :piece(_, _)
-        and plain.in_front(spot) is some(found) {
-      expect stage.target(spot) == found
+        and in_front(plain, spot) is some(found) {
+      expect target(stage, spot) == found
     }
   }
 }
 
 test "a press on the air that only just misses a notch, or thin bread, is taken to mean it" {
   bent = shape_of(100, [(40, 45, 6)])
-  expect target(bent, overhead(), 0, vec2(460.0, -11.0)) == :notch(0, 0)
-  expect target(bent, overhead(), 0, vec2(460.0, -13.0)) == :nothing
+  expect aimed_at(bent, overhead(), 0, vec2(460.0, -11.0)) == :notch(0, 0)
+  expect aimed_at(bent, overhead(), 0, vec2(460.0, -13.0)) == :nothing
   far = Camera { ..overhead(), framing: Framing { ..overhead().framing, scale: 2.0 } }
-  expect target(bent, far, none, vec2(40.0, 11.0)) == :bread(0, 20)
-  expect target(bent, far, none, vec2(40.0, 13.0)) == :nothing
+  expect aimed_at(bent, far, none, vec2(40.0, 11.0)) == :bread(0, 20)
+  expect aimed_at(bent, far, none, vec2(40.0, 13.0)) == :nothing
 }

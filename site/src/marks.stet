@@ -1,8 +1,8 @@
 // What's drawn over the bread while it's being worked on.
 import browser
-import ./aim { OnStage }
 import ./brush { Brush }
 import ./chalk_line { ChalkLine }
+import ./layout { OnStage }
 import ./shape { Shape }
 
 const butter = "#ffd766"
@@ -24,7 +24,7 @@ pub fn badges(brush: Brush, stage: OnStage) {
 // The twelve ways that the piece after a joint can head.
 pub fn ring(brush: Brush, stage: OnStage, joint: Size) {
   shape = stage.made.shape
-  notches = aim.ring(shape, brush.camera, joint)
+  notches = layout.ring(shape, brush.camera, joint)
   twist = shape.loaf.cuts[joint].twist
   brush.line(notches + [notches[0]], "rgb(255 215 102 / 0.55)", 1.5)
   brush.line([shape.joints()[joint], notches[twist]], butter, 2.0)

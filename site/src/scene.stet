@@ -2,11 +2,12 @@
 // the camera catch up with each change.
 import browser
 import vectors
-import ./aim { OnStage, Target }
+import ./aim { Target }
 import ./brush { Brush }
 import ./camera { Camera, Framing, Halo, Spot, Viewpoint }
 import ./closing
 import ./crust { Patch }
+import ./layout { OnStage }
 import ./marks
 import ./paint { Sculpture }
 import ./portrait { best_side }
@@ -53,7 +54,7 @@ live in_view = if @is_close_up {
 }
 
 live halo: Halo? = if @is_close_up and workshop.bench.selected is some(joint) {
-  aim.halo(workshop.shape, @size, joint)
+  layout.halo(workshop.shape, @size, joint)
 } else {
   none
 }
@@ -141,9 +142,8 @@ fn is_still() -> Bool {
   @swing.is_at_rest() and (workshop.is_dragging or @framing == @best_framing)
 }
 
-pub fn target_at(spot: Spot) -> Target { on_stage(@patches).target(spot) }
+pub fn target_at(spot: Spot) -> Target { aim.target(on_stage(@patches), spot) }
 
-// The canvas is painted from this, and a pointer is aimed at it.
 fn on_stage(of: [List<Patch>]) -> OnStage {
   selected = workshop.bench.selected
 

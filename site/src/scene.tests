@@ -125,7 +125,7 @@ fn close_up(tab: BrowserTab, text: Str, joint: Size) -> Sight {
   points = paint.extent(Shape(challenge.bakers_loaf(), challenge.start()), challenge.prop)
     + shape.joints()
     + [shape.center(last, F64(shape.loaf.cuts[last - 1].at + 20))]
-  dots = aim.halo(shape, whole.lens.size, joint)
+  dots = layout.halo(shape, whole.lens.size, joint)
   Sight { ..whole, lens: stage_camera(tab, points, best_side(challenge), dots) }
 }
 
@@ -135,7 +135,7 @@ fn has_on_stage(sight: Sight, at: Point, spare: F64) -> Bool {
 }
 
 fn shows_ring(sight: Sight, joint: Size) -> Bool {
-  aim.ring(sight.shape, sight.lens, joint)
+  layout.ring(sight.shape, sight.lens, joint)
     .all(at => has_on_stage(sight, at, 9.0) and sight.color_at(at).a == 255)
 }
 
