@@ -172,8 +172,8 @@ h1, h2, h3 { font-family: var(--font-heading) }
 }
 .lines .upright { stroke-width: 1.75rem; stroke-linecap: butt }
 
-.handle, .chalk-mark { position: absolute; top: 0; padding: 0 }
-.handle {
+.cut-number, .chalk-mark { position: absolute; top: 0; padding: 0 }
+.cut-number {
   z-index: 2;
   width: 1.375rem;
   height: 1.375rem;
@@ -182,8 +182,8 @@ h1, h2, h3 { font-family: var(--font-heading) }
   cursor: ew-resize;
   touch-action: none;
 }
-.handle, .handle:hover, .chalk-mark, .chalk-mark:hover { background: none }
-.handle span, .chalk-mark span, .knife-label {
+.cut-number, .cut-number:hover, .chalk-mark, .chalk-mark:hover { background: none }
+.cut-number span, .chalk-mark span, .knife-label {
   position: absolute;
   top: 0;
   left: 50%;
@@ -197,8 +197,8 @@ h1, h2, h3 { font-family: var(--font-heading) }
   line-height: 1.375rem;
   text-align: center;
 }
-.handle[aria-pressed="true"] { z-index: 3 }
-.handle[aria-pressed="true"] span { background: var(--butter); box-shadow: 0 0 0 3px #ffd76655 }
+.cut-number[aria-pressed="true"] { z-index: 3 }
+.cut-number[aria-pressed="true"] span { background: var(--butter); box-shadow: 0 0 0 3px #ffd76655 }
 .chalk-mark { width: 1.75rem; height: 1.5rem; margin-left: -0.875rem; cursor: pointer }
 .chalk-mark span {
   z-index: 1;

@@ -64,7 +64,7 @@ pub view Board() {
         if closing.shows_chalk { <ChalkMarks/> }
       </div>
       <Lines/>
-      <Handles/>
+      <Numbers/>
       if @knife is some(along) and workshop.bench.cut_at(along) is not none {
         <span class="knife-label" style.left="{drawing.percent_across(workshop.loaf, along)}%">
           "{along} cm"
@@ -93,10 +93,10 @@ view Lines() {
   </svg>
 }
 
-view Handles() {
+view Numbers() {
   for i, cut in workshop.loaf.cuts key i {
     <button
-      class="plain handle"
+      class="plain cut-number"
       aria-label="Cut {i + 1}"
       aria-pressed={workshop.bench.selected == i}
       style.left="{drawing.percent_across(workshop.loaf, cut.at)}%"

@@ -124,7 +124,7 @@ test "a press on a number is a click until it strays, and then its cut goes as f
   tab = open_draft(tied_knot, is_phone)
   slack = if is_phone { 10.0 } else { 4.0 }
   pixels_per_cm = ruler(tab, 180).pixels_per_cm()
-  numbers = tab.bounding_boxes(css(".handle span"))
+  numbers = tab.bounding_boxes(css(".cut-number span"))
   var rng = random.new(1), drags = 0
   for round in 0..if is_phone { 16 } else { 40 } {
     index = 1 + rng.below(4)
@@ -165,11 +165,11 @@ test "a press that stays still is a click, though the board scrolls under it" {
   tab = open_draft(hook)
   tab.resize(500, 844)
   tab.click("Close the loop")
-  number = tab.bounding_boxes(css(".handle span"))[0]
+  number = tab.bounding_boxes(css(".cut-number span"))[0]
   tab.point_at(css("html"), number.x + 11.0, number.y + 11.0)
   tab.pointer_down()
   wait(1s)
-  expect tab.bounding_boxes(css(".handle span"))[0].x < number.x - 100.0
+  expect tab.bounding_boxes(css(".cut-number span"))[0].x < number.x - 100.0
   tab.point_at(css("html"), number.x + 12.0, number.y + 11.0)
   tab.pointer_up()
   expect picked(tab) == 1 and saved(tab) == hook
@@ -240,7 +240,7 @@ test "a press goes to the number or chalk mark that's drawn on top" {
   outer = if is_phone { 14.0 } else { 12.5 }
   var rng = random.new(3), presses = 0
   while presses < 50 {
-    (numbers, selected) = (tab.bounding_boxes(css(".handle span")), picked(tab))
+    (numbers, selected) = (tab.bounding_boxes(css(".cut-number span")), picked(tab))
     near = numbers[rng.below(numbers.size)]
     (x, y) = (near.x.round() + F64(rng.below(38) - 8), near.y.round() + F64(rng.below(22)))
     circles = numbers + tab.bounding_boxes(css(".chalk-mark span"))
@@ -271,7 +271,7 @@ test "a press anywhere on a cut's line picks that cut" {
   tab = open_draft(text, is_phone)
   made = bench_of(text).loaf
   places = ruler(tab, made.length)
-  marks = tab.bounding_boxes(css(".chalk-mark span, .handle span"))
+  marks = tab.bounding_boxes(css(".chalk-mark span, .cut-number span"))
   for i, cut in made.cuts {
     for down in [-2.6, 0.0, 2.6] {
       along = F64(cut.at) - down * F64(cut.slant.degrees).to_radians().tan()

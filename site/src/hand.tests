@@ -170,12 +170,12 @@ test "a second finger, or an interruption, takes back a twist" {
 }
 
 // Where a finger can land on a loaf that's cut at 60 cm and 150 cm.
-type Hold = first_handle | second_handle | first_joints_piece | bare_board
+type Hold = first_number | second_number | first_joints_piece | bare_board
 
 fn Hold.place(self, tab: BrowserTab) -> (Text, F64, F64) {
   (along, is_on_board) = match self {
-    :first_handle => (60.0, true)
-    :second_handle => (150.0, true)
+    :first_number => (60.0, true)
+    :second_number => (150.0, true)
     :first_joints_piece => (100.0, false)
     :bare_board => (20.0, true)
   }
@@ -187,7 +187,7 @@ fn Hold.place(self, tab: BrowserTab) -> (Text, F64, F64) {
 test "a finger never changes a cut that it didn't take hold of" {
   set_time_limit(120s)
   (mine, other) =
-    (each(Hold.first_handle, :first_joints_piece), each(Hold.second_handle, :bare_board))
+    (each(Hold.first_number, :first_joints_piece), each(Hold.second_number, :bare_board))
   tab = cut_at_60()
   cut_on_board(tab, 150, 180)
   tab.press("escape")

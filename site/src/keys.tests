@@ -44,7 +44,7 @@ test "Add a cut finds room outside the longest piece" {
   cuts = List.filled_by(11, i => "_{10 + i * 8}.45.0").join("")
   store_drafts(tab, ["frame{cuts}"])
   tab.press("c")
-  expect tab.count(css(".handle")) == 12
+  expect tab.count(css(".cut-number")) == 12
 }
 
 test "Add a cut says so when the loaf is full" {
@@ -52,7 +52,7 @@ test "Add a cut says so when the loaf is full" {
   cuts = List.filled_by(89, i => "_{i + 6}.15.0").join("")
   store_drafts(tab, ["frame{cuts}"])
   tab.press("c")
-  expect tab.is_visible("There's no room for another cut.") and tab.count(css(".handle")) == 89
+  expect tab.is_visible("There's no room for another cut.") and tab.count(css(".cut-number")) == 89
 }
 
 // Of two commands with the same key, the list would show only the first.

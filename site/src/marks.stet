@@ -8,7 +8,7 @@ import ./shape { Shape }
 const butter = "#ffd766"
 
 // Numbers the cuts as the cutting board does.
-pub fn badges(brush: Brush, stage: OnStage) {
+pub fn numbers(brush: Brush, stage: OnStage) {
   pen = brush.pen
   pen.font = "700 12px system-ui, sans-serif"
   pen.text_align = :center

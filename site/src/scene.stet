@@ -175,5 +175,5 @@ fn draw(canvas: HTMLCanvasElement) {
   }
 
   if stage.selected is some(joint) { marks.ring(painter, stage, joint) }
-  marks.badges(painter, stage)
+  marks.numbers(painter, stage)
 }

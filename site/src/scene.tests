@@ -67,7 +67,7 @@ test "the board marks the cuts of the way that's shown" {
     (board, loaf) = (tab.bounding_box(css(".board")), bench_of(way).loaf)
     places = tab.bounding_boxes(css(".board .offered"))
       .map(mark => drawing.place_at(loaf, (mark.x + mark.width / 2.0 - board.x) / board.width))
-    expect places == loaf.cuts[2..].map(cut => Int(cut.at)) and tab.count(css(".handle")) == 2
+    expect places == loaf.cuts[2..].map(cut => Int(cut.at)) and tab.count(css(".cut-number")) == 2
     tab.click("Next")
   }
 

@@ -119,7 +119,7 @@ test "a recipe with every cut that fits can be read and put on the bench" {
   tab = open_tab("/?piece=free{cuts}")
   expect tab.is_visible("139 cuts in a 150 cm loaf")
   tab.click("Put it on the bench")
-  expect tab.count(css(".handle")) == 139 and sum(tab) == "140 pieces, 150 cm in all"
+  expect tab.count(css(".cut-number")) == 139 and sum(tab) == "140 pieces, 150 cm in all"
 }
 
 test "a link to an unfinished piece says so" {
