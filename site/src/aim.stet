@@ -83,7 +83,7 @@ fn distance_to_piece(stage: OnStage, piece: Size, spot: Spot) -> F64? {
   beside = stage.camera.spot(nearest_center(stage.made.shape, stage.camera, piece, spot))
   if (beside - spot).length() > widest_face * stage.camera.framing.scale { return none }
   ray = stage.camera.relative_to(stage.made.shape.poses[piece]).ray(spot)
-  stage.made.patches[piece].filter_map(patch => distance_to(patch.corners, ray)).min()
+  stage.made.patches(piece).filter_map(patch => distance_to(patch.corners, ray)).min()
 }
 
 // The polygon is convex.

@@ -1,12 +1,11 @@
 import random
 import vectors { vec2 }
 import ./camera { Framing, Viewpoint }
-import ./crust
 import ./geometry { point }
 import ./helpers { bench_of, shape_of, tied_knot }
-import ./paint { Sculpture }
-import ./portrait
+import ./paint
 import ./props { Prop }
+import ./sculpture { Sculpture, Slices }
 
 // From straight above, with the heel at the top left corner and ten pixels to a centimeter.
 fn overhead() -> Camera {
@@ -16,8 +15,8 @@ fn overhead() -> Camera {
 
 // An unfinished piece, with every cut numbered.
 fn aimed_at(shape: Shape, camera: Camera, selected: Size?, spot: Spot) -> Target {
-  patches = crust.slice(crust.bake(shape.loaf.length), shape.loaf)
-  made = Sculpture { shape, patches, prop: none }
+  slices = Slices.of(shape.loaf)
+  made = Sculpture { shape, slices, prop: none }
   target(OnStage { made, camera, selected, numbered: shape.loaf.cuts.size }, spot)
 }
 
@@ -129,7 +128,7 @@ test "with no numbers drawn, a press goes to whatever is in front, from any side
   set_time_limit(120s)
   bench = bench_of(each(sculptures))
   (made, prop) = (Shape(bench.loaf, bench.challenge.start()), bench.challenge.prop)
-  patches = crust.slice(crust.bake(made.loaf.length), made.loaf)
+  slices = Slices.of(made.loaf)
   var rng = random.new(1), judged = 0
   for round in 0..600 {
     lens = drawn_camera(made, prop, edit rng)
@@ -146,7 +145,7 @@ test "with no numbers drawn, a press goes to whatever is in front, from any side
     if nudges.all(nudge => first_met(made, prop, lens, spot + nudge).is_same_thing(met)) {
       judged += 1
       expect is_right(
-        target(bare(Sculpture { shape: made, patches, prop }, lens), spot),
+        target(bare(Sculpture { shape: made, slices, prop }, lens), spot),
         met,
         made,
         lens,
@@ -190,10 +189,10 @@ test "as a finished piece is first seen, each joint can be picked but those behi
   (text, hidden) = each((tied_knot, "3 11"), (sculptures[1], ""), (sculptures[2], "2 6"))
   bench = bench_of(text)
   (shape, prop) = (Shape(bench.loaf, bench.challenge.start()), bench.challenge.prop)
-  (side, size) = (portrait.best_side(bench.challenge), vec2(880.0, 500.0))
+  (side, size) = (camera.best_side(bench.challenge), vec2(880.0, 500.0))
   lens = Camera(side, camera.fit(paint.extent(shape, prop), side, size), size)
-  patches = crust.slice(crust.bake(shape.loaf.length), shape.loaf)
-  stage = bare(Sculpture { shape, patches, prop }, lens)
+  slices = Slices.of(shape.loaf)
+  stage = bare(Sculpture { shape, slices, prop }, lens)
   var missed = List<Text>()
   for i, joint in shape.joints() {
     if target(stage, lens.spot(joint)) != :joint(i) { missed.push("{i + 1}") }
@@ -205,8 +204,8 @@ test "as a finished piece is first seen, each joint can be picked but those behi
 test "a tail that points at the viewer hides its own joint" {
   shape = shape_of(100, [(40, 45, 6)])
   lens = Camera(Viewpoint { turn: 2.0, tilt: 2.0 }, overhead().framing, vec2(0.0, 0.0))
-  patches = crust.slice(crust.bake(100), shape.loaf)
-  stage = bare(Sculpture { shape, patches, prop: none }, lens)
+  slices = Slices.of(shape.loaf)
+  stage = bare(Sculpture { shape, slices, prop: none }, lens)
   expect target(stage, lens.spot(shape.joints()[0])) is :bread(1, _)
 }
 
@@ -232,12 +231,12 @@ test "a press goes to the number or notch that's drawn on top, and elsewhere to 
   twice_around = "free_20.45.6_40.-45.6_60.45.6_80.-45.6_100.45.6_120.-45.6_140.45.6"
   bench = bench_of(each(tied_knot, twice_around, "free_40.15.1_41.15.0_43.15.6_45.15.9"))
   shape = Shape(bench.loaf, bench.challenge.start())
-  patches = crust.slice(crust.bake(shape.loaf.length), shape.loaf)
+  slices = Slices.of(shape.loaf)
   var rng = random.new(2)
   for _ in 0..600 {
     lens = drawn_camera(shape, none, edit rng)
     joint = Size(rng.below(shape.loaf.cuts.size))
-    plain = bare(Sculpture { shape, patches, prop: none }, lens)
+    plain = bare(Sculpture { shape, slices, prop: none }, lens)
     stage = OnStage { ..plain, selected: joint, numbered: shape.loaf.cuts.size }
     marks = shape.joints() + ring(shape, lens, joint)
     spot =

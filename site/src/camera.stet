@@ -2,6 +2,7 @@
 import vectors
 import extra/space
 import extra/space/shapes
+import ./challenge { Challenge }
 import ./geometry { Point, point, y_axis }
 
 // A place on the canvas, in CSS pixels from its top left corner.
@@ -9,6 +10,14 @@ pub type Spot = vectors.Vec2<F64>
 
 // The angles are in degrees. With both at 0, the viewer is in the street, looking along -z.
 pub data Viewpoint { turn: F64, tilt: F64, zoom: F64 = 1.0 }
+
+// The side from which each challenge is first seen.
+pub table best_side(challenge: Challenge) -> Viewpoint {
+  :frame  => Viewpoint { turn: -6.0, tilt: 24.0 }
+  :spiral => Viewpoint { turn: -24.0, tilt: 20.0 }
+  :knot   => Viewpoint { turn: 0.0, tilt: 12.0 }
+  :free   => Viewpoint { turn: -30.0, tilt: 48.0 }
+}
 
 // The viewer stays above the table.
 pub fn Viewpoint.moved(self, turn: F64, tilt: F64) -> Viewpoint {

@@ -1,12 +1,12 @@
 import random
 import test_tabs { BrowserTab, css, wait }
+import ./camera { best_side }
 import ./challenge { Challenge }
 import ./code
 import ./helpers { bench_of, tied_knot }
 import ./loaf { Cut, Loaf }
 import ./looking { Bread, canvas, stage_camera }
 import ./paint
-import ./portrait { best_side }
 import ./shape { Shape }
 import ./playing {
   as_stored, cut_on_board, listed, numbers_y, open_draft, open_without_chalk, open_workshop, picked,

@@ -1,7 +1,7 @@
 // Where everything is on the stage. The canvas is painted from this, and a pointer is aimed at it.
 import ./camera { Camera, Framing, Halo, Spot, Viewpoint }
 import ./geometry { Point, x_axis }
-import ./paint { Sculpture }
+import ./sculpture { Sculpture }
 import ./shape { Shape }
 import ./loaf
 

@@ -1,11 +1,10 @@
 // How the page tests look at the stage.
 import test_tabs { BrowserTab, TestColor, css, wait }
 import vectors
-import ./camera { Camera, Halo, Viewpoint }
+import ./camera { Camera, Halo, Viewpoint, best_side }
 import ./geometry { Point }
 import ./helpers { bench_of }
 import ./paint
-import ./portrait { best_side }
 import ./shape { Shape }
 
 pub const canvas = ".stage canvas"

@@ -3,22 +3,13 @@ import browser
 import ./body
 import ./brush { Brush }
 import ./camera { Camera }
-import ./collisions { Collision }
+import ./collisions
 import ./color { Color, rgb }
-import ./crust { Patch }
 import ./geometry { Point, Pose, point }
 import ./paint_props
 import ./props { Prop }
+import ./sculpture { Sculpture }
 import ./shape { Shape }
-
-pub data Sculpture {
-  shape: Shape,
-  patches: [List<Patch>],
-  prop: Prop?,
-  collisions: List<Collision> = [],
-  // The pieces from this one on are only offered, and can be seen through.
-  sheer_from: Size? = none,
-}
 
 // The points that a camera has to show.
 pub fn extent(shape: Shape, prop: Prop?) -> List<Point> { shape.center_line() + skeleton(prop) }
@@ -64,10 +55,10 @@ data Dab { piece: Size, patch: Size, nearness: F64, layer: Layer, part: List<Poi
 // They're in order from the back to the front.
 fn dabs_of(made: Sculpture, camera: Camera, brushes: [Brush]) -> List<Dab> {
   var dabs = List<Dab>()
-  for piece, patches in made.patches {
-    (local, pose) = (brushes[piece].camera, made.shape.poses[piece])
+  for piece, pose in made.shape.poses {
+    local = brushes[piece].camera
     is_sunk = props.has_table(made.prop) and not collisions.is_above_table(made.shape, piece)
-    for i, patch in patches {
+    for i, patch in made.patches(piece) {
       if patch.normal.dot(local.back) <= 0.0 { continue }
       at = pose.transform_point(patch.anchor)
       is_over_prop = made.prop is some(prop) and paint_props.is_in_front(at, prop, camera)
@@ -110,7 +101,7 @@ const gloom = rgb(56.0, 28.0, 8.0)
 const glint = rgb(255.0, 240.0, 205.0)
 
 fn paint_dab(brush: Brush, made: Sculpture, dab: Dab, is_bruised: Bool) {
-  patch = made.patches[dab.piece][dab.patch]
+  patch = made.patch(dab.piece, dab.patch)
   color = if is_bruised { patch.color.mix(bruise, 0.6) } else { patch.color }
   seen =
     lit(color, patch.normal, brush.camera).mix(gloom, dimming(brush.camera.nearness(patch.anchor)))

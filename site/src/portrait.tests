@@ -1,5 +1,4 @@
 import test_tabs { BrowserTab, TestColor, css, open_tab }
-import ./camera { Camera }
 import ./geometry { Point, point }
 import ./helpers { bench_of }
 import ./looking { Bread, is_bare_table, is_ribbon }

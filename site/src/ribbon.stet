@@ -13,13 +13,7 @@ const stripes = [
 ]
 
 // It lies around the heel of the straight loaf, so it moves with the first piece.
-pub fn tied_on(take pieces: List<List<Patch>>) -> List<List<Patch>> {
-  var tied = pieces
-  tied[0].append(patches())
-  tied
-}
-
-fn patches() -> List<Patch> {
+pub fn patches() -> List<Patch> {
   stripes.flat_map(((from, to, color)) => List.filled_by(24, side => {
     (a, b) = (tau * F64(side) / 24.0, tau * F64(side + 1) / 24.0)
     corners = [(from, a), (to, a), (to, b), (from, b)].map(((along, around)) => {

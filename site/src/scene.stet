@@ -4,14 +4,13 @@ import browser
 import vectors
 import ./aim { Target }
 import ./brush { Brush }
-import ./camera { Camera, Framing, Halo, Spot, Viewpoint }
+import ./camera { Camera, Framing, Halo, Spot, best_side }
 import ./closing
-import ./crust { Patch }
+import ./crust
 import ./layout { OnStage }
 import ./marks
-import ./paint { Sculpture }
-import ./portrait { best_side }
-import ./ribbon
+import ./paint
+import ./sculpture { Sculpture, Slices }
 import ./shape { Shape }
 import ./swing { Swing }
 import ./workshop
@@ -35,9 +34,7 @@ var changes = 0
 
 live staged = closing.shown?.after else workshop.loaf
 live baked = crust.bake(workshop.challenge.length)
-live sliced = crust.slice(@baked, @staged)
-live has_ribbon = workshop.report.ends.are_closed() and @swing.is_at_rest()
-live patches = if @has_ribbon { ribbon.tied_on(@sliced) } else { @sliced }
+live slices = Slices.cut_from(@baked, @staged)
 
 live bakers = Shape(workshop.challenge.bakers_loaf(), workshop.challenge.start())
 live has_chalk = closing.shows_chalk and not @bakers.loaf.cuts.is_empty()
@@ -142,17 +139,18 @@ fn is_still() -> Bool {
   @swing.is_at_rest() and (workshop.is_dragging or @framing == @best_framing)
 }
 
-pub fn target_at(spot: Spot) -> Target { aim.target(on_stage(@patches), spot) }
+pub fn target_at(spot: Spot) -> Target { aim.target(on_stage(), spot) }
 
-fn on_stage(of: [List<Patch>]) -> OnStage {
+fn on_stage() -> OnStage {
   selected = workshop.bench.selected
 
   // A finished piece is left bare, to be admired.
   is_bare = selected is none and workshop.report.is_finished()
   made = Sculpture {
     shape: @drawn,
-    patches: of,
+    slices: @slices,
     prop: workshop.challenge.prop,
+    has_ribbon: workshop.report.ends.are_closed() and @swing.is_at_rest(),
     collisions: if closing.is_offering { [] } else { workshop.report.collisions },
     sheer_from: if closing.is_offering { workshop.loaf.cuts.size } else { none },
   }
@@ -167,7 +165,7 @@ fn on_stage(of: [List<Patch>]) -> OnStage {
 
 fn draw(canvas: HTMLCanvasElement) {
   pen = brush.fresh_pen(canvas, @size) else return
-  stage = on_stage(@patches)
+  stage = on_stage()
   painter = Brush { pen, camera: @lens }
   paint.sculpture(painter, stage.made)
   if @has_chalk {

@@ -5,13 +5,11 @@ import router
 import storage
 import vectors
 import widgets/dialog
-import ./brush { Brush }
-import ./camera { Camera, Viewpoint }
+import ./camera { Viewpoint }
 import ./challenge { Challenge }
-import ./crust
 import ./keys { KeyList }
-import ./paint { Sculpture }
-import ./ribbon
+import ./portrait
+import ./sculpture { Sculpture, Slices }
 import ./tying
 
 const size = vectors.vec2(440.0, 420.0)
@@ -67,17 +65,13 @@ view Welcome(on.close) {
 
 fn perform(canvas: HTMLCanvasElement) {
   loaf = Challenge.knot.bakers_loaf()
-  loose = crust.slice(crust.bake(loaf.length), loaf)
-  tied = ribbon.tied_on(loose)
+  slices = Slices.of(loaf)
   began = await Window.next_frame()
   var seconds = 0.0
   loop {
     shape = tying.shape_at(loaf, Challenge.knot.start(), seconds)
     viewpoint = Viewpoint { turn: 22.0 * (seconds * 0.6).sin(), tilt: 12.0 }
-    lens = Camera(viewpoint, camera.fit(shape.center_line(), viewpoint, size), size)
-    pen = brush.fresh_pen(canvas, size) else return
-    patches = if shape.ends().are_closed() { tied[..] } else { loose[..] }
-    paint.sculpture(Brush { pen, camera: lens }, Sculpture { shape, patches, prop: none })
+    portrait.paint_whole(canvas, size, Sculpture(shape, slices, none), viewpoint)
     if Window.matches_media("(prefers-reduced-motion: reduce)") { return }
     seconds = (await Window.next_frame() - began) / 1000.0
   }
