@@ -1,6 +1,7 @@
 // The cutting board, where the loaf is shown straight, to be cut.
 import page
 import ./board_hand
+import ./chalk
 import ./closing
 import ./drawing { CutLine, Drawing }
 import ./geometry
@@ -61,7 +62,7 @@ pub view Board() {
           on.pointerleave={@knife = none}
           on.click={workshop.cut(place(event))}
         ></div>
-        if closing.shows_chalk { <ChalkMarks/> }
+        if chalk.is_showing { <ChalkMarks/> }
       </div>
       <Lines/>
       <Numbers/>

@@ -26,9 +26,6 @@ pub live shown: Way? = if @progress is some(:offering(ways, index)) { ways[index
 
 pub live is_offering = @shown is not none
 
-// A way that's on offer takes the place of the baker's chalk.
-pub live shows_chalk = workshop.shows_chalk and not @is_offering
-
 pub live is_for_loop = workshop.challenge != :spiral
 pub live can_look = @is_for_loop and not workshop.report.ends.are_closed()
 

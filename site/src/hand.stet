@@ -4,7 +4,7 @@ import vectors
 import extra/gestures
 import ./aim { Target }
 import ./camera { Spot }
-import ./closing
+import ./chalk
 import ./scene
 import ./workshop
 
@@ -75,7 +75,7 @@ fn tap(target: Target) {
 
 // The stage has no ruler, so a tap beside a corner of the chalk line is taken to mean that corner.
 fn cut_near(along: Int) {
-  if closing.shows_chalk and workshop.bench.chalk_mark_near(along) is some(mark) {
+  if chalk.is_showing and workshop.bench.chalk_mark_near(along) is some(mark) {
     workshop.cut(mark.at, mark.slant)
   } else {
     workshop.cut(along)

@@ -1,5 +1,6 @@
 // The baker's help: a chalk line to follow, and the next cut spelled out.
 import icons { Icon }
+import ./chalk
 import ./words
 import ./workshop
 
@@ -12,8 +13,8 @@ pub view Hints() {
         <input
           type="checkbox"
           role="switch"
-          checked={workshop.wants_chalk}
-          on.change={workshop.set_chalk(checked)}
+          checked={chalk.is_switched_on}
+          on.change={chalk.set_switch(checked)}
         />
         "Chalk guide"
       </label>

@@ -5,6 +5,7 @@ import vectors
 import ./aim { Target }
 import ./brush { Brush }
 import ./camera { Camera, Framing, Halo, Spot, best_side }
+import ./chalk
 import ./closing
 import ./crust
 import ./layout { OnStage }
@@ -37,17 +38,16 @@ live baked = crust.bake(workshop.challenge.length)
 live slices = Slices.cut_from(@baked, @staged)
 
 live bakers = Shape(workshop.challenge.bakers_loaf(), workshop.challenge.start())
-live has_chalk = closing.shows_chalk and not @bakers.loaf.cuts.is_empty()
 
 // The knot's chalk and the spiral's would be tiny beside the whole of a long tail.
-live is_close_up = @has_chalk and workshop.challenge is :knot | :spiral
+live is_close_up = chalk.is_showing and workshop.challenge is :knot | :spiral
 
 live in_view = if @is_close_up {
   paint.extent_near_cuts(workshop.shape, workshop.challenge.prop, close_up_tail_cm)
     + @bakers.center_line()
 } else {
   paint.extent(Shape(@staged, workshop.challenge.start()), workshop.challenge.prop)
-    + if @has_chalk { @bakers.joints() } else { [] }
+    + if chalk.is_showing { @bakers.joints() } else { [] }
 }
 
 live halo: Halo? = if @is_close_up and workshop.bench.selected is some(joint) {
@@ -80,7 +80,7 @@ task show_all_of_offer {
 }
 
 task notice_changes {
-  restart on workshop.bench, @staged, workshop.is_dragging, @has_chalk, @viewpoint, @size
+  restart on workshop.bench, @staged, workshop.is_dragging, chalk.is_showing, @viewpoint, @size
 
   @changes += 1
 }
@@ -168,7 +168,7 @@ fn draw(canvas: HTMLCanvasElement) {
   stage = on_stage()
   painter = Brush { pen, camera: @lens }
   paint.sculpture(painter, stage.made)
-  if @has_chalk {
+  if chalk.is_showing {
     marks.chalk(painter, @bakers, workshop.bench.cuts_as_bakers())
   }
 

@@ -14,7 +14,6 @@ import ./shape { Shape }
 data Drafts is Json { codes: List<Text> = [] }
 
 live drafts = storage.slot("drafts", Drafts {}, on.outside_change: take_other_tabs_work())
-live chalk_setting = storage.slot("chalk", true)
 
 pub var bench = saved_benches().first() else Bench(:frame)
 var history = undo.History<Bench>.new()
@@ -37,10 +36,6 @@ pub live report = Report(@challenge, @loaf)
 pub live can_undo = @history.can_undo()
 pub live can_redo = @history.can_redo()
 pub live is_dragging = @held is not none
-pub live wants_chalk = @chalk_setting.value
-pub live shows_chalk = @wants_chalk and not @report.is_finished()
-
-pub fn set_chalk(is_wanted: Bool) { @chalk_setting.set(is_wanted) }
 
 // Takes in any save that this tab has missed, so as not to write over it.
 fn catch_up() { @drafts.read_again() }
