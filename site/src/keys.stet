@@ -7,28 +7,41 @@ import ./workshop
 const look_degrees = 10.0
 const zoom_step = 1.25
 
-table Key      | label: Str                     | keys: Str     | needs_cut: Bool {
-  add_cut      | "Add a cut"                    | "c"           | false
-  close_loop   | "Close the loop"               | "l"           | false
-  previous_cut | "Pick the cut before"          | "["           | false
-  next_cut     | "Pick the next cut"            | "]"           | false
-  twist_on     | "Twist one notch on"           | "up"          | true
-  twist_back   | "Twist one notch back"         | "down"        | true
-  toward_heel  | "Move the cut toward the heel" | "left"        | true
-  toward_tip   | "Move the cut toward the tip"  | "right"       | true
-  lean_left    | "Lean the cut to the left"     | "shift+left"  | true
-  lean_right   | "Lean the cut to the right"    | "shift+right" | true
-  repeat       | "Repeat from here"             | "r"           | true
-  remove       | "Remove the cut"               | "delete"      | true
-  put_down     | "Cancel, or let go of the cut" | "escape"      | true
-  undo         | "Undo"                         | "mod+z"       | false
-  redo         | "Redo"                         | "mod+shift+z" | false
-  look_left    | "Look from the left"           | "a"           | false
-  look_right   | "Look from the right"          | "d"           | false
-  look_higher  | "Look from higher up"          | "w"           | false
-  look_lower   | "Look from lower down"         | "s"           | false
-  zoom_in      | "Zoom in"                      | "i"           | false
-  zoom_out     | "Zoom out"                     | "o"           | false
+// A key whose need isn't met is left to the browser. So while no cut is selected, the arrows scroll
+// the page.
+type Need = nothing | cut | room_to_repeat | cut_or_search
+
+fn Need.is_met(self) -> Bool {
+  match self {
+    :nothing => true
+    :cut => workshop.bench.selected is not none
+    :room_to_repeat => workshop.bench.can_repeat()
+    :cut_or_search => workshop.bench.selected is not none or closing.progress is not none
+  }
+}
+
+table Key      | label: Str                     | keys: Str     | needs: Need {
+  add_cut      | "Add a cut"                    | "c"           | :nothing
+  close_loop   | "Close the loop"               | "l"           | :nothing
+  previous_cut | "Pick the cut before"          | "["           | :nothing
+  next_cut     | "Pick the next cut"            | "]"           | :nothing
+  twist_on     | "Twist one notch on"           | "up"          | :cut
+  twist_back   | "Twist one notch back"         | "down"        | :cut
+  toward_heel  | "Move the cut toward the heel" | "left"        | :cut
+  toward_tip   | "Move the cut toward the tip"  | "right"       | :cut
+  lean_left    | "Lean the cut to the left"     | "shift+left"  | :cut
+  lean_right   | "Lean the cut to the right"    | "shift+right" | :cut
+  repeat       | "Repeat from here"             | "r"           | :room_to_repeat
+  remove       | "Remove the cut"               | "delete"      | :cut
+  put_down     | "Cancel, or let go of the cut" | "escape"      | :cut_or_search
+  undo         | "Undo"                         | "mod+z"       | :nothing
+  redo         | "Redo"                         | "mod+shift+z" | :nothing
+  look_left    | "Look from the left"           | "a"           | :nothing
+  look_right   | "Look from the right"          | "d"           | :nothing
+  look_higher  | "Look from higher up"          | "w"           | :nothing
+  look_lower   | "Look from lower down"         | "s"           | :nothing
+  zoom_in      | "Zoom in"                      | "i"           | :nothing
+  zoom_out     | "Zoom out"                     | "o"           | :nothing
 }
 
 var listener = shortcuts.Listener()
@@ -39,15 +52,8 @@ fn commands(keys: [Key]) -> List<Command<Key>> {
 
 live listed = Key.all.filter(key => closing.is_for_loop or key != :close_loop)
 
-// While no cut is selected, the arrows are left to scroll the page.
-fn is_usable(key: Key) -> Bool {
-  if key == :put_down and closing.progress is not none { return true }
-  if key == :repeat and not workshop.bench.can_repeat() { return false }
-  not key.needs_cut or workshop.bench.selected is not none
-}
-
 pub fn press(event: KeyEvent) {
-  usable = @listed.filter(key => is_usable(key))
+  usable = @listed.filter(key => key.needs.is_met())
   if @listener.press(event, commands(usable)) is some(key) { run(key) }
 }
 
