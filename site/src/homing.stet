@@ -16,7 +16,7 @@ const least_alignment = (F64(shape.widest_kink_degrees) + 0.51).to_radians().cos
 pub data Turn { slant: Slant, twist: Notches, spin: space.Quat<F64>, ahead: Point }
 
 pub fn Turn.new(slant: Slant, twist: Notches) -> Turn {
-  spin = rotation(shape.face_normal(slant), F64(twist * loaf.degrees_per_notch))
+  spin = rotation(shape.face_normal(slant), shape.degrees_of(twist))
   Turn { slant, twist, spin, ahead: spin.rotate(x_axis) }
 }
 

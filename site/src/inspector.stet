@@ -111,7 +111,7 @@ view Dial(cut: Cut) {
 }
 
 view Notch(notch: Notches, is_set: Bool) {
-  live angle = F64(notch * loaf.degrees_per_notch).to_radians()
+  live angle = shape.degrees_of(notch).to_radians()
 
   <button
     class="plain"

@@ -34,8 +34,7 @@ pub fn ring(made: Shape, camera: Camera, joint: Size) -> List<Point> {
   cut = made.loaf.cuts[joint]
   ahead = x_axis * (F64(cut.at) + ring_size(camera) / camera.framing.scale)
   List.filled_by(loaf.notches_per_turn, notch => {
-    degrees = F64(notch * loaf.degrees_per_notch)
-    shape.pose_beyond(made.poses[joint], cut, degrees).transform_point(ahead)
+    shape.pose_beyond(made.poses[joint], cut, shape.degrees_of(notch)).transform_point(ahead)
   })
 }
 

@@ -15,7 +15,8 @@ pub fn face_normal(slant: Slant) -> Point {
   point(angle.cos(), 0.0, angle.sin())
 }
 
-pub fn twist_degrees(cut: Cut) -> F64 { F64(cut.twist * loaf.degrees_per_notch) }
+pub fn degrees_of(notches: Notches) -> F64 { F64(notches * loaf.degrees_per_notch) }
+pub fn twist_degrees(cut: Cut) -> F64 { degrees_of(cut.twist) }
 
 // The pose of the piece after a cut. It turns about the middle of the cut, with the two faces flat
 // against each other.
