@@ -59,7 +59,7 @@ pub fn Report.new(challenge: Challenge, loaf: Loaf) -> Report {
     // The heel and the tip of a closed loop are in line, so the joints are all of its corners.
     is_knotted: ends.are_closed() and found.is_empty() and knot.is_knotted(made.joints()),
     collisions: found,
-    corners: loaf.cuts.map(shape.corner_degrees).filter(degrees => degrees > 0),
+    corners: corners_of(loaf),
     is_around_picture: challenge == :frame
       and ends.are_closed()
       and winding.is_around_picture(made),
@@ -67,6 +67,12 @@ pub fn Report.new(challenge: Challenge, loaf: Loaf) -> Report {
     loose_cm: if challenge == :spiral { winding.loose_cm(made) } else { 0 },
   }
 }
+
+fn corners_of(loaf: Loaf) -> List<Int> {
+  loaf.cuts.map(shape.corner_degrees).filter(degrees => degrees > 0)
+}
+
+fn are_four_square(corners: [Int]) -> Bool { corners == [90, 90, 90, 90] }
 
 pub fn Report.meets(self, goal: Goal) -> Bool {
   // The figures are spelled out, so that a slip in a constant can't change the claim as well.
@@ -84,7 +90,7 @@ pub fn Report.meets(self, goal: Goal) -> Bool {
   }
 
   match goal {
-    :four_corners => @corners == [90, 90, 90, 90]
+    :four_corners => are_four_square(@corners)
     :around_picture => @is_around_picture
     :two_turns => @coil.tenths_of_a_turn >= spiral_turns * 10
     :climbs => @coil.climb_cm >= spiral_climb_cm
@@ -112,4 +118,22 @@ pub fn Report.is_finished(self) -> Bool {
     })
 
   @challenge.goals().all(goal => @meets(goal))
+}
+
+// Tries just two of the goals, which rule out many loops. That spares the search for collisions,
+// which takes far longer.
+pub fn may_be_finished(challenge: Challenge, made: Shape) -> Bool {
+  challenge.goals().all(goal => match goal {
+    :four_corners => are_four_square(corners_of(made.loaf))
+    :knotted => knot.is_knotted(made.joints())
+    else => true
+  })
+}
+
+// So the search loses no way by it, whatever a challenge's goals come to be.
+pub proof fn no_finished_piece_is_ruled_out(challenge: Challenge, loaf: Loaf) {
+  claim if Report(challenge, loaf) returns report
+      and may_be_finished(challenge, Shape(loaf, challenge.start())) returns is_possible {
+    is_possible or not report.is_finished()
+  }
 }

@@ -3,7 +3,6 @@ import ./challenge { Challenge }
 import ./clearance
 import ./geometry { Point }
 import ./homing
-import ./knot
 import ./loaf { Cut, Loaf }
 import ./report { Report }
 import ./shape { Shape }
@@ -102,7 +101,7 @@ fn shortlist(
     if ways.size == shortlist_size { break }
     for cuts in route.placings {
       after = Shape(with_placing(loaf, cuts), challenge.start())
-      if must_fill_order and not may_fill_order(challenge, after) { continue }
+      if must_fill_order and not report.may_be_finished(challenge, after) { continue }
       if clearance.surely_collides(after, challenge.prop, loaf.cuts.size) { continue }
       found = Way.of(challenge, loaf, cuts) else continue
       if must_fill_order and not found.fills_order { continue }
@@ -112,16 +111,6 @@ fn shortlist(
   }
 
   ways
-}
-
-// This spares the search for collisions, which takes far longer, in most loops that aren't wanted.
-fn may_fill_order(challenge: Challenge, made: Shape) -> Bool {
-  match challenge {
-    :frame =>
-      made.loaf.cuts.map(shape.corner_degrees).filter(degrees => degrees > 0) == [90, 90, 90, 90]
-    :knot => knot.is_knotted(made.joints())
-    :spiral | :free => true
-  }
 }
 
 // Each way that's picked is the one that's least like those before it, and least of a sliver.
