@@ -24,12 +24,15 @@ pub fn answer(challenge: Challenge, loaf: Loaf) -> Answer {
   }
 
   if needs_mending(challenge, loaf) { return :mend_first }
+  search = Search { challenge, loaf }
   var unfinished = List<Way>()
   for count in 1..=way.most_cuts {
-    routes = placed_routes(challenge, loaf, count)
-    finished = shortlist(challenge, loaf, routes, must_fill_order: true)
+    routes = search.routes(count)
+    finished = shortlist(routes, cuts => search.finishing_way(cuts))
     if not finished.is_empty() { return :ways(varied(finished)) }
-    if unfinished.is_empty() { unfinished = shortlist(challenge, loaf, routes) }
+    if unfinished.is_empty() {
+      unfinished = shortlist(routes, cuts => search.closing_way(cuts))
+    }
   }
 
   if unfinished.is_empty() { :no_way } else { :ways(varied(unfinished)) }
@@ -40,40 +43,38 @@ fn needs_mending(challenge: Challenge, loaf: Loaf) -> Bool {
   Report(challenge, loaf).collisions.any(one => not one.involves(loaf.cuts.size))
 }
 
+// The loaf that's to be closed.
+data Search { challenge: Challenge, loaf: Loaf }
+
+fn Search.loaf_with(self, cuts: [Cut]) -> Loaf { @loaf.extended(cuts) else panic("a placing fits") }
+
+fn Search.shape_with(self, cuts: [Cut]) -> Shape { Shape(@loaf_with(cuts), @challenge.start()) }
+
 // The places at which one run of slants and twists brings the tip home.
 data Route { placings: List<List<Cut>> }
 
 // Routes, and each one's placings, are in order of their shortest piece, with the slivers last.
-fn placed_routes(challenge: Challenge, loaf: Loaf, count: Size) -> List<Route> {
-  (made, turns) = (Shape(loaf, challenge.start()), homing.all_turns())
+fn Search.routes(self, count: Size) -> List<Route> {
+  (made, turns) = (Shape(@loaf, @challenge.start()), homing.all_turns())
   var routes = List<Route>(), verdicts = Map<Cut, Bool>()
   for route in homing.routes(made, turns, count) {
     var placings = homing.placings(made, route.map(i => turns[i]))
-    placings.retain(cuts => not is_too_late(challenge, loaf, cuts[0], edit verdicts))
+    placings.retain(cuts => not @is_too_late(cuts[0], edit verdicts))
     if placings.is_empty() { continue }
-    routes.push(Route { placings: placings.sorted_by(cuts => -shortest_piece(made.loaf, cuts)) })
+    routes.push(Route { placings: placings.sorted_by(cuts => -shortest_piece(@loaf, cuts)) })
   }
 
-  routes.sorted_by(route => -shortest_piece(made.loaf, route.placings[0]))
+  routes.sorted_by(route => -shortest_piece(@loaf, route.placings[0]))
 }
 
 // Whether the tail has hit something before it gets to this first cut. Thousands of placings can
 // begin with the same cut, so each verdict is kept.
-fn is_too_late(
-  challenge: Challenge,
-  loaf: Loaf,
-  first: Cut,
-  edit verdicts: Map<Cut, Bool>,
-) -> Bool {
+fn Search.is_too_late(self, first: Cut, edit verdicts: Map<Cut, Bool>) -> Bool {
   untwisted = Cut { ..first, twist: 0 }
   if verdicts.get(untwisted) is some(verdict) { return verdict }
-  verdict = needs_mending(challenge, with_placing(loaf, [untwisted]))
+  verdict = needs_mending(@challenge, @loaf_with([untwisted]))
   verdicts[untwisted] = verdict
   verdict
-}
-
-fn with_placing(loaf: Loaf, cuts: [Cut]) -> Loaf {
-  loaf.extended(cuts) else panic("a placing fits")
 }
 
 // Of the pieces that these cuts would make of the tail.
@@ -87,25 +88,34 @@ fn shortest_piece(loaf: Loaf, cuts: [Cut]) -> Int {
   min(shortest, loaf.length - from)
 }
 
+fn Search.closing_way(self, cuts: [Cut]) -> Way? { @judge(cuts, @shape_with(cuts)) }
+
+fn Search.finishing_way(self, cuts: [Cut]) -> Way? {
+  after = @shape_with(cuts)
+  if not report.may_be_finished(@challenge, after) { return none }
+  found = try @judge(cuts, after)
+  if found.fills_order { found } else { none }
+}
+
+// `after` is the shape that these cuts make.
+fn Search.judge(self, cuts: [Cut], after: Shape) -> Way? {
+  if clearance.surely_collides(after, @challenge.prop, @loaf.cuts.size) { return none }
+  Way.of(@challenge, @loaf, cuts)
+}
+
 // One way from each of the first routes that have any.
-fn shortlist(
-  challenge: Challenge,
-  loaf: Loaf,
-  routes: [Route],
-  must_fill_order: Bool = false,
-) -> List<Way> {
-  claim every one in result { one.challenge == challenge and one.before == loaf }
+fn shortlist(routes: [Route], way_from: fn([Cut]) -> Way?) -> List<Way> {
+  claim every one in result {
+    any route in routes {
+      any cuts in route.placings { way_from(cuts) == one }
+    }
+  }
 
   var ways = List<Way>()
   for route in routes {
     if ways.size == shortlist_size { break }
     for cuts in route.placings {
-      after = Shape(with_placing(loaf, cuts), challenge.start())
-      if must_fill_order and not report.may_be_finished(challenge, after) { continue }
-      if clearance.surely_collides(after, challenge.prop, loaf.cuts.size) { continue }
-      found = Way.of(challenge, loaf, cuts) else continue
-      if must_fill_order and not found.fills_order { continue }
-      ways.push(found)
+      ways.push(way_from(cuts) else continue)
       break
     }
   }

@@ -41,7 +41,8 @@ test "a way that doesn't fill the order is offered if no way does" {
 
 test "four cuts that tie a knot are offered in place of fewer that only make a ring" {
   own = bench_of("knot_8.-45.6_23.45.8_37.-45.3_50.30.6_67.-45.6_80.45.8_96.-45.3_109.30.8")
-  expect not shortlist(:knot, own.loaf, placed_routes(:knot, own.loaf, 3)).is_empty()
+  search = Search { challenge: :knot, loaf: own.loaf }
+  expect not shortlist(search.routes(3), cuts => search.closing_way(cuts)).is_empty()
   [(cuts, fills_order)] = offered(code.write(:knot, own.loaf)) else panic("there's one way")
   expect cuts.size == 4 and fills_order
 }
