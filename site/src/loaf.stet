@@ -2,14 +2,21 @@
 //
 // The loaf lies on a board with its heel on the left and its tip on the right, and the knife comes
 // straight down. Places along it are in centimeters from the heel, measured along its center line.
+// The room between cuts is in tenths of a millimeter, since whole ones would let some cuts come too
+// close, and those names end in _tenth_mm.
+
+const tenths_per_mm = 10
+const tenths_per_cm = 100
 
 pub const radius_mm = 25
 
 // Each end narrows over this length, and no cut may reach into it.
 pub const taper_mm = 50
+const taper_tenth_mm = taper_mm * tenths_per_mm
 
 // A piece that's thinner than this on one side would crumble.
 const thinnest_mm = 10
+const thinnest_tenth_mm = thinnest_mm * tenths_per_mm
 
 pub const notches_per_turn = 12
 pub const degrees_per_notch = 30
@@ -20,9 +27,8 @@ pub type Centimeters = Int where 0 <= it <= 1000
 pub type Notches = Int where 0 <= it < notches_per_turn
 
 // Seen from above, a cut leans left like \ or right like /. Its reach is how far it strays along
-// the loaf between the center line and the far edge. Reaches and edges are to the nearest tenth of
-// a millimeter, since whole ones would let some cuts come too close.
-pub table Slant | degrees: Int | reach: Int {
+// the loaf between the center line and the far edge.
+pub table Slant | degrees: Int | reach_tenth_mm: Int {
   left60        | -60          | -433
   left45        | -45          | -250
   left30        | -30          | -144
@@ -35,88 +41,27 @@ pub table Slant | degrees: Int | reach: Int {
 
 pub data Cut { at: Centimeters, slant: Slant, twist: Notches = 0 }
 
-fn Cut.far_edge(self) -> Int { @at * 100 + @slant.reach }
-fn Cut.near_edge(self) -> Int { @at * 100 - @slant.reach }
+fn Cut.far_edge_tenth_mm(self) -> Int { @at * tenths_per_cm + @slant.reach_tenth_mm }
+fn Cut.near_edge_tenth_mm(self) -> Int { @at * tenths_per_cm - @slant.reach_tenth_mm }
+
+// So many centimeters, in tenths of a millimeter. The claims have this in place of the constants
+// above, so that a slip in one of those can't change its claim as well.
+spec fn cm(count: Int) -> Int { count * 100 }
 
 // Whether there's bread between the two cuts, on both sides of the loaf.
 fn Cut.is_before(self, later: Cut) -> Bool {
-  claim result == ((later.at - @at) * 100 - (later.slant.reach - @slant.reach).abs() >= 100)
+  claim result
+    == (cm(later.at - @at) - (later.slant.reach_tenth_mm - @slant.reach_tenth_mm).abs() >= cm(1))
 
-  later.far_edge() - @far_edge() >= thinnest_mm * 10
-    and later.near_edge() - @near_edge() >= thinnest_mm * 10
-}
-
-// Three times a slant's tangent is exactly a + b√3, for this pair of whole numbers.
-spec fn tripled_tangent(slant: Slant) -> (Int, Int) {
-  way = if slant.degrees > 0 { 1 } else { -1 }
-  match slant.degrees.abs() {
-    15 => (6 * way, -3 * way)
-    30 => (0, way)
-    45 => (3 * way, 0)
-    else => (0, 3 * way)
-  }
-}
-
-// Whether a + b√3 is 0 or more.
-spec fn is_not_negative(a: Int, b: Int) -> Bool {
-  if b >= 0 { a >= 0 or a * a <= 3 * b * b } else { a >= 0 and a * a >= 3 * b * b }
-}
-
-// Whether cuts that are `apart` centimeters apart leave 1 cm of crust on both sides, with nothing
-// rounded. The crust is apart ± 2.5 × the difference of their tangents. This takes 1 cm from that,
-// and multiplies by six to leave whole numbers.
-spec fn leaves_crust(earlier: Slant, later: Slant, apart: Int) -> Bool {
-  (from, to) = (tripled_tangent(earlier), tripled_tangent(later))
-  (spare, a, b) = (6 * (apart - 1), 5 * (to.0 - from.0), 5 * (to.1 - from.1))
-  is_not_negative(spare + a, b) and is_not_negative(spare - a, -b)
-}
-
-// The table's rounding lets no pair of cuts through, and keeps none out.
-pub proof fn fit_just_when_they_leave_crust(earlier: Cut, later: Cut) {
-  claim earlier.is_before(later) == leaves_crust(earlier.slant, later.slant, later.at - earlier.at)
-
-  // Near enough to be in doubt, there are few enough pairs to try them all.
-  prove every first in Slant.all {
-    every second in Slant.all {
-      every apart in 0..=10 {
-        leaves_crust(first, second, apart)
-          == (apart * 100 - (second.reach - first.reach).abs() >= 100)
-      }
-    }
-  }
+  later.far_edge_tenth_mm() - @far_edge_tenth_mm() >= thinnest_tenth_mm
+    and later.near_edge_tenth_mm() - @near_edge_tenth_mm() >= thinnest_tenth_mm
 }
 
 pub fn Cut.spares_the_ends(self, length: Centimeters) -> Bool {
-  claim result == (min(@at, length - @at) * 100 - @slant.reach.abs() >= 500)
+  claim result == (cm(min(@at, length - @at)) - @slant.reach_tenth_mm.abs() >= cm(5))
 
-  min(@far_edge(), @near_edge()) >= taper_mm * 10
-    and max(@far_edge(), @near_edge()) <= length * 100 - taper_mm * 10
-}
-
-// How far after a cut of this slant the next one has to be, in centimeters.
-pub fn Slant.least_spacing(self, next: Slant) -> Int {
-  claim every earlier: Cut {
-    every later: Cut {
-      if earlier.slant == self and later.slant == next {
-        earlier.is_before(later) == (later.at - earlier.at >= result)
-      }
-    }
-  }
-
-  (thinnest_mm * 10 + (next.reach - @reach).abs()).ceil_div(100)
-}
-
-// How far from each end a cut of this slant has to be, in centimeters.
-pub fn Slant.least_margin(self) -> Int {
-  claim every cut: Cut {
-    every length: Centimeters {
-      if cut.slant == self {
-        cut.spares_the_ends(length) == (result <= cut.at <= length - result)
-      }
-    }
-  }
-
-  (taper_mm * 10 + @reach.abs()).ceil_div(100)
+  min(@far_edge_tenth_mm(), @near_edge_tenth_mm()) >= taper_tenth_mm
+    and max(@far_edge_tenth_mm(), @near_edge_tenth_mm()) <= length * tenths_per_cm - taper_tenth_mm
 }
 
 pub type Loaf { pub readonly length: Centimeters, pub readonly cuts: List<Cut> }
@@ -355,4 +300,72 @@ pub fn twisted_by(twist: Notches, notches: Int) -> Notches {
   claim (twist + notches - result) % 12 == 0
 
   (twist + notches.floor_mod(notches_per_turn)) % notches_per_turn
+}
+
+// How far after a cut of this slant the next one has to be, in centimeters.
+pub fn Slant.least_spacing(self, next: Slant) -> Int {
+  claim every earlier: Cut {
+    every later: Cut {
+      if earlier.slant == self and later.slant == next {
+        earlier.is_before(later) == (later.at - earlier.at >= result)
+      }
+    }
+  }
+
+  (thinnest_tenth_mm + (next.reach_tenth_mm - @reach_tenth_mm).abs()).ceil_div(tenths_per_cm)
+}
+
+// How far from each end a cut of this slant has to be, in centimeters.
+pub fn Slant.least_margin(self) -> Int {
+  claim every cut: Cut {
+    every length: Centimeters {
+      if cut.slant == self {
+        cut.spares_the_ends(length) == (result <= cut.at <= length - result)
+      }
+    }
+  }
+
+  (taper_tenth_mm + @reach_tenth_mm.abs()).ceil_div(tenths_per_cm)
+}
+
+// The rest is a proof that the rule for crust is exact, though the table of slants is rounded.
+
+// Three times a slant's tangent is exactly a + b√3, for this pair of whole numbers.
+spec fn tripled_tangent(slant: Slant) -> (Int, Int) {
+  way = if slant.degrees > 0 { 1 } else { -1 }
+  match slant.degrees.abs() {
+    15 => (6 * way, -3 * way)
+    30 => (0, way)
+    45 => (3 * way, 0)
+    else => (0, 3 * way)
+  }
+}
+
+// Whether a + b√3 is 0 or more.
+spec fn is_not_negative(a: Int, b: Int) -> Bool {
+  if b >= 0 { a >= 0 or a * a <= 3 * b * b } else { a >= 0 and a * a >= 3 * b * b }
+}
+
+// Whether cuts that are `apart` centimeters apart leave 1 cm of crust on both sides, with nothing
+// rounded. The crust is apart ± 2.5 × the difference of their tangents. This takes 1 cm from that,
+// and multiplies by six to leave whole numbers.
+spec fn leaves_crust(earlier: Slant, later: Slant, apart: Int) -> Bool {
+  (from, to) = (tripled_tangent(earlier), tripled_tangent(later))
+  (spare, a, b) = (6 * (apart - 1), 5 * (to.0 - from.0), 5 * (to.1 - from.1))
+  is_not_negative(spare + a, b) and is_not_negative(spare - a, -b)
+}
+
+// The table's rounding lets no pair of cuts through, and keeps none out.
+pub proof fn fit_just_when_they_leave_crust(earlier: Cut, later: Cut) {
+  claim earlier.is_before(later) == leaves_crust(earlier.slant, later.slant, later.at - earlier.at)
+
+  // Near enough to be in doubt, there are few enough pairs to try them all.
+  prove every first in Slant.all {
+    every second in Slant.all {
+      every apart in 0..=10 {
+        leaves_crust(first, second, apart)
+          == (cm(apart) - (second.reach_tenth_mm - first.reach_tenth_mm).abs() >= cm(1))
+      }
+    }
+  }
 }

@@ -10,8 +10,8 @@ test "cuts are kept in order, whatever order they're made in" {
 }
 
 test "a slant's reach is the true reach of the knife, rounded" (slant: Slant) {
-  true_reach = F64(radius_mm * 10) * F64(slant.degrees).to_radians().tan()
-  expect F64(slant.reach) == true_reach.round()
+  true_reach = F64(radius_mm * tenths_per_mm) * F64(slant.degrees).to_radians().tan()
+  expect F64(slant.reach_tenth_mm) == true_reach.round()
 }
 
 test "parallel cuts can be closer than cuts that lean toward each other" {
