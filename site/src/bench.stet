@@ -54,7 +54,7 @@ pub fn Bench.select_next(edit self, step: Int) {
 //
 // Corners that turn the same way need slants that take turns, so the knife leans against the cut
 // before. Where that doesn't fit, it takes the nearest slant that does.
-pub fn Bench.cut_at(self, along: Int) -> Cut? {
+pub fn Bench.proposed_cut(self, along: Int) -> Cut? {
   claim match result {
     some(cut) => cut.at == along and cut.twist == 0 and @loaf.has_room_for(cut)
     none => every cut: Cut { cut.at != along or not @loaf.has_room_for(cut) }
@@ -71,36 +71,36 @@ pub fn Bench.cut_at(self, along: Int) -> Cut? {
   Cut { at, slant: try fitting.min_by(slant => (slant.degrees - wanted).abs()) }
 }
 
-// The cut that's made here when a chalk mark asks for a slant, or when nothing does.
-fn Bench.cut_leaning(self, along: Int, asked: Slant?) -> Cut? {
+// The same, but with the slant that a chalk mark asks for, if one does and that fits.
+fn Bench.proposed_cut_leaning(self, along: Int, asked: Slant?) -> Cut? {
   claim if asked is some(slant)
       and Centimeters.of(along) is some(at)
       and @loaf.has_room_for(Cut { at, slant }) {
     result == Cut { at, slant, twist: 0 }
   } else {
-    result == @cut_at(along)
+    result == @proposed_cut(along)
   }
 
-  knifes = try @cut_at(along)
+  knifes = try @proposed_cut(along)
   wanted = Cut { ..knifes, slant: asked else knifes.slant }
   if @loaf.has_room_for(wanted) { wanted } else { knifes }
 }
 
 // Makes a cut and selects it. Returns false if there's no room.
-pub fn Bench.cut(edit self, along: Int, slant: Slant? = none) -> ignorable Bool {
+pub fn Bench.make_cut(edit self, along: Int, slant: Slant? = none) -> ignorable Bool {
   spec before = old self
-  claim result == (before.cut_at(along) is not none)
+  claim result == (before.proposed_cut(along) is not none)
   claim if not result { self == before }
 
   // There's one more cut, and the others are as they were.
   claim if result {
     @challenge == before.challenge
       and @selected is some(index)
-      and @loaf.cuts[index] == before.cut_leaning(along, slant)
+      and @loaf.cuts[index] == before.proposed_cut_leaning(along, slant)
       and @loaf.cuts.without(index) == before.loaf.cuts
   }
 
-  cut = @cut_leaning(along, slant) else return false
+  cut = @proposed_cut_leaning(along, slant) else return false
   @selected = @loaf.add(cut)
   true
 }
@@ -109,7 +109,7 @@ pub fn Bench.cut(edit self, along: Int, slant: Slant? = none) -> ignorable Bool 
 pub fn Bench.roomiest_place(self) -> Int? {
   // The knife is never turned away while there's room for it somewhere.
   claim match result {
-    some(along) => @cut_at(along) is not none
+    some(along) => @proposed_cut(along) is not none
     none => every cut: Cut { not @loaf.has_room_for(cut) }
   }
 
@@ -119,7 +119,7 @@ pub fn Bench.roomiest_place(self) -> Int? {
       every cut: Cut { cut.at >= along or not @loaf.has_room_for(cut) }
     }
 
-    if @cut_at(along) is none { continue }
+    if @proposed_cut(along) is none { continue }
     if roomiest is some(best) and @room_around(best) >= @room_around(along) { continue }
     roomiest = along
   }

@@ -49,7 +49,7 @@ pub view Board() {
         for cut in closing.shown?.cuts else [] key cut.at {
           <CutLine loaf={workshop.loaf} cut={cut} class="offered"/>
         }
-        if @knife is some(along) and workshop.bench.cut_at(along) is some(cut) {
+        if @knife is some(along) and workshop.bench.proposed_cut(along) is some(cut) {
           <CutLine loaf={workshop.loaf} cut={cut} class="knife"/>
         }
       </Drawing>
@@ -66,7 +66,7 @@ pub view Board() {
       </div>
       <Lines/>
       <Numbers/>
-      if @knife is some(along) and workshop.bench.cut_at(along) is not none {
+      if @knife is some(along) and workshop.bench.proposed_cut(along) is not none {
         <span class="knife-label" style.left="{drawing.percent_across(workshop.loaf, along)}%">
           "{along} cm"
         </span>

@@ -84,11 +84,11 @@ pub fn select(index: Size?) { change(it => it.select(index)) }
 
 // Without a slant, or without room for it, the knife picks one.
 pub fn cut(along: Int, slant: Slant? = none) {
-  if @bench.cut_at(along) is none {
+  if @bench.proposed_cut(along) is none {
     toasts.show("There's no room for a cut at {along} cm. It's too near an end or another cut.")
   }
 
-  change(it => it.cut(along, slant))
+  change(it => it.make_cut(along, slant))
 }
 
 pub fn add_cut() {
