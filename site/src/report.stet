@@ -104,10 +104,6 @@ pub fn Report.meets(self, goal: Goal) -> Bool {
 }
 
 pub fn Report.is_finished(self) -> Bool {
-  claim if result { @collisions.is_empty() }
-  claim if result and @challenge is :frame | :knot { @ends.are_closed() }
-  claim if @challenge == :knot { result == @is_knotted }
-
   // Each challenge asks for all of this, and for no more.
   claim result
     == (@collisions.is_empty() and match @challenge {
