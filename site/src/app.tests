@@ -1,5 +1,5 @@
 import test_tabs { css, open_tab, wait }
-import ./playing { finish_by_hints, open_draft, open_workshop }
+import ./playing { finish_by_hints, listed, open_draft, open_workshop }
 
 with test_tabs
 
@@ -10,6 +10,28 @@ test "the welcome opens on the first visit, and after that when it's asked for" 
   expect not tab.is_visible("Pick up the knife")
   tab.click("How to play")
   expect tab.is_visible("Pick up the knife")
+}
+
+// README.md walks a newcomer through these steps.
+test "a first visit leads from the welcome to a frame's recipe, by the chalk marks and the dial" {
+  set_time_limit(120s)
+  tab = open_tab("/")
+  tab.set_frame_rate(5)
+  tab.click("Pick up the knife")
+  for _ in 0..4 {
+    tab.click(css(".chalk-mark:first-of-type"))
+    tab.click(css(".dial button", text: "6"))
+  }
+
+  expect tab.is_visible("Magnifique !")
+  tab.click("Put it in the window")
+  expect listed(tab, ".recipe") == [
+    "1, 15 cm, 15 cm, 45° right, 6 notches",
+    "2, 20 cm, 35 cm, 45° left, 6 notches",
+    "3, 30 cm, 65 cm, 45° right, 6 notches",
+    "4, 20 cm, 85 cm, 45° left, 6 notches",
+    "5, 15 cm, the tip",
+  ]
 }
 
 test "the keys are listed even in a narrow window" {
