@@ -127,7 +127,7 @@ Click the bread to cut it, on the stage or on the board. Twist by dragging the p
 - **Hints.** A hint names a missing cut of the baker's, if there is one. After Do it for me, each cut is the baker's, or one of yours unchanged.
 - **Finishing.** A loop is closed just when its ends meet in position and direction, and only then is it a knot or around the picture. A piece is finished just when it meets its goals and has no collisions.
 - **Repeat.** It leaves your own cuts and bread alone, copies the run exactly, and stops only when the next copy doesn't fit. It's allowed just when it would make a cut.
-- **Ways.** An offer has one to five true ways for your loaf, each rightly marked as filling the order or not. Making one adds exactly its cuts, and does nothing to another loaf. You're told to mend a collision just when there's one that doesn't involve the tail.
+- **Ways.** An offer has one to five true ways for your loaf, each rightly marked as filling the order or not. Making one adds exactly its cuts, moves no bread before them, and does nothing to another loaf. You're told to mend a collision just when there's one that doesn't involve the tail.
 - **Saving.** A saved loaf or a link reads back as it was written. Whoever wrote it, it opens with exactly the cuts that it names, which fit, or not at all. Only a finished piece gets into the window.
 
 The rest is only tested, by `stet test`, which needs Chromium. The proofs rest on the first two of these:
